@@ -1,0 +1,17 @@
+# Notes
+
+## Open questions
+- **What should happen when an `Int` overflows?** SPEC.md asks for exact arithmetic, which a fixed
+  width only has within its range. Wrapping would keep the laws, but could give a wrong total in
+  silence. So a table of `Int` or `i128` panics, as `+` does, and `big.Integer` is there for totals
+  of any size. Near the limit, the order of a batch can decide whether it panics.
+
+## Rules that must always hold
+1. A box's total is what I'd get by adding up its cells one by one, in any number of dimensions.
+2. A batch adds each entry's value to every cell of that entry's box, and to no other cell.
+3. The order of a batch's entries doesn't change any total.
+4. A batch followed by its negation restores every total.
+5. A box that fits the grid is never refused, and one that doesn't always is. A refused batch
+   changes nothing.
+6. A query costs only its corners, however large the box is. A batch costs its corners and a few
+   sweeps of the grid per dimension.

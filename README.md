@@ -1,0 +1,3 @@
+# summedarea
+
+Summed-area tables in any dimension: exact totals for any box in a grid, read from its corners.
