@@ -1,0 +1,34 @@
+// The values that a table can hold.
+
+part of summedarea
+
+// A value with a zero, a negation and an addition. For all a, b and c:
+// - a + 0 is a, and a + (-a) is 0
+// - a + b is b + a
+// - (a + b) + c is a + (b + c)
+//
+// Floats break the last law by rounding, so they aren't Summable.
+pub trait Summable: Owned + Copy {
+  zero() -> Self
+  plus(self, other: Self) -> Self
+  negated(self) -> Self
+}
+
+// An Int or an i128 panics if a sum overflows, so a total is never silently wrong.
+pub Int is Summable {
+  fn zero() -> Int { 0 }
+  fn plus(self, other: Int) -> Int { self + other }
+  fn negated(self) -> Int { -self }
+}
+
+pub i128 is Summable {
+  fn zero() -> i128 { 0 }
+  fn plus(self, other: i128) -> i128 { self + other }
+  fn negated(self) -> i128 { -self }
+}
+
+pub big.Integer is Summable {
+  fn zero() -> big.Integer { big.Integer.from_int(0) }
+  fn plus(self, other: big.Integer) -> big.Integer { @add(other) }
+  fn negated(self) -> big.Integer { @neg() }
+}
