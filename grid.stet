@@ -1,0 +1,62 @@
+// Checks the shapes and the boxes that callers give.
+
+part of summedarea
+
+// The most items that a List can hold.
+const max_cells = 1 << 48
+
+// - `:negative_size` has the axis.
+// - `:wrong_cell_count` has the number of cells that the shape calls for.
+pub type ShapeError = negative_size(Int) | too_many_cells | wrong_cell_count(Int)
+
+ShapeError is Shown {
+  fn text(self) -> LogLine {
+    match self {
+      :negative_size(axis) => "the size of axis {axis} is negative"
+      :too_many_cells => "the grid has more cells than a list can hold"
+      :wrong_cell_count(expected) => "the number of cells has to be {expected} for this shape"
+    }
+  }
+}
+
+// `:reversed` and `:out_of_range` have the axis.
+pub type BoxError = wrong_dimensions | reversed(Int) | out_of_range(Int)
+
+BoxError is Shown {
+  fn text(self) -> LogLine {
+    match self {
+      :wrong_dimensions => "each corner of the box needs one coordinate for each axis of the grid"
+      :reversed(axis) => "the box ends before it starts on axis {axis}"
+      :out_of_range(axis) => "the box reaches outside the grid on axis {axis}"
+    }
+  }
+}
+
+fn cell_count(shape: [Int]) -> Size fails ShapeError {
+  if shape.find_where(size => size < 0) is some(axis) { fail :negative_size(axis) }
+
+  // One empty axis leaves no cells, however long the others are.
+  if shape.has(0) { return 0 }
+
+  var count: Size = 1
+  for size in reverse shape {
+    if i128(size) * count > max_cells { fail :too_many_cells }
+    count *= size
+  }
+
+  count
+}
+
+fn check_box(shape: [Int], low: [Int], high: [Int]) fails BoxError {
+  if low.size != shape.size or high.size != shape.size { fail :wrong_dimensions }
+  for axis, size in shape {
+    if low[axis] > high[axis] { fail :reversed(axis) }
+    if low[axis] < 0 or high[axis] > size { fail :out_of_range(axis) }
+  }
+}
+
+fn is_empty_box(low: [Int], high: [Int]) -> Bool {
+  require low.size == high.size
+
+  any axis in 0..low.size { low[axis] == high[axis] }
+}

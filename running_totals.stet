@@ -1,0 +1,63 @@
+// The arithmetic on a row-major list of running totals.
+//
+// Fixing a cell's coordinates on the axes before some axis leaves a "block": a grid of the
+// remaining axes, whose cells lie side by side in the list. At axis 0 the only block is the whole
+// grid, and past the last axis each block is one cell. Block b splits into `shape[axis]` "slabs",
+// which are the blocks from `b * shape[axis]` on at the next axis.
+//
+// There's no border of zeros, which would double the memory for each axis of size 1. These
+// functions only recurse on axes of two or more cells, so no shape takes them more than 48 deep.
+
+part of summedarea
+
+// Replaces the cells of a block that isn't empty with their running totals. Each slab is finished
+// before the next is begun, so the sweeps along the inner axes stay in the cache.
+fn accumulate<T: Summable>(edit block: [T], shape: [Int], first_axis: Int) {
+  if block.size == 1 { return }
+
+  var axis = first_axis
+  while shape[axis] == 1 { axis += 1 }
+  if shape[axis] == block.size { return accumulate_line(edit block) }
+
+  width = block.size / shape[axis]
+  for slab in 0..shape[axis] {
+    start = slab * width
+    accumulate(edit block[start..start + width], shape, axis + 1)
+    if slab > 0 {
+      add_each(edit block[start..start + width], block[start - width..start])
+    }
+  }
+}
+
+fn accumulate_line<T: Summable>(edit line: [T]) {
+  for at in 1..line.size { line[at] = line[at].plus(line[at - 1]) }
+}
+
+fn add_each<T: Summable>(edit values: [T], more: [T]) {
+  require values.size == more.size
+
+  for at in 0..values.size { values[at] = values[at].plus(more[at]) }
+}
+
+// Returns the total of a box that isn't empty, within one block. That's the running total at its
+// last cell, less a box of fewer dimensions for each axis on which it doesn't start at 0.
+fn read_corners<T: Summable>(
+  sums: [T],
+  shape: [Int],
+  low: [Int],
+  high: [Int],
+  first_axis: Int,
+  first_block: Int,
+) -> T {
+  var block = first_block, excess = T.zero()
+  for axis in first_axis..shape.size {
+    slabs = block * shape[axis]
+    if low[axis] > 0 {
+      excess = excess.plus(read_corners(sums, shape, low, high, axis + 1, slabs + low[axis] - 1))
+    }
+
+    block = slabs + high[axis] - 1
+  }
+
+  sums[block].plus(excess.negated())
+}

@@ -1,0 +1,71 @@
+// A plain grid that visits its cells one by one, and ways to draw inputs for it.
+
+import sim
+import summedarea { Summable, Table }
+
+pub data Cell<T: Summable> { point: List<Int>, value: T }
+pub data Grid<T: Summable> { shape: List<Int>, cells: List<Cell<T>> }
+pub data Corners { low: List<Int>, high: List<Int> }
+
+// It's small enough for a test to try every box.
+pub type SmallShape = List<SmallSize> where it.size <= 4
+pub type SmallSize = Int where 1 <= it <= 3
+
+pub fn Grid.new(shape: [Int], next_value: fn() -> T) -> Grid<T> {
+  Grid { shape, cells: points(shape).map(point => Cell { point, value: next_value() }) }
+}
+
+pub fn Grid.table(self) -> Table<T> { Table.new(@shape, @cells.map(cell => cell.value)) }
+
+pub fn Grid.total(self, low: [Int], high: [Int]) -> T {
+  var total = T.zero()
+  for cell in @cells {
+    if is_inside(cell.point, low, high) { total = total.plus(cell.value) }
+  }
+
+  total
+}
+
+fn is_inside(point: [Int], low: [Int], high: [Int]) -> Bool {
+  every axis in 0..point.size { low[axis] <= point[axis] < high[axis] }
+}
+
+// Every point of a grid, with the last axis varying fastest.
+fn points(shape: [Int]) -> List<List<Int>> {
+  var all: List<List<Int>> = [[]]
+  for size in shape {
+    all = all.flat_map(point => List.filled_by(size, at => point + [at]))
+  }
+
+  all
+}
+
+// Every box that fits a grid, including the empty ones.
+pub fn boxes(shape: [Int]) -> List<Corners> {
+  var all: List<Corners> = [Corners { low: [], high: [] }]
+  for size in shape {
+    for box in all.take() {
+      for high in 0..=size {
+        for low in 0..=high {
+          all.push(Corners { low: box.low + [low], high: box.high + [high] })
+        }
+      }
+    }
+  }
+
+  all
+}
+
+pub fn expect_same_totals<T: Summable + Equal>(table: Table<T>, grid: Grid<T>) {
+  for box in boxes(grid.shape) {
+    expect table.total(box.low, box.high) == grid.total(box.low, box.high)
+  }
+}
+
+pub fn random_int() -> Int { Sim.below(2001) - 1000 }
+
+// Draws a box that has at least one cell.
+pub fn random_box(shape: [Int]) -> Corners {
+  high = shape.map(size => 1 + Sim.below(size))
+  Corners { low: high.map(end => Int(Sim.below(end))), high }
+}

@@ -1,0 +1,60 @@
+import summedarea { Table }
+import ./model { Grid, SmallShape, expect_same_totals, random_box, random_int }
+
+test "cells are in row-major order, and a box leaves out its high corner" {
+  table = Table<Int>.new([2, 3], [1, 2, 4, 8, 16, 32])
+  expect table.shape == [2, 3]
+  expect table.total([0, 0], [2, 3]) == 63
+  expect table.total([0, 0], [1, 3]) == 7
+  expect table.total([0, 1], [2, 2]) == 18
+  expect table.total([1, 2], [2, 3]) == 32
+  expect table.total([2, 0], [2, 3]) == 0
+}
+
+test "every box's total is the sum of its cells" (sizes: SmallShape) {
+  grid = Grid<Int>.new(sizes.map(size => Int(size)), random_int)
+  expect_same_totals(grid.table(), grid)
+}
+
+test "totals are right on long axes and in many dimensions" (pick: u8) {
+  shapes: List<List<Int>> = [[300], [17, 23], [2, 1, 1, 40, 1], [2, 3, 2, 2, 1, 2, 2, 3]]
+  grid = Grid<Int>.new(shapes[Int(pick) % shapes.size], random_int)
+  table = grid.table()
+  for _ in 0..20 {
+    box = random_box(grid.shape)
+    expect table.total(box.low, box.high) == grid.total(box.low, box.high)
+  }
+}
+
+test "a grid with no axes has one cell" { expect Table<Int>.new([], [7]).total([], []) == 7 }
+
+test "a grid with an empty axis has no cells, however long its other axes are" {
+  long = Int.max_value()
+  shape = each([0, long, long], [long, 0, long], [long, long, 0])
+  expect Table<Int>.new(shape, []).total([0, 0, 0], shape) == 0
+  expect Table<Int>.zeros(shape).total([0, 0, 0], shape) == 0
+}
+
+test "a table of zeros has no total anywhere" {
+  expect_same_totals(Table<Int>.zeros([3, 2]), Grid<Int>.new([3, 2], () => 0))
+}
+
+test "a bad shape is refused" {
+  expect Table<Int>.new([2, 2], [1, 2, 3]) fails :wrong_cell_count(4)
+  expect Table<Int>.new([], []) fails :wrong_cell_count(1)
+  expect Table<Int>.new([-1, -1], [5]) fails :negative_size(0)
+  expect Table<Int>.zeros([0, -1]) fails :negative_size(1)
+  expect Table<Int>.new([1 << 32, 1 << 32], []) fails :too_many_cells
+  expect Table<Int>.zeros([Int.max_value(), 2]) fails :too_many_cells
+}
+
+test "a box that doesn't fit is refused, even if it's empty" {
+  table = Table<Int>.zeros([2, 3])
+  expect table.total([0], [1]) fails :wrong_dimensions
+  expect table.total([0, 0], [1, 1, 1]) fails :wrong_dimensions
+  expect table.total([0, 2], [1, 1]) fails :reversed(1)
+  expect table.total([-1, 0], [1, 1]) fails :out_of_range(0)
+  expect table.total([0, 0], [2, 4]) fails :out_of_range(1)
+  expect table.total([0, 4], [0, 4]) fails :out_of_range(1)
+  expect table.total([Int.min_value(), 0], [Int.max_value(), 1]) fails :out_of_range(0)
+}
