@@ -61,3 +61,27 @@ fn read_corners<T: Summable>(
 
   sums[block].plus(excess.negated())
 }
+
+// Marks the corners of a box that isn't empty, within one block, so that the marks' running totals
+// grow by `value` inside the box and nowhere else. A corner past the grid's edge needs no mark.
+fn mark_corners<T: Summable>(
+  edit marks: [T],
+  shape: [Int],
+  low: [Int],
+  high: [Int],
+  first_axis: Int,
+  first_block: Int,
+  value: T,
+) {
+  var block = first_block
+  for axis in first_axis..shape.size {
+    slabs = block * shape[axis]
+    if high[axis] < shape[axis] {
+      mark_corners(edit marks, shape, low, high, axis + 1, slabs + high[axis], value.negated())
+    }
+
+    block = slabs + low[axis]
+  }
+
+  marks[block] = marks[block].plus(value)
+}

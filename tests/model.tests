@@ -1,7 +1,7 @@
 // A plain grid that visits its cells one by one, and ways to draw inputs for it.
 
 import sim
-import summedarea { Summable, Table }
+import summedarea { Addition, Summable, Table }
 
 pub data Cell<T: Summable> { point: List<Int>, value: T }
 pub data Grid<T: Summable> { shape: List<Int>, cells: List<Cell<T>> }
@@ -24,6 +24,14 @@ pub fn Grid.total(self, low: [Int], high: [Int]) -> T {
   }
 
   total
+}
+
+pub fn Grid.add(edit self, batch: [Addition<T>]) {
+  for entry in batch {
+    for edit cell in @cells {
+      if is_inside(cell.point, entry.low, entry.high) { cell.value = cell.value.plus(entry.value) }
+    }
+  }
 }
 
 fn is_inside(point: [Int], low: [Int], high: [Int]) -> Bool {
@@ -68,4 +76,17 @@ pub fn random_int() -> Int { Sim.below(2001) - 1000 }
 pub fn random_box(shape: [Int]) -> Corners {
   high = shape.map(size => 1 + Sim.below(size))
   Corners { low: high.map(end => Int(Sim.below(end))), high }
+}
+
+// Draws up to six entries. About one in eight has an empty box.
+pub fn random_batch<T: Summable>(shape: [Int], next_value: fn() -> T) -> List<Addition<T>> {
+  List.filled_by(Sim.below(7), _ => {
+    var box = random_box(shape)
+    if shape.size > 0 and Sim.below(8) == 7 {
+      axis = Sim.below(shape.size)
+      box.low[axis] = box.high[axis]
+    }
+
+    Addition { low: box.low, high: box.high, value: next_value() }
+  })
 }
