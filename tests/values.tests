@@ -1,0 +1,74 @@
+// Tables of a user's own types, and of numbers near the end of their range.
+
+import big
+import sim
+import summedarea { Addition, Summable, Table }
+import tasks
+import ./model { Grid, expect_same_totals, random_batch, random_int }
+
+// Hours on a clock, where adding a value often enough comes back to zero.
+data Hour { number: Int }
+
+Hour is Summable {
+  fn zero() -> Hour { Hour { number: 0 } }
+  fn plus(self, other: Hour) -> Hour { Hour { number: (@number + other.number) % 12 } }
+  fn negated(self) -> Hour { Hour { number: (12 - @number) % 12 } }
+}
+
+// A row of switches, where each value is its own negation.
+data Switches { bits: u8 }
+
+Switches is Summable {
+  fn zero() -> Switches { Switches { bits: 0 } }
+  fn plus(self, other: Switches) -> Switches { Switches { bits: @bits ^ other.bits } }
+  fn negated(self) -> Switches { self }
+}
+
+fn expect_the_laws<T: Summable + Equal>(next_value: fn() -> T) {
+  before = Grid<T>.new([3, 2, 2], next_value)
+  batch = random_batch(before.shape, next_value)
+  var table = before.table(), after = copy before
+  expect_same_totals(table, before)
+
+  table.add(batch.reversed())
+  after.add(batch)
+  expect_same_totals(table, after)
+
+  table.add(batch.map(entry => entry.negated()))
+  expect_same_totals(table, before)
+}
+
+test "the laws hold for hours on a clock" (offset: u8) {
+  expect_the_laws(() => Hour { number: (Sim.below(12) + offset) % 12 })
+}
+
+test "the laws hold for switches" (mask: u8) {
+  expect_the_laws(() => Switches { bits: u8(Sim.below(256)) ^ mask })
+}
+
+test "the laws hold for totals that an Int can't hold" (scale: Int) {
+  expect_the_laws(() => i128(scale) * random_int())
+  expect_the_laws(() => big.Integer.from_int(scale).pow(3).mul_int(random_int()))
+}
+
+test "an Int's whole range can be used" {
+  value = each(Int.min_value(), Int.max_value())
+  expect Table<Int>.new([2], [value, 0]).total([0], [2]) == value
+  expect Table<Int>.new([2], [0, value]).total([1], [2]) == value
+}
+
+test "a running total that overflows is a panic" {
+  sim.allow_panics(1)
+  expect tasks.isolated(
+    () => Table<Int>.new([2], [Int.max_value(), 1]).total([0], [2])
+  ) fails tasks.StopReport { .. }
+}
+
+test "a batch that overflows is a panic" {
+  sim.allow_panics(1)
+  expect tasks.isolated(() => {
+    var table = Table<Int>.zeros([4])
+    table.add([Addition { low: [0], high: [4], value: 1 << 62 }])
+    table.total([0], [4])
+  }) fails tasks.StopReport { .. }
+}
