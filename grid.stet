@@ -33,13 +33,23 @@ BoxError is Shown {
 }
 
 fn cell_count(shape: [Int]) -> Size fails ShapeError {
+  claim succeeds == (is_shape(shape) and volume(shape, 0) <= max_cells)
+  claim if succeeds {
+    result == volume(shape, 0) and (result > 0) == has_cells(shape)
+  }
+
   if shape.find_where(size => size < 0) is some(axis) { fail :negative_size(axis) }
+
+  proof volume_is_zero(shape, 0)
 
   // One empty axis leaves no cells, however long the others are.
   if shape.has(0) { return 0 }
 
   var count: Size = 1
-  for size in reverse shape {
+  for axis, size in reverse shape {
+    invariant count == volume(shape, axis) and 1 <= count <= max_cells
+
+    proof block_is_within_grid(shape, axis)
     if i128(size) * count > max_cells { fail :too_many_cells }
     count *= size
   }
@@ -48,6 +58,8 @@ fn cell_count(shape: [Int]) -> Size fails ShapeError {
 }
 
 fn check_box(shape: [Int], low: [Int], high: [Int]) fails BoxError {
+  claim succeeds == fits(shape, low, high)
+
   if low.size != shape.size or high.size != shape.size { fail :wrong_dimensions }
   for axis, size in shape {
     if low[axis] > high[axis] { fail :reversed(axis) }

@@ -13,6 +13,8 @@ part of summedarea
 // Replaces the cells of a block that isn't empty with their running totals. Each slab is finished
 // before the next is begun, so the sweeps along the inner axes stay in the cache.
 fn accumulate<T: Summable>(edit block: [T], shape: [Int], first_axis: Int) {
+  decreases shape.size - first_axis
+
   if block.size == 1 { return }
 
   var axis = first_axis
@@ -22,6 +24,8 @@ fn accumulate<T: Summable>(edit block: [T], shape: [Int], first_axis: Int) {
   width = block.size / shape[axis]
   for slab in 0..shape[axis] {
     start = slab * width
+
+    // allow(deep-input): each level at least halves the block.
     accumulate(edit block[start..start + width], shape, axis + 1)
     if slab > 0 {
       add_each(edit block[start..start + width], block[start - width..start])
@@ -49,10 +53,13 @@ fn read_corners<T: Summable>(
   first_axis: Int,
   first_block: Int,
 ) -> T {
+  decreases shape.size - first_axis
+
   var block = first_block, excess = T.zero()
   for axis in first_axis..shape.size {
     slabs = block * shape[axis]
     if low[axis] > 0 {
+      // allow(deep-input): each level at least halves the block.
       excess = excess.plus(read_corners(sums, shape, low, high, axis + 1, slabs + low[axis] - 1))
     }
 
@@ -73,10 +80,13 @@ fn mark_corners<T: Summable>(
   first_block: Int,
   value: T,
 ) {
+  decreases shape.size - first_axis
+
   var block = first_block
   for axis in first_axis..shape.size {
     slabs = block * shape[axis]
     if high[axis] < shape[axis] {
+      // allow(deep-input): each level at least halves the block.
       mark_corners(edit marks, shape, low, high, axis + 1, slabs + high[axis], value.negated())
     }
 

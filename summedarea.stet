@@ -7,7 +7,8 @@ pub module
 
 import big
 
-part summable, grid, running_totals
+part summable, grid, running_totals, meaning
+part proofs/shapes
 
 // For each cell, `sums` has the total of the box from the origin up to and including that cell.
 pub type Table<T: Summable> { pub readonly shape: List<Int>, sums: List<T> }
@@ -25,6 +26,9 @@ BatchError is Shown {
 // Makes a table from a grid's cells, which are in row-major order: the last axis varies fastest.
 // It sweeps the grid once per dimension, in the memory that `cells` already has.
 pub fn Table.new(shape: [Int], take cells: List<T>) -> Table<T> fails ShapeError {
+  claim succeeds == (is_shape(shape) and cells.size == volume(shape, 0))
+  claim if succeeds { result.shape == shape }
+
   expected = cell_count(shape)
   if cells.size != expected { fail :wrong_cell_count(expected) }
 
@@ -35,12 +39,17 @@ pub fn Table.new(shape: [Int], take cells: List<T>) -> Table<T> fails ShapeError
 
 // Makes a table whose cells are all zero.
 pub fn Table.zeros(shape: [Int]) -> Table<T> fails ShapeError {
+  claim succeeds == (is_shape(shape) and volume(shape, 0) <= 1 << 48)
+  claim if succeeds { result.shape == shape }
+
   Table { shape, sums: List.filled(cell_count(shape), T.zero()) }
 }
 
 // Returns the sum of a box's cells, which is zero if it has none. In d dimensions it reads at most
 // 2^d values, however large the box is.
 pub fn Table.total(self, low: [Int], high: [Int]) -> T fails BoxError {
+  claim succeeds == fits(@shape, low, high)
+
   check_box(@shape, low, high)
   if is_empty_box(low, high) { T.zero() } else { read_corners(@sums, @shape, low, high, 0, 0) }
 }
@@ -51,6 +60,10 @@ pub fn Table.total(self, low: [Int], high: [Int]) -> T fails BoxError {
 // times, so one large batch is far cheaper than many small ones. It needs memory for a second grid
 // while it runs.
 pub fn Table.add(edit self, batch: [Addition<T>]) fails BatchError {
+  claim succeeds == every addition in batch { fits(@shape, addition.low, addition.high) }
+  claim if fails { identical(self, old self) }
+  claim @shape == old @shape
+
   for entry, addition in batch {
     check_box(@shape, addition.low, addition.high) catch reason {
       fail BatchError { entry, reason }

@@ -1,0 +1,32 @@
+// Lemmas about the number of cells in a grid.
+
+part of summedarea
+
+spec fn has_cells(shape: [Int]) -> Bool {
+  every size in shape { size >= 1 }
+}
+
+proof fn volume_is_zero(shape: [Int], axis: Int) {
+  require 0 <= axis <= shape.size
+  decreases shape.size - axis
+  claim if any later in axis..shape.size { shape[later] == 0 } { volume(shape, axis) == 0 }
+
+  if axis < shape.size { volume_is_zero(shape, axis + 1) }
+}
+
+proof fn volume_is_positive(shape: [Int], axis: Int) {
+  require has_cells(shape), 0 <= axis <= shape.size
+  decreases shape.size - axis
+  claim volume(shape, axis) >= 1
+
+  if axis < shape.size { volume_is_positive(shape, axis + 1) }
+}
+
+proof fn block_is_within_grid(shape: [Int], axis: Int) {
+  require has_cells(shape), 0 <= axis <= shape.size
+  decreases axis
+  claim volume(shape, axis) <= volume(shape, 0)
+
+  volume_is_positive(shape, axis)
+  if axis > 0 { block_is_within_grid(shape, axis - 1) }
+}
