@@ -18,3 +18,10 @@ pub spec fn fits(shape: [Int], low: [Int], high: [Int]) -> Bool {
     and high.size == shape.size
     and every axis in 0..shape.size { 0 <= low[axis] <= high[axis] <= shape[axis] }
 }
+
+pub spec fn amounts_of<T: Summable>(values: [T]) -> [Int] {
+  claim result.size == values.size
+  claim every at in 0..values.size { result[at] == values[at].amount() }
+
+  values.map(value => value.amount())
+}

@@ -13,17 +13,45 @@ part of summedarea
 // Replaces the cells of a block that isn't empty with their running totals. Each slab is finished
 // before the next is begun, so the sweeps along the inner axes stay in the cache.
 fn accumulate<T: Summable>(edit block: [T], shape: [Int], first_axis: Int) {
-  decreases shape.size - first_axis
+  spec cells = amounts_of(old block)
 
+  proved require has_cells(shape), 0 <= first_axis <= shape.size
+  proved require block.size == volume(shape, first_axis)
+  decreases shape.size - first_axis
+  claim is_table(amounts_of(block), cells, shape, first_axis, 0)
+
+  proof running_at_first_cell(cells, shape, first_axis, 0)
   if block.size == 1 { return }
 
   var axis = first_axis
-  while shape[axis] == 1 { axis += 1 }
-  if shape[axis] == block.size { return accumulate_line(edit block) }
+  while shape[axis] == 1 {
+    invariant first_axis <= axis < shape.size and block.size == volume(shape, axis)
+    invariant every cell in 0..block.size {
+      running(cells, shape, first_axis, 0, cell) == running(cells, shape, axis, 0, cell)
+    }
+
+    proof flat_axis_is_skipped(cells, shape, axis)
+    axis += 1
+  }
+
+  if shape[axis] == block.size {
+    prove every cell in 0..block.size {
+      running(cells, shape, axis, 0, cell) == cells[..cell + 1].sum()
+    } by {
+      running_along_a_line(cells, shape, axis, cell)
+    }
+
+    return accumulate_line(edit block)
+  }
 
   width = block.size / shape[axis]
+  prove width == volume(shape, axis + 1)
   for slab in 0..shape[axis] {
+    invariant is_accumulated(amounts_of(block), cells, shape, axis, slab * width)
+
     start = slab * width
+    prove 0 <= start and start + width <= block.size
+    proof slab_is_accumulated(cells, amounts_of(block[start..start + width]), shape, axis, slab)
 
     // allow(deep-input): each level at least halves the block.
     accumulate(edit block[start..start + width], shape, axis + 1)
@@ -34,11 +62,24 @@ fn accumulate<T: Summable>(edit block: [T], shape: [Int], first_axis: Int) {
 }
 
 fn accumulate_line<T: Summable>(edit line: [T]) {
-  for at in 1..line.size { line[at] = line[at].plus(line[at - 1]) }
+  spec cells = amounts_of(old line)
+
+  claim every cell in 0..line.size { line[cell].amount() == cells[..cell + 1].sum() }
+
+  for at in 1..line.size {
+    invariant every cell in 0..line.size {
+      line[cell].amount() == if cell < at { cells[..cell + 1].sum() } else { cells[cell] }
+    }
+
+    line[at] = line[at].plus(line[at - 1])
+  }
 }
 
 fn add_each<T: Summable>(edit values: [T], more: [T]) {
   require values.size == more.size
+  claim every at in 0..values.size {
+    values[at].amount() == (old values)[at].amount() + more[at].amount()
+  }
 
   for at in 0..values.size { values[at] = values[at].plus(more[at]) }
 }

@@ -10,8 +10,17 @@ part of summedarea
 // Floats break the last law by rounding, so they aren't Summable.
 pub trait Summable: Owned + Copy {
   zero() -> Self
+    claim result.amount() == 0
+
   plus(self, other: Self) -> Self
+    claim result.amount() == @amount() + other.amount()
+
   negated(self) -> Self
+    claim result.amount() == -@amount()
+
+  // The exact number that a value stands for, which is what the package's claims about totals
+  // speak of. A type may leave it out, and those claims then say nothing about its tables.
+  spec amount(self) -> Int { 0 }
 }
 
 // An Int or an i128 panics if a sum overflows, so a total is never silently wrong.
@@ -19,16 +28,19 @@ pub Int is Summable {
   fn zero() -> Int { 0 }
   fn plus(self, other: Int) -> Int { self + other }
   fn negated(self) -> Int { -self }
+  spec fn amount(self) -> Int { self }
 }
 
 pub i128 is Summable {
   fn zero() -> i128 { 0 }
   fn plus(self, other: i128) -> i128 { self + other }
   fn negated(self) -> i128 { -self }
+  spec fn amount(self) -> Int { self }
 }
 
 pub big.Integer is Summable {
   fn zero() -> big.Integer { big.Integer.from_int(0) }
   fn plus(self, other: big.Integer) -> big.Integer { @add(other) }
   fn negated(self) -> big.Integer { @neg() }
+  spec fn amount(self) -> Int { @value() }
 }

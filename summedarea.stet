@@ -8,10 +8,11 @@ pub module
 import big
 
 part summable, grid, running_totals, meaning
-part proofs/shapes
+part proofs/shapes, proofs/accumulating
 
 // For each cell, `sums` has the total of the box from the origin up to and including that cell.
 pub type Table<T: Summable> { pub readonly shape: List<Int>, sums: List<T> }
+  claim @sums.size == volume(@shape, 0) and (@sums.size > 0) == has_cells(@shape)
 
 // One entry of a batch. It adds `value` to every cell of a box.
 pub data Addition<T: Summable> { low: List<Int>, high: List<Int>, value: T }
