@@ -25,3 +25,22 @@ pub spec fn amounts_of<T: Summable>(values: [T]) -> [Int] {
 
   values.map(value => value.amount())
 }
+
+// Whether a box has the cell at this row-major position, in a grid of the axes from `axis` on.
+pub spec fn covers(shape: [Int], low: [Int], high: [Int], axis: Int, cell: Int) -> Bool {
+  decreases shape.size - axis
+
+  if not (0 <= axis < shape.size) { return true }
+  width = volume(shape, axis + 1)
+  if width <= 0 or low.size != shape.size or high.size != shape.size { return false }
+  low[axis] <= cell / width < high[axis] and covers(shape, low, high, axis + 1, cell % width)
+}
+
+// Adds up a box's cells one by one.
+pub spec fn box_sum(cells: [Int], shape: [Int], low: [Int], high: [Int]) -> Int {
+  range_list(0, cells.size)
+    .sum(cell => if covers(shape, low, high, 0, cell) { cells[cell] } else { 0 })
+}
+
+// The amount in each of a grid's cells, in row-major order.
+pub spec data Cells { amounts: List<Int> }

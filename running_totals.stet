@@ -94,10 +94,17 @@ fn read_corners<T: Summable>(
   first_axis: Int,
   first_block: Int,
 ) -> T {
+  spec start = first_block * volume(shape, first_axis)
+
+  proved require low.size == shape.size, high.size == shape.size, 0 <= first_axis <= shape.size
   decreases shape.size - first_axis
+  claim result.amount() == corners(amounts_of(sums), shape, low, high, first_axis, start)
 
   var block = first_block, excess = T.zero()
   for axis in first_axis..shape.size {
+    invariant corners(amounts_of(sums), shape, low, high, axis, block * volume(shape, axis))
+      == corners(amounts_of(sums), shape, low, high, first_axis, start) + excess.amount()
+
     slabs = block * shape[axis]
     if low[axis] > 0 {
       // allow(deep-input): each level at least halves the block.

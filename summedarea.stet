@@ -8,10 +8,17 @@ pub module
 import big
 
 part summable, grid, running_totals, meaning
-part proofs/shapes, proofs/accumulating
+part proofs/shapes, proofs/accumulating, proofs/reading
 
-// For each cell, `sums` has the total of the box from the origin up to and including that cell.
-pub type Table<T: Summable> { pub readonly shape: List<Int>, sums: List<T> }
+// A grid of values, kept as running totals.
+pub type Table<T: Summable> {
+  pub readonly shape: List<Int>,
+  // For each cell, the total of the box from the origin up to and including that cell.
+  sums: List<T>,
+  // The grid that the table stands for. Only claims can read it, and it takes no memory.
+  pub readonly cells: ProofOnly<Cells>,
+}
+  claim @cells.amounts.size == @sums.size
   claim @sums.size == volume(@shape, 0) and (@sums.size > 0) == has_cells(@shape)
 
 // One entry of a batch. It adds `value` to every cell of a box.
@@ -28,31 +35,59 @@ BatchError is Shown {
 // It sweeps the grid once per dimension, in the memory that `cells` already has.
 pub fn Table.new(shape: [Int], take cells: List<T>) -> Table<T> fails ShapeError {
   claim succeeds == (is_shape(shape) and cells.size == volume(shape, 0))
-  claim if succeeds { result.shape == shape }
+  claim if succeeds {
+    result.shape == shape and result.cells.amounts == amounts_of(cells)
+  }
+
+  claim if succeeds { result.is_in_step() }
 
   expected = cell_count(shape)
   if cells.size != expected { fail :wrong_cell_count(expected) }
 
+  spec amounts = amounts_of(cells)
   var sums = cells
   if not sums.is_empty() { accumulate(edit sums, shape, 0) }
-  Table { shape, sums }
+  Table { shape, sums, cells: proof_only(Cells { amounts }) }
 }
 
 // Makes a table whose cells are all zero.
 pub fn Table.zeros(shape: [Int]) -> Table<T> fails ShapeError {
   claim succeeds == (is_shape(shape) and volume(shape, 0) <= 1 << 48)
   claim if succeeds { result.shape == shape }
+  claim if succeeds {
+    every amount in result.cells.amounts { amount == 0 }
+  }
 
-  Table { shape, sums: List.filled(cell_count(shape), T.zero()) }
+  claim if succeeds { result.is_in_step() }
+
+  sums = List.filled(cell_count(shape), T.zero())
+  spec amounts = amounts_of(sums)
+  prove every cell in 0..sums.size { running(amounts, shape, 0, 0, cell) == 0 } by {
+    running_of_zeros(amounts, shape, 0, cell)
+  }
+
+  Table { shape, sums, cells: proof_only(Cells { amounts }) }
 }
 
 // Returns the sum of a box's cells, which is zero if it has none. In d dimensions it reads at most
 // 2^d values, however large the box is.
 pub fn Table.total(self, low: [Int], high: [Int]) -> T fails BoxError {
   claim succeeds == fits(@shape, low, high)
+  claim if succeeds and @is_in_step() {
+    result.amount() == box_sum(@cells.amounts, @shape, low, high)
+  }
 
   check_box(@shape, low, high)
-  if is_empty_box(low, high) { T.zero() } else { read_corners(@sums, @shape, low, high, 0, 0) }
+  if is_empty_box(low, high) {
+    proof empty_box_sums_to_zero(@cells.amounts, @shape, low, high)
+    return T.zero()
+  }
+
+  proof if @is_in_step() {
+    corners_give_box_sum(amounts_of(@sums), @cells.amounts, @shape, low, high)
+  }
+
+  read_corners(@sums, @shape, low, high, 0, 0)
 }
 
 // Adds each entry's value to every cell of its box. If any box doesn't fit, nothing is changed.
@@ -89,4 +124,9 @@ pub fn Table.add(edit self, batch: [Addition<T>]) fails BatchError {
 // Returns the entry that undoes this one.
 pub fn Addition.negated(self) -> Addition<T> {
   Addition { low: @low, high: @high, value: @value.negated() }
+}
+
+// Whether the running totals are those of the cells. `add` isn't yet proved to keep this.
+pub spec fn Table.is_in_step(self) -> Bool {
+  is_table(amounts_of(@sums), @cells.amounts, @shape, 0, 0)
 }

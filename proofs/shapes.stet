@@ -1,4 +1,4 @@
-// Lemmas about the number of cells in a grid.
+// Lemmas about shapes, boxes and row-major positions.
 
 part of summedarea
 
@@ -45,4 +45,23 @@ proof fn cell_is_in_a_slab(shape: [Int], axis: Int, cell: Int) {
   claim (cell / width + 1) * width <= volume(shape, axis)
 
   volume_is_positive(shape, axis + 1)
+}
+
+// Whether a box fits and has a cell.
+spec fn is_solid(shape: [Int], low: [Int], high: [Int]) -> Bool {
+  fits(shape, low, high)
+    and has_cells(shape)
+    and every axis in 0..shape.size { low[axis] < high[axis] }
+}
+
+proof fn empty_box_covers_nothing(shape: [Int], low: [Int], high: [Int], axis: Int, cell: Int) {
+  require fits(shape, low, high), 0 <= axis < shape.size
+  require any later in axis..shape.size { low[later] == high[later] }
+  decreases shape.size - axis
+  claim not covers(shape, low, high, axis, cell)
+
+  width = volume(shape, axis + 1)
+  if low[axis] < high[axis] and width > 0 {
+    empty_box_covers_nothing(shape, low, high, axis + 1, cell % width)
+  }
 }
