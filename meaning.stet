@@ -42,5 +42,14 @@ pub spec fn box_sum(cells: [Int], shape: [Int], low: [Int], high: [Int]) -> Int 
     .sum(cell => if covers(shape, low, high, 0, cell) { cells[cell] } else { 0 })
 }
 
+// What a batch adds to one cell.
+pub spec fn added_to<T: Summable>(cell: Int, shape: [Int], batch: [Addition<T>]) -> Int {
+  batch.sum(entry => if covers(shape, entry.low, entry.high, 0, cell) {
+    entry.value.amount()
+  } else {
+    0
+  })
+}
+
 // The amount in each of a grid's cells, in row-major order.
 pub spec data Cells { amounts: List<Int> }

@@ -8,7 +8,7 @@ pub module
 import big
 
 part summable, grid, running_totals, meaning
-part proofs/shapes, proofs/accumulating, proofs/reading
+part proofs/shapes, proofs/accumulating, proofs/reading, proofs/marking
 
 // A grid of values, kept as running totals.
 pub type Table<T: Summable> {
@@ -20,6 +20,7 @@ pub type Table<T: Summable> {
 }
   claim @cells.amounts.size == @sums.size
   claim @sums.size == volume(@shape, 0) and (@sums.size > 0) == has_cells(@shape)
+  claim is_table(amounts_of(@sums), @cells.amounts, @shape, 0, 0)
 
 // One entry of a batch. It adds `value` to every cell of a box.
 pub data Addition<T: Summable> { low: List<Int>, high: List<Int>, value: T }
@@ -39,8 +40,6 @@ pub fn Table.new(shape: [Int], take cells: List<T>) -> Table<T> fails ShapeError
     result.shape == shape and result.cells.amounts == amounts_of(cells)
   }
 
-  claim if succeeds { result.is_in_step() }
-
   expected = cell_count(shape)
   if cells.size != expected { fail :wrong_cell_count(expected) }
 
@@ -58,14 +57,9 @@ pub fn Table.zeros(shape: [Int]) -> Table<T> fails ShapeError {
     every amount in result.cells.amounts { amount == 0 }
   }
 
-  claim if succeeds { result.is_in_step() }
-
   sums = List.filled(cell_count(shape), T.zero())
   spec amounts = amounts_of(sums)
-  prove every cell in 0..sums.size { running(amounts, shape, 0, 0, cell) == 0 } by {
-    running_of_zeros(amounts, shape, 0, cell)
-  }
-
+  proof zeros_are_their_own_table(amounts, shape)
   Table { shape, sums, cells: proof_only(Cells { amounts }) }
 }
 
@@ -73,7 +67,7 @@ pub fn Table.zeros(shape: [Int]) -> Table<T> fails ShapeError {
 // 2^d values, however large the box is.
 pub fn Table.total(self, low: [Int], high: [Int]) -> T fails BoxError {
   claim succeeds == fits(@shape, low, high)
-  claim if succeeds and @is_in_step() {
+  claim if succeeds {
     result.amount() == box_sum(@cells.amounts, @shape, low, high)
   }
 
@@ -83,10 +77,7 @@ pub fn Table.total(self, low: [Int], high: [Int]) -> T fails BoxError {
     return T.zero()
   }
 
-  proof if @is_in_step() {
-    corners_give_box_sum(amounts_of(@sums), @cells.amounts, @shape, low, high)
-  }
-
+  proof corners_give_box_sum(amounts_of(@sums), @cells.amounts, @shape, low, high)
   read_corners(@sums, @shape, low, high, 0, 0)
 }
 
@@ -99,6 +90,11 @@ pub fn Table.add(edit self, batch: [Addition<T>]) fails BatchError {
   claim succeeds == every addition in batch { fits(@shape, addition.low, addition.high) }
   claim if fails { identical(self, old self) }
   claim @shape == old @shape
+  claim if succeeds {
+    every cell, amount in old @cells.amounts {
+      @cells.amounts[cell] == amount + added_to(cell, @shape, batch)
+    }
+  }
 
   for entry, addition in batch {
     check_box(@shape, addition.low, addition.high) catch reason {
@@ -108,25 +104,17 @@ pub fn Table.add(edit self, batch: [Addition<T>]) fails BatchError {
 
   if batch.is_empty() or @sums.is_empty() { return }
 
-  var changes = List.filled(@sums.size, T.zero())
-  for addition in batch {
-    if is_empty_box(addition.low, addition.high) { continue }
-    mark_corners(edit changes, @shape, addition.low, addition.high, 0, 0, addition.value)
-  }
+  var changes = cell_changes(@shape, @sums.size, batch)
+  spec added = amounts_of(changes)
+  spec amounts = range_list(0, added.size).map(cell => @cells.amounts[cell] + added[cell])
+  proof tables_add(amounts, @cells.amounts, added, @shape)
 
-  // The first call spreads the marks over their boxes, which gives the change to each cell. The
-  // second gives the change to each running total.
-  accumulate(edit changes, @shape, 0)
   accumulate(edit changes, @shape, 0)
   add_each(edit @sums, changes)
+  @cells = proof_only(Cells { amounts })
 }
 
 // Returns the entry that undoes this one.
 pub fn Addition.negated(self) -> Addition<T> {
   Addition { low: @low, high: @high, value: @value.negated() }
-}
-
-// Whether the running totals are those of the cells. `add` isn't yet proved to keep this.
-pub spec fn Table.is_in_step(self) -> Bool {
-  is_table(amounts_of(@sums), @cells.amounts, @shape, 0, 0)
 }
