@@ -116,5 +116,7 @@ pub fn Table.add(edit self, batch: [Addition<T>]) fails BatchError {
 
 // Returns the entry that undoes this one.
 pub fn Addition.negated(self) -> Addition<T> {
+  claim result.low == @low and result.high == @high and result.value.amount() == -@value.amount()
+
   Addition { low: @low, high: @high, value: @value.negated() }
 }

@@ -36,6 +36,10 @@ Sales is Summable {
   fn plus(self, other: Sales) -> Sales {
     Sales { orders: @orders + other.orders, dollars: @dollars + other.dollars }
   }
+
+  // This is optional. No two values have the same amount, so the package's proofs cover both
+  // fields.
+  spec fn amount(self) -> Int { @orders * (1 << 64) + @dollars }
 }
 
 const days = 31
