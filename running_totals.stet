@@ -20,7 +20,6 @@ fn accumulate<T: Summable>(edit block: [T], shape: [Int], first_axis: Int) {
   decreases shape.size - first_axis
   claim is_table(amounts_of(block), cells, shape, first_axis, 0)
 
-  proof running_at_first_cell(cells, shape, first_axis, 0)
   if block.size == 1 { return }
 
   var axis = first_axis
@@ -50,7 +49,6 @@ fn accumulate<T: Summable>(edit block: [T], shape: [Int], first_axis: Int) {
     invariant is_accumulated(amounts_of(block), cells, shape, axis, slab * width)
 
     start = slab * width
-    prove 0 <= start and start + width <= block.size
     proof slab_is_accumulated(cells, amounts_of(block[start..start + width]), shape, axis, slab)
 
     // allow(deep-input): each level at least halves the block.

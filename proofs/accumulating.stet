@@ -59,7 +59,6 @@ proof fn running_is_linear(
 
   if axis < shape.size {
     width = volume(shape, axis + 1)
-    cell_is_in_a_slab(shape, axis, cell)
     stacked_is_linear(z, z_at, x, x_at, y, y_at, shape, axis + 1, cell / width + 1, cell % width)
   }
 }
@@ -124,9 +123,6 @@ proof fn running_by_slab(cells: [Int], shape: [Int], axis: Int, start: Int, slab
   claim running(cells, shape, axis, start, cell)
     == running(cells, shape, axis + 1, start + slab * width, cell - slab * width)
       + if slab > 0 { running(cells, shape, axis, start, cell - width) } else { 0 }
-
-  position_splits(cell, slab, width)
-  if slab > 0 { position_splits(cell - width, slab - 1, width) }
 }
 
 // Whether the first `done` cells of a block have been replaced by their running totals.
@@ -157,8 +153,6 @@ proof fn flat_axis_is_skipped(cells: [Int], shape: [Int], axis: Int) {
   require 0 <= axis < shape.size, shape[axis] == 1
   claim every cell in 0..volume(shape, axis) {
     running(cells, shape, axis, 0, cell) == running(cells, shape, axis + 1, 0, cell)
-  } by {
-    running_by_slab(cells, shape, axis, 0, 0, cell)
   }
 }
 
@@ -167,11 +161,7 @@ proof fn running_at_first_cell(cells: [Int], shape: [Int], axis: Int, start: Int
   decreases shape.size - axis
   claim running(cells, shape, axis, start, 0) == item(cells, start)
 
-  if axis < shape.size {
-    volume_is_positive(shape, axis + 1)
-    running_by_slab(cells, shape, axis, start, 0, 0)
-    running_at_first_cell(cells, shape, axis + 1, start)
-  }
+  if axis < shape.size { running_at_first_cell(cells, shape, axis + 1, start) }
 }
 
 proof fn running_along_a_line(cells: [Int], shape: [Int], axis: Int, cell: Int) {
@@ -180,7 +170,6 @@ proof fn running_along_a_line(cells: [Int], shape: [Int], axis: Int, cell: Int) 
   decreases cell
   claim running(cells, shape, axis, 0, cell) == cells[..cell + 1].sum()
 
-  running_by_slab(cells, shape, axis, 0, cell, cell)
   running_at_first_cell(cells, shape, axis + 1, cell)
   if cell > 0 { running_along_a_line(cells, shape, axis, cell - 1) }
 }

@@ -30,7 +30,6 @@ proof fn marks_stay_in_block(
   claim 0 <= cell < volume(shape, axis) or mark(shape, low, high, axis, cell, amount) == 0
 
   if axis == shape.size { return }
-  volume_is_positive(shape, axis + 1)
   width = volume(shape, axis + 1)
   marks_stay_in_block(shape, low, high, axis + 1, cell - low[axis] * width, amount)
   marks_stay_in_block(shape, low, high, axis + 1, cell - high[axis] * width, -amount)
@@ -92,7 +91,6 @@ proof fn marks_spread(
   running_by_slab(marked, shape, axis, start, slab, cell)
   running_by_slab(unmarked, shape, axis, start, slab, cell)
   if slab > 0 {
-    position_splits(cell - width, slab - 1, width)
     marks_spread(marked, unmarked, shape, low, high, axis, start, cell - width, amount)
   }
 

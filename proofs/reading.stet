@@ -37,6 +37,8 @@ proof fn corners_give_box_sum(sums: [Int], cells: [Int], shape: [Int], low: [Int
   claim corners(sums, shape, low, high, 0, 0) == box_sum(cells, shape, low, high)
 
   corners_of_block(sums, cells, shape, low, high, 0, 0)
+
+  // Over the whole grid, `partial_sum` adds the same terms as `box_sum`.
   prove every count in 0..=cells.size {
     partial_sum(cells, shape, low, high, 0, 0, count)
       == range_list(0, count)
@@ -100,7 +102,6 @@ proof fn corners_of_slabs(
     }
 
   if count > 0 {
-    volume_is_positive(shape, axis + 1)
     corners_of_slabs(sums, cells, shape, low, high, axis, start, count - 1)
     corners_of_slab(sums, cells, shape, low, high, axis, start, count - 1)
     partial_sum_by_slab(cells, shape, low, high, axis, start, count - 1, width)
@@ -129,8 +130,6 @@ proof fn corners_of_slab(
     == partial_sum(cells, shape, low, high, axis + 1, start + at, width)
       + if slab > 0 { corners(sums, shape, low, high, axis + 1, at - width) } else { 0 }
 
-  volume_is_positive(shape, axis + 1)
-  prove 0 <= at and at + width <= sums.size and (slab == 0 or at >= width)
   own = range_list(0, width).map(cell => running(cells, shape, axis + 1, start + at, cell))
   corners_of_block(own, cells, shape, low, high, axis + 1, start + at)
 
@@ -166,15 +165,12 @@ proof fn corners_are_linear(
     == corners(x, shape, low, high, axis, x_at) + corners(y, shape, low, high, axis, y_at)
 
   if axis == shape.size { return }
-  volume_is_positive(shape, axis + 1)
   width = volume(shape, axis + 1)
   upper = (high[axis] - 1) * width
-  prove 0 <= upper and upper + width <= volume(shape, axis)
   corners_are_linear(z, z_at + upper, x, x_at + upper, y, y_at + upper, shape, low, high, axis + 1)
 
   if low[axis] == 0 { return }
   lower = (low[axis] - 1) * width
-  prove 0 <= lower <= upper
   corners_are_linear(z, z_at + lower, x, x_at + lower, y, y_at + lower, shape, low, high, axis + 1)
 }
 
@@ -203,7 +199,6 @@ proof fn partial_sum_by_slab(
       }
 
   if count > 0 {
-    position_splits(at + count - 1, slab, width)
     partial_sum_by_slab(cells, shape, low, high, axis, start, slab, count - 1)
   }
 }

@@ -31,11 +31,6 @@ proof fn block_is_within_grid(shape: [Int], axis: Int) {
   if axis > 0 { block_is_within_grid(shape, axis - 1) }
 }
 
-proof fn position_splits(cell: Int, slab: Int, width: Int) {
-  require slab >= 0, slab * width <= cell < slab * width + width
-  claim cell / width == slab and cell % width == cell - slab * width
-}
-
 proof fn cell_is_in_a_slab(shape: [Int], axis: Int, cell: Int) {
   spec width = volume(shape, axis + 1)
 
@@ -43,8 +38,6 @@ proof fn cell_is_in_a_slab(shape: [Int], axis: Int, cell: Int) {
 
   claim width >= 1 and 0 <= cell / width < shape[axis] and 0 <= cell % width < width
   claim (cell / width + 1) * width <= volume(shape, axis)
-
-  volume_is_positive(shape, axis + 1)
 }
 
 // Whether a box fits and has a cell.
