@@ -72,3 +72,25 @@ test "a batch that overflows is a panic" {
     table.total([0], [4])
   }) fails tasks.StopReport { .. }
 }
+
+test "nothing overflows while the magnitudes of all that's put in add up to an Int" (seed: u8) {
+  shape = [3, 2, 3]
+  var grid = Grid<Int>.new(shape, () => random_int() % (Int(seed) + 1))
+  var batch = random_batch(shape, random_int)
+  var magnitudes = Grid<Int>.new(shape, () => 0)
+  magnitudes.add(batch.map(entry => Addition { ..entry, value: entry.value.abs() }))
+  magnitude = magnitudes.total([0, 0, 0], shape) + grid.cells.sum(cell => cell.value.abs())
+
+  scale = Int.max_value() / max(magnitude, 1)
+  for edit cell in grid.cells { cell.value *= scale }
+  for edit entry in batch {
+    // An empty box puts nothing in, so the bound doesn't limit its value.
+    is_empty = any axis in 0..shape.size { entry.low[axis] == entry.high[axis] }
+    entry.value = if is_empty { Int.max_value() } else { entry.value * scale }
+  }
+
+  var table = grid.table()
+  table.add(batch)
+  grid.add(batch)
+  expect_same_totals(table, grid)
+}
