@@ -15,3 +15,9 @@
    changes nothing.
 6. A query costs only its corners, however large the box is. A batch costs its corners and a few
    sweeps of the grid per dimension.
+
+## Other rules
+- A box whose `low` equals its `high` on some axis is empty: its total is zero, and adding to it does
+  nothing. It still has to lie within the grid. A box whose `low` is above its `high` is refused.
+- A grid with no axes has one cell. A grid with an axis of size 0 has none, and is allowed.
+- A refusal names the first entry and the first axis that are at fault.

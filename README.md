@@ -1,3 +1,91 @@
 # summedarea
 
-Summed-area tables in any dimension: exact totals for any box in a grid, read from its corners.
+Summed-area tables in any dimension, for Stet programs. A table gives the exact total of any box in
+a grid from that box's corners alone, and adds values to whole boxes in batches.
+
+Add it to your project with `stet add PATH/TO/THIS/FOLDER grids/summedarea`.
+
+```stet
+import grids/summedarea { Addition, Table }
+
+fn main() {
+  // 1 2 3
+  // 4 5 6
+  var table = Table<Int>.new([2, 3], [1, 2, 3, 4, 5, 6])
+  Console.print("{table.total([0, 1], [2, 3])}")  // 2 + 3 + 5 + 6 = 16
+
+  // Add 10 to each cell of the second row, and then undo that.
+  batch = [Addition { low: [1, 0], high: [2, 3], value: 10 }]
+  table.add(batch)
+  Console.print("{table.total([0, 1], [2, 3])}")  // 36
+  table.add(batch.map(entry => entry.negated()))
+  Console.print("{table.total([0, 1], [2, 3])}")  // 16
+}
+```
+
+A grid's shape is its size along each axis, and its cells are listed with the last axis varying
+fastest. A box runs from its `low` corner up to, but not including, its `high` one. A box that
+reaches outside the grid is refused, and so is the whole of a batch that has one.
+[demo/main.stet](demo/main.stet) has an image filter and a sales report.
+
+| Call | What it does | Cost in d dimensions | Fails with |
+|-|-|-|-|
+| `Table.new(shape, cells)` | Makes a table from a grid | d sweeps of the grid | `ShapeError` |
+| `Table<T>.zeros(shape)` | Makes a table of zeros | 1 sweep | `ShapeError` |
+| `table.total(low, high)` | Returns the sum of a box's cells | up to 2^d corners | `BoxError` |
+| `table.add(batch)` | Adds each entry's value to every cell of its box | up to 2^d corners per entry, and 2d + 1 sweeps | `BatchError` |
+
+Even a batch of one entry sweeps the grid, so gather your updates. A table keeps one value per cell,
+and `add` needs as much again while it runs. On a 4096 × 4096 grid of Ints,
+[bench/main.stet](bench/main.stet) measured about 35 ms to make the table, 200 ns for a random box's
+total and 150 ms for a batch of 200,000 boxes.
+
+## Values
+
+`Int`, `i128` and `big.Integer` work as they are. The first two panic if a running total overflows,
+even one that you never ask for. That can't happen while the magnitudes of everything that has been
+put in the cells add up to a number that fits. `big.Integer` has no limit.
+
+For a type of your own, give a zero, a negation and an associative, commutative addition:
+
+```stet
+import grids/summedarea { Summable, Table }
+
+type Usd = Decimal(2)
+
+Usd is Summable {
+  fn zero() -> Usd { 0 }
+  fn plus(self, other: Usd) -> Usd { self + other }
+  fn negated(self) -> Usd { -self }
+}
+
+expect Table<Usd>.new([3], [0.10, 0.20, 5]).total([0], [2]) == 0.30
+```
+
+Floats aren't `Summable`, since rounding breaks those laws: one huge cell would spoil the totals of
+boxes that don't contain it. Use a Decimal, or scale to integers.
+
+## What's proved
+
+For every shape and number of dimensions, and for every call that doesn't panic:
+
+- A box's total equals adding up its cells one by one.
+- A batch adds each entry's value to every cell of its box, and to no other cell.
+- The order within a batch changes no total, and a batch followed by its negation restores every
+  total ([proved.stet](proved.stet)).
+- A box or a batch is refused exactly when it doesn't fit the grid, and a refused batch changes
+  nothing. A shape is refused exactly when it has a negative size, more than a list's 2^48 cells, or
+  a different number of cells than were given.
+
+The last holds for any value type. The first three are proved of each value's `amount`, an exact
+integer, which for `Int`, `i128` and `big.Integer` is the value itself. They cover a type of your own
+only if it defines `amount`, as the demo's does, and your program proves `Summable`'s claims about
+that. [meaning.stet](meaning.stet) defines the claims' terms.
+
+## What's only tested, or checked at run time
+
+- The first three laws are only tested for types with no exact amount, such as hours on a clock or
+  bits under exclusive or. Nothing checks that such a type of yours obeys the laws of addition.
+- The costs are tested, by counting additions and negations.
+- Overflow and indexes are checked at run time. That they cause no panic within the bound above is
+  tested.
