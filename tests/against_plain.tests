@@ -1,0 +1,96 @@
+// Compares the package with the plain table, on grids that are large enough for its fast paths.
+
+import big
+import sim
+import summedarea { Addition, Summable, Table }
+import ./model { Corners, random_box, random_int }
+import ./plain { PlainTable }
+
+// Draws a shape of up to ten axes, some of which may have size 1.
+fn random_shape(most_cells: Int) -> List<Int> {
+  var shape = List<Int>(), room = most_cells
+  longest = sim.one_of([2, 3, 6, 13, 90])
+  for _ in 0..Sim.below(11) {
+    size = min(room, longest - Sim.below(longest))
+    shape.push(size)
+    room /= size
+  }
+
+  shape
+}
+
+// Draws a single cell, a box with no cells, or a box of any size.
+fn mixed_box(shape: [Int], cells_in_eight: Int) -> Corners {
+  var box = random_box(shape)
+  if Sim.below(8) < cells_in_eight {
+    box.low = box.high.map(end => end - 1)
+  } else if shape.size > 0 and Sim.below(8) == 7 {
+    axis = Sim.below(shape.size)
+    box.low[axis] = box.high[axis]
+  }
+
+  box
+}
+
+fn mixed_batch<T: Summable>(shape: [Int], next_value: fn() -> T) -> List<Addition<T>> {
+  cells_in_eight = sim.one_of([0, 4, 8])
+  List.filled_by(sim.one_of([1, 0, 2, 5, 40]), _ => {
+    box = mixed_box(shape, cells_in_eight)
+    Addition { low: box.low, high: box.high, value: next_value() }
+  })
+}
+
+fn expect_agreement<T: Summable + Equal>(table: Table<T>, plain: PlainTable<T>) {
+  origin = plain.shape.map(_ => 0)
+  expect table.total(origin, plain.shape) == plain.total(origin, plain.shape)
+
+  // This box has the most corners.
+  inner = plain.shape.map(size => min(1, size - 1))
+  expect table.total(inner, plain.shape) == plain.total(inner, plain.shape)
+
+  for _ in 0..12 {
+    box = mixed_box(plain.shape, 1)
+    expect table.total(box.low, box.high) == plain.total(box.low, box.high)
+    expect table.total(origin, box.high) == plain.total(origin, box.high)
+  }
+}
+
+fn compare<T: Summable + Equal>(shape: [Int], from_zeros: Bool, next_value: fn() -> T) {
+  var count = 1
+  for size in shape { count *= size }
+  palette = List.filled_by(7, _ => if from_zeros { T.zero() } else { next_value() })
+  cells = List.filled_by(count, at => palette[at * at % 101 % 7])
+
+  var table = if from_zeros { Table<T>.zeros(shape) } else { Table<T>.new(shape, cells) }
+  var plain = PlainTable<T>.new(shape, cells)
+  expect_agreement(table, plain)
+  for _ in 0..3 {
+    batch = mixed_batch(shape, next_value)
+    table.add(batch)
+    plain.add(batch)
+    expect_agreement(table, plain)
+  }
+}
+
+test "tables of Ints agree with the plain one" (from_zeros: Bool, room: u8) {
+  compare(random_shape(3000 - Int(room)), from_zeros, random_int)
+}
+
+test "tables of values that own memory agree with the plain one" (from_zeros: Bool, scale: Int) {
+  compare(random_shape(600), from_zeros, () => big.Integer.from_int(scale).mul_int(random_int()))
+}
+
+test "small copies of the benchmark's grids, and odd ones, agree with the plain table" (pick: u16) {
+  shapes: List<List<Int>> = [
+    [41, 70],
+    [23, 5, 66],
+    [5, 4, 3, 2, 8, 5],
+    [2, 2, 2, 2, 2, 2, 2, 2, 2, 2],
+    [1, 6, 1, 1, 5, 1, 64, 1],
+    [2, 700],
+    [700, 2],
+    [1000],
+  ]
+
+  compare(shapes[Int(pick) / 2 % shapes.size], pick % 2 == 0, random_int)
+}
