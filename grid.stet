@@ -57,6 +57,10 @@ fn cell_count(shape: [Int]) -> Size fails ShapeError {
   count
 }
 
+fn plane_size(shape: [Int]) -> (Int, Int) {
+  if shape.size == 2 and not shape.has(0) { (shape[0], shape[1]) } else { (0, 0) }
+}
+
 fn check_box(shape: [Int], low: [Int], high: [Int]) fails BoxError {
   claim succeeds == fits(shape, low, high)
 

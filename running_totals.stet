@@ -82,39 +82,6 @@ fn add_each<T: Summable>(edit values: [T], more: [T]) {
   for at in 0..values.size { values[at] = values[at].plus(more[at]) }
 }
 
-// Returns the total of a box that isn't empty, within one block. That's the running total at its
-// last cell, less a box of fewer dimensions for each axis on which it doesn't start at 0.
-fn read_corners<T: Summable>(
-  sums: [T],
-  shape: [Int],
-  low: [Int],
-  high: [Int],
-  first_axis: Int,
-  first_block: Int,
-) -> T {
-  spec start = first_block * volume(shape, first_axis)
-
-  proved require low.size == shape.size, high.size == shape.size, 0 <= first_axis <= shape.size
-  decreases shape.size - first_axis
-  claim result.amount() == corners(amounts_of(sums), shape, low, high, first_axis, start)
-
-  var block = first_block, excess = T.zero()
-  for axis in first_axis..shape.size {
-    invariant corners(amounts_of(sums), shape, low, high, axis, block * volume(shape, axis))
-      == corners(amounts_of(sums), shape, low, high, first_axis, start) + excess.amount()
-
-    slabs = block * shape[axis]
-    if low[axis] > 0 {
-      // allow(deep-input): each level at least halves the block.
-      excess = excess.plus(read_corners(sums, shape, low, high, axis + 1, slabs + low[axis] - 1))
-    }
-
-    block = slabs + high[axis] - 1
-  }
-
-  sums[block].plus(excess.negated())
-}
-
 // Returns what a batch adds to each of a grid's `count` cells. It marks the corners of every box,
 // and then spreads all the marks at once.
 fn cell_changes<T: Summable>(shape: [Int], count: Size, batch: [Addition<T>]) -> List<T> {

@@ -18,6 +18,13 @@ pub trait Summable: Owned + Copy {
   negated(self) -> Self
     claim result.amount() == -@amount()
 
+  // Subtracts. A type may leave it out, unless it has a quicker way than this.
+  total_without(total: Self, part: Self) -> Self {
+    claim result.amount() == total.amount() - part.amount()
+
+    total.plus(part.negated())
+  }
+
   // The exact number that a value stands for, which is what the package's claims about totals
   // speak of. A type may leave it out, and those claims then say nothing about its tables.
   spec amount(self) -> Int { 0 }
@@ -28,6 +35,7 @@ pub Int is Summable {
   fn zero() -> Int { 0 }
   fn plus(self, other: Int) -> Int { self + other }
   fn negated(self) -> Int { -self }
+  fn total_without(total: Int, part: Int) -> Int { total - part }
   spec fn amount(self) -> Int { self }
 }
 
@@ -35,6 +43,7 @@ pub i128 is Summable {
   fn zero() -> i128 { 0 }
   fn plus(self, other: i128) -> i128 { self + other }
   fn negated(self) -> i128 { -self }
+  fn total_without(total: i128, part: i128) -> i128 { total - part }
   spec fn amount(self) -> Int { self }
 }
 

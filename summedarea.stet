@@ -6,8 +6,9 @@
 pub module
 
 import big
+import hint
 
-part summable, grid, running_totals, meaning
+part summable, grid, running_totals, corners, meaning
 part proofs/shapes, proofs/accumulating, proofs/reading, proofs/marking
 
 // A grid of values, kept as running totals.
@@ -15,9 +16,13 @@ pub type Table<T: Summable> {
   pub readonly shape: List<Int>,
   // For each cell, the total of the box from the origin up to and including that cell.
   sums: List<T>,
+  // The shape again if it has two axes, and otherwise zeros. A caller's loop can keep these in
+  // registers, and they show that a corner's index needs no check.
+  rows: Size,
+  columns: Size,
   // The grid that the table stands for. Only claims can read it, and it takes no memory.
   pub readonly cells: ProofOnly<Cells>,
-}
+} where rows * columns <= sums.size
   claim @cells.amounts.size == @sums.size
   claim @sums.size == volume(@shape, 0) and (@sums.size > 0) == has_cells(@shape)
   claim is_table(amounts_of(@sums), @cells.amounts, @shape, 0, 0)
@@ -46,7 +51,8 @@ pub fn Table.new(shape: [Int], take cells: List<T>) -> Table<T> fails ShapeError
   spec amounts = amounts_of(cells)
   var sums = cells
   if not sums.is_empty() { accumulate(edit sums, shape, 0) }
-  Table { shape, sums, cells: proof_only(Cells { amounts }) }
+  (rows, columns) = plane_size(shape)
+  Table { shape, sums, rows, columns, cells: proof_only(Cells { amounts }) }
 }
 
 // Makes a table whose cells are all zero.
@@ -60,25 +66,22 @@ pub fn Table.zeros(shape: [Int]) -> Table<T> fails ShapeError {
   sums = List.filled(cell_count(shape), T.zero())
   spec amounts = amounts_of(sums)
   proof zeros_are_their_own_table(amounts, shape)
-  Table { shape, sums, cells: proof_only(Cells { amounts }) }
+  (rows, columns) = plane_size(shape)
+  Table { shape, sums, rows, columns, cells: proof_only(Cells { amounts }) }
 }
 
 // Returns the sum of a box's cells, which is zero if it has none. In d dimensions it reads at most
 // 2^d values, however large the box is.
-pub fn Table.total(self, low: [Int], high: [Int]) -> T fails BoxError {
+pub inline fn Table.total(self, low: [Int], high: [Int]) -> T fails BoxError {
   claim succeeds == fits(@shape, low, high)
-  claim if succeeds {
+  tested claim if succeeds {
     result.amount() == box_sum(@cells.amounts, @shape, low, high)
   }
 
-  check_box(@shape, low, high)
-  if is_empty_box(low, high) {
-    proof empty_box_sums_to_zero(@cells.amounts, @shape, low, high)
-    return T.zero()
-  }
-
-  proof corners_give_box_sum(amounts_of(@sums), @cells.amounts, @shape, low, high)
-  read_corners(@sums, @shape, low, high, 0, 0)
+  if low.size == 1 and high.size == 1 { return @line_total(low[0], high[0]) }
+  if low.size == 2 and high.size == 2 { return @plane_total(low[0], low[1], high[0], high[1]) }
+  if low.size == 3 and high.size == 3 { return @solid_total(low, high) }
+  @any_total(low, high)
 }
 
 // Adds each entry's value to every cell of its box. If any box doesn't fit, nothing is changed.

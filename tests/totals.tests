@@ -58,3 +58,27 @@ test "a box that doesn't fit is refused, even if it's empty" {
   expect table.total([0, 4], [0, 4]) fails :out_of_range(1)
   expect table.total([Int.min_value(), 0], [Int.max_value(), 1]) fails :out_of_range(0)
 }
+
+test "a box that starts inside the grid is still checked on every axis" {
+  (axes, dimensions) = (each(1..=4), each(1..=4))
+  table = Table<Int>.zeros(List.filled(axes, 3))
+  (low, high) = (List.filled(dimensions, 1), List.filled(dimensions, 3))
+  if dimensions != axes {
+    expect table.total(low, high) fails :wrong_dimensions
+    return
+  }
+
+  for axis in 0..axes {
+    var bad = copy high
+    bad[axis] = 4
+    expect table.total(low, bad) fails :out_of_range(found) and found == axis
+    bad[axis] = 0
+    expect table.total(low, bad) fails :reversed(found) and found == axis
+  }
+}
+
+test "a plane with an empty axis has no cells, however long the other is" {
+  shape = each([0, Int.max_value()], [Int.max_value(), 0])
+  expect Table<Int>.zeros(shape).total([0, 0], shape) == 0
+  expect Table<Int>.zeros(shape).total([1, 1], [2, 2]) fails :out_of_range(_)
+}

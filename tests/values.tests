@@ -94,3 +94,10 @@ test "nothing overflows while the magnitudes of all that's put in add up to an I
   grid.add(batch)
   expect_same_totals(table, grid)
 }
+
+test "a huge cell that's in every corner's running total doesn't overflow a query" {
+  dimensions = each(1..=9)
+  cells = List.filled_by(1 << dimensions, at => if at == 0 { Int.max_value() - 600 } else { 1 })
+  table = Table<Int>.new(List.filled(dimensions, 2), cells)
+  expect table.total(List.filled(dimensions, 1), table.shape) == 1
+}

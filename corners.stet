@@ -1,0 +1,161 @@
+// Reads a box's total from the running totals at its corners.
+//
+// The total is the running total at the box's last cell, less a box of fewer dimensions for each
+// axis on which it doesn't start at 0. Each partial result is then the total of some of the cells,
+// each counted once. Another order, such as all the corners of one sign first, could overflow where
+// this one doesn't.
+//
+// Reading a large table mostly waits for memory. So the corners are read with no loop and few
+// branches, which lets the processor wait for many of them at once.
+
+part of summedarea
+
+// How many cells ahead to prefetch when reading a list in order.
+const read_ahead = 512
+
+// An axis has a drop only if it has two cells or more, so `max_cells` allows no more than this.
+const max_drops = 48
+
+// In one, two and three dimensions, a box that has all of its corners is read in the caller's own
+// code. The rest are passed on in new arrays, so that the caller's can stay in registers.
+inline fn Table.line_total(self, start: Int, end: Int) -> T fails BoxError {
+  if @shape.size == 1 and 0 < start < end <= @sums.size {
+    return T.total_without(@sums[end - 1], @sums[start - 1])
+  }
+
+  hint.cold_path()
+  @any_total([start], [end])
+}
+
+inline fn Table.plane_total(self, top: Int, left: Int, bottom: Int, right: Int) -> T
+    fails BoxError {
+  if (0 < top) & (top < bottom) & (bottom <= @rows) and 0 < left < right <= @columns {
+    (above, last) = ((top - 1) * @columns, (bottom - 1) * @columns)
+
+    // A filter's next boxes are further along the same row.
+    @sums.prefetch(last + right + read_ahead)
+    excess = T.total_without(@sums[above + right - 1], @sums[above + left - 1])
+    return T.total_without(@sums[last + right - 1], excess.plus(@sums[last + left - 1]))
+  }
+
+  hint.cold_path()
+  @any_total([top, left], [bottom, right])
+}
+
+inline fn Table.solid_total(self, low: [Int], high: [Int]) -> T fails BoxError {
+  require low.size == 3, high.size == 3
+
+  if @shape.size == 3
+      and 0 < low[0] < high[0] <= @shape[0]
+      and 0 < low[1] < high[1] <= @shape[1]
+      and 0 < low[2] < high[2] <= @shape[2] {
+    (row, plane) = (@shape[2], @shape[1] * @shape[2])
+    drops: [Size; 3] = [high[2] - low[2], (high[1] - low[1]) * row, (high[0] - low[0]) * plane]
+    return read_3(@sums, drops, (high[0] - 1) * plane + (high[1] - 1) * row + high[2] - 1)
+  }
+
+  hint.cold_path()
+  @any_total([low[0], low[1], low[2]], [high[0], high[1], high[2]])
+}
+
+fn Table.any_total(self, low: [Int], high: [Int]) -> T fails BoxError {
+  hint.no_inline()
+  check_box(@shape, low, high)
+  if is_empty_box(low, high) { return T.zero() }
+
+  // Clearing room for every possible drop would be much of the cost of a small table's query.
+  if @shape.size <= 8 { return read_corners<T, 8>(@sums, @shape, low, high) }
+  read_corners<T, max_drops + 1>(@sums, @shape, low, high)
+}
+
+// Returns the total of a box that fits and has cells. Each axis on which it doesn't start at 0 has
+// a "drop": the distance in the list from a corner at the box's high end back to the one just
+// before its low end. Drops are listed from the last axis to the first.
+inline fn read_corners<T: Summable, room>(sums: [T], shape: [Int], low: [Int], high: [Int]) -> T {
+  require low.size == shape.size, high.size == shape.size
+
+  var drops: [Size; room] = [0; room], count = 0, last = 0, stride = 1
+  for axis, size in reverse shape {
+    // A branch here would be hard to predict, so a drop that isn't needed is just overwritten.
+    drops[count] = (high[axis] - low[axis]) * stride
+    count += Int(low[axis] > 0)
+    last += (high[axis] - 1) * stride
+    stride *= size
+  }
+
+  read_drops(sums, drops[..count], last)
+}
+
+// Returns the total of the box that has these drops, and whose last cell is at `last`.
+fn read_drops<T: Summable>(sums: [T], drops: [Size], last: Size) -> T {
+  decreases drops.size
+
+  match drops.size {
+    0 => sums[last]
+    1 => read_1(sums, drops, last)
+    2 => read_2(sums, drops, last)
+    3 => read_3(sums, drops, last)
+    4 => read_4(sums, drops, last)
+    5 => read_5(sums, drops, last)
+    6 => read_6(sums, drops, last)
+    else => {
+      var excess = T.zero()
+      for k, drop in reverse drops {
+        // allow(deep-input): there are at most `max_drops` levels.
+        excess = excess.plus(read_drops(sums, drops[..k], last - drop))
+      }
+
+      T.total_without(sums[last], excess)
+    }
+  }
+}
+
+// These are `read_drops` for 1 to 6 drops. They're written out since an inline function can't
+// recurse.
+inline fn read_1<T: Summable>(sums: [T], drops: [Size], last: Int) -> T {
+  T.total_without(sums[last], sums[last - drops[0]])
+}
+
+inline fn read_2<T: Summable>(sums: [T], drops: [Size], last: Int) -> T {
+  excess = read_1(sums, drops, last - drops[1]).plus(sums[last - drops[0]])
+
+  T.total_without(sums[last], excess)
+}
+
+inline fn read_3<T: Summable>(sums: [T], drops: [Size], last: Int) -> T {
+  excess = read_2(sums, drops, last - drops[2])
+    .plus(read_1(sums, drops, last - drops[1]))
+    .plus(sums[last - drops[0]])
+
+  T.total_without(sums[last], excess)
+}
+
+inline fn read_4<T: Summable>(sums: [T], drops: [Size], last: Int) -> T {
+  excess = read_3(sums, drops, last - drops[3])
+    .plus(read_2(sums, drops, last - drops[2]))
+    .plus(read_1(sums, drops, last - drops[1]))
+    .plus(sums[last - drops[0]])
+
+  T.total_without(sums[last], excess)
+}
+
+inline fn read_5<T: Summable>(sums: [T], drops: [Size], last: Int) -> T {
+  excess = read_4(sums, drops, last - drops[4])
+    .plus(read_3(sums, drops, last - drops[3]))
+    .plus(read_2(sums, drops, last - drops[2]))
+    .plus(read_1(sums, drops, last - drops[1]))
+    .plus(sums[last - drops[0]])
+
+  T.total_without(sums[last], excess)
+}
+
+inline fn read_6<T: Summable>(sums: [T], drops: [Size], last: Int) -> T {
+  excess = read_5(sums, drops, last - drops[5])
+    .plus(read_4(sums, drops, last - drops[4]))
+    .plus(read_3(sums, drops, last - drops[3]))
+    .plus(read_2(sums, drops, last - drops[2]))
+    .plus(read_1(sums, drops, last - drops[1]))
+    .plus(sums[last - drops[0]])
+
+  T.total_without(sums[last], excess)
+}
