@@ -76,3 +76,12 @@ fn is_empty_box(low: [Int], high: [Int]) -> Bool {
 
   any axis in 0..low.size { low[axis] == high[axis] }
 }
+
+// The number of cells in a box, which has to fit a grid that has some.
+inline fn box_volume(low: [Int], high: [Int]) -> Int {
+  require low.size == high.size
+
+  var count = 1
+  for axis in 0..low.size { count *= high[axis] - low[axis] }
+  count
+}

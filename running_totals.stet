@@ -121,84 +121,3 @@ fn add_each<T: Summable>(edit values: [T], more: [T]) {
 
   for at in 0..values.size { values[at] = values[at].plus(more[at]) }
 }
-
-// Returns what a batch adds to each of a grid's `count` cells. It marks the corners of every box,
-// and then spreads all the marks at once.
-fn cell_changes<T: Summable>(shape: [Int], count: Size, batch: [Addition<T>]) -> List<T> {
-  proved require has_cells(shape), count == volume(shape, 0)
-  proved require every entry in batch { fits(shape, entry.low, entry.high) }
-  claim result.size == count
-  claim every cell in 0..count { result[cell].amount() == added_to(cell, shape, batch) }
-
-  var marks = List.filled(count, T.zero())
-  proof zeros_are_their_own_table(amounts_of(marks), shape)
-  for done, entry in batch {
-    invariant every cell in 0..count {
-      running(amounts_of(marks), shape, 0, 0, cell) == added_to(cell, shape, batch[..done])
-    }
-
-    mark_box(edit marks, shape, entry.low, entry.high, entry.value)
-  }
-
-  accumulate(edit marks, shape, 0)
-  marks
-}
-
-// Makes the marks' running totals grow by `value` inside a box, and nowhere else.
-fn mark_box<T: Summable>(edit marks: [T], shape: [Int], low: [Int], high: [Int], value: T) {
-  spec unmarked = amounts_of(old marks)
-
-  proved require has_cells(shape), marks.size == volume(shape, 0), fits(shape, low, high)
-  claim every cell in 0..marks.size {
-    running(amounts_of(marks), shape, 0, 0, cell) - running(unmarked, shape, 0, 0, cell)
-      == if covers(shape, low, high, 0, cell) { value.amount() } else { 0 }
-  } by {
-    if is_solid(shape, low, high) {
-      marks_spread(amounts_of(marks), unmarked, shape, low, high, 0, 0, cell, value.amount())
-    } else {
-      empty_box_covers_nothing(shape, low, high, 0, cell)
-    }
-  }
-
-  if not is_empty_box(low, high) { mark_corners(edit marks, shape, low, high, 0, 0, value) }
-}
-
-// Marks the corners of a box that isn't empty, within one block. The sign flips for each axis on
-// which a corner is at the high end, and a corner past the grid's edge needs no mark.
-fn mark_corners<T: Summable>(
-  edit marks: [T],
-  shape: [Int],
-  low: [Int],
-  high: [Int],
-  first_axis: Int,
-  first_block: Int,
-  value: T,
-) {
-  spec start = first_block * volume(shape, first_axis)
-
-  proved require low.size == shape.size, high.size == shape.size, 0 <= first_axis <= shape.size
-  decreases shape.size - first_axis
-  claim every at in 0..marks.size {
-    marks[at].amount() - (old marks)[at].amount()
-      == mark(shape, low, high, first_axis, at - start, value.amount())
-  }
-
-  var block = first_block
-  for axis in first_axis..shape.size {
-    invariant every at in 0..marks.size {
-      marks[at].amount() - (old marks)[at].amount()
-        == mark(shape, low, high, first_axis, at - start, value.amount())
-          - mark(shape, low, high, axis, at - block * volume(shape, axis), value.amount())
-    }
-
-    slabs = block * shape[axis]
-    if high[axis] < shape[axis] {
-      // allow(deep-input): each level at least halves the block.
-      mark_corners(edit marks, shape, low, high, axis + 1, slabs + high[axis], value.negated())
-    }
-
-    block = slabs + low[axis]
-  }
-
-  marks[block] = marks[block].plus(value)
-}

@@ -25,6 +25,10 @@ pub trait Summable: Owned + Copy {
     total.plus(part.negated())
   }
 
+  // Whether `count` copies of a value can be added up without an overflow. A batch that fails this
+  // is added more slowly, in an order that lets its values cancel first. A type may leave it out.
+  multiple_fits(_value: Self, _count: i128) -> Bool { true }
+
   // The exact number that a value stands for, which is what the package's claims about totals
   // speak of. A type may leave it out, and those claims then say nothing about its tables.
   spec amount(self) -> Int { 0 }
@@ -36,6 +40,11 @@ pub Int is Summable {
   fn plus(self, other: Int) -> Int { self + other }
   fn negated(self) -> Int { -self }
   fn total_without(total: Int, part: Int) -> Int { total - part }
+
+  fn multiple_fits(value: Int, count: i128) -> Bool {
+    count <= Int.max_value() and value.checked_mul(Int(count)) is not none
+  }
+
   spec fn amount(self) -> Int { self }
 }
 
@@ -44,6 +53,7 @@ pub i128 is Summable {
   fn plus(self, other: i128) -> i128 { self + other }
   fn negated(self) -> i128 { -self }
   fn total_without(total: i128, part: i128) -> i128 { total - part }
+  fn multiple_fits(value: i128, count: i128) -> Bool { value.checked_mul(count) is not none }
   spec fn amount(self) -> Int { self }
 }
 

@@ -8,7 +8,7 @@ pub module
 import big
 import hint
 
-part summable, grid, running_totals, corners, meaning
+part summable, grid, running_totals, corners, batches, marks, meaning
 part proofs/shapes, proofs/accumulating, proofs/reading, proofs/marking
 
 // A grid of values, kept as running totals.
@@ -86,9 +86,9 @@ pub inline fn Table.total(self, low: [Int], high: [Int]) -> T fails BoxError {
 
 // Adds each entry's value to every cell of its box. If any box doesn't fit, nothing is changed.
 //
-// In d dimensions it writes at most 2^d corners per entry, and then sweeps the whole grid 2d + 1
-// times, so one large batch is far cheaper than many small ones. It needs memory for a second grid
-// while it runs.
+// In d dimensions it writes at most 2^d corners per entry, and does the arithmetic of at most
+// 2d + 1 sweeps of the grid. Even one entry can change every running total, so one large batch is
+// far cheaper than many small ones.
 pub fn Table.add(edit self, batch: [Addition<T>]) fails BatchError {
   claim succeeds == every addition in batch { fits(@shape, addition.low, addition.high) }
   claim if fails { identical(self, old self) }
@@ -107,13 +107,9 @@ pub fn Table.add(edit self, batch: [Addition<T>]) fails BatchError {
 
   if batch.is_empty() or @sums.is_empty() { return }
 
-  var changes = cell_changes(@shape, @sums.size, batch)
-  spec added = amounts_of(changes)
-  spec amounts = range_list(0, added.size).map(cell => @cells.amounts[cell] + added[cell])
-  proof tables_add(amounts, @cells.amounts, added, @shape)
-
-  accumulate(edit changes, @shape, 0)
-  add_each(edit @sums, changes)
+  spec amounts =
+    range_list(0, @sums.size).map(cell => @cells.amounts[cell] + added_to(cell, @shape, batch))
+  add_boxes(edit @sums, @shape, batch)
   @cells = proof_only(Cells { amounts })
 }
 

@@ -1,6 +1,7 @@
 // Compares the package with the plain table, on grids that are large enough for its fast paths.
 
 import big
+import random
 import sim
 import summedarea { Addition, Summable, Table }
 import ./model { Corners, random_box, random_int }
@@ -93,4 +94,23 @@ test "small copies of the benchmark's grids, and odd ones, agree with the plain 
   ]
 
   compare(shapes[Int(pick) / 2 % shapes.size], pick % 2 == 0, random_int)
+}
+
+test "grids that outgrow the cache agree with the plain table" {
+  set_time_limit(120s)
+  shapes: List<List<Int>> = [[40, 50, 70], [4, 5, 27_000]]
+  shape = shapes[each(0..2)]
+  var rng = random.new(1)
+  batch: List<Addition<Int>> = List.filled_by(60, _ => {
+    high = shape.map(size => 1 + rng.below(size))
+    Addition { low: high.map(end => Int(rng.below(end))), high, value: rng.below(2001) - 1000 }
+  })
+
+  cells = List.filled_by(shape[0] * shape[1] * shape[2], at => at % 251)
+  var table = Table<Int>.new(shape, cells), plain = PlainTable<Int>.new(shape, cells)
+  table.add(batch)
+  plain.add(batch)
+  for box in batch {
+    expect table.total(box.low, box.high) == plain.total(box.low, box.high)
+  }
 }

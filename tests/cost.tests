@@ -1,5 +1,6 @@
 // Counts the arithmetic that each call does.
 
+import sim
 import summedarea { Addition, Summable, Table }
 import ./model { SmallShape, random_batch }
 
@@ -66,4 +67,11 @@ test "axes of size 1 cost no corners, memory or stack" {
   var table = Table<Int>.new(flat + [3] + flat, [1, 2, 4])
   table.add([Addition { low: origin + [0] + origin, high: flat + [2] + flat, value: 10 }])
   expect table.total(origin + [1] + origin, flat + [3] + flat) == 16
+}
+
+test "a batch needs room for a few slabs, and not for a second grid" {
+  var table = Table<Int>.zeros([400, 400])
+  batch = List.filled(10, Addition { low: [1, 1], high: [399, 399], value: 1 })
+  slab_bytes = 400 * 8
+  expect sim.bytes_allocated(() => table.add(batch)) <= 6 * slab_bytes
 }

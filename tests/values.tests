@@ -101,3 +101,29 @@ test "a huge cell that's in every corner's running total doesn't overflow a quer
   table = Table<Int>.new(List.filled(dimensions, 2), cells)
   expect table.total(List.filled(dimensions, 1), table.shape) == 1
 }
+
+// The two values' magnitudes add up to too much, but every running total fits.
+fn expect_to_cancel<T: Summable + Equal>(huge: T) {
+  var table = Table<T>.zeros([8, 64])
+  table.add([
+    Addition { low: [0, 0], high: [1, 1], value: huge },
+    Addition { low: [1, 9], high: [2, 10], value: huge.negated() },
+  ])
+
+  expect table.total([0, 0], [1, 64]) == huge
+  expect table.total([0, 0], [8, 64]) == T.zero()
+}
+
+test "a batch's huge values can cancel" {
+  expect_to_cancel(Int.max_value())
+  expect_to_cancel(i128.max_value())
+}
+
+test "a small batch that takes a running total past the limit is a panic" {
+  sim.allow_panics(1)
+  expect tasks.isolated(() => {
+    cells = List.filled_by(8 * 64, at => if at == 0 { Int.max_value() } else { 0 })
+    var table = Table<Int>.new([8, 64], cells)
+    table.add([Addition { low: [7, 63], high: [8, 64], value: 1 }])
+  }) fails tasks.StopReport { .. }
+}

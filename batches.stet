@@ -1,0 +1,167 @@
+// Adds a batch of boxes to a list of running totals.
+//
+// A box adds the same to each slab that it crosses. So from one slab to the next, the change in the
+// running totals grows at a steady rate, which itself only changes where a box starts or ends. That
+// rate is a table of one dimension fewer, and it takes those boxes as a batch of its own. So a
+// batch needs one pass over the grid, and room for a few slabs.
+
+part of summedarea
+
+// A block of up to this many cells stays in the cache while its corners are marked.
+const cached_cells = 1 << 17
+
+// Sweeping along an axis keeps two slabs and makes a few calls for each. With fewer or narrower
+// slabs than these, that costs more than marking the whole block.
+const min_slabs = 4
+const min_slab_cells = 64
+
+// An axis of two cells or more, with its position in the shape and the size of its slabs.
+data Axis { index: Size, size: Size, width: Size }
+
+fn long_axes(shape: [Int], count: Size) -> List<Axis> {
+  var axes = List<Axis>(), width = count
+  for index, size in shape {
+    if size == 1 { continue }
+    width /= size
+    axes.push(Axis { index, size, width })
+  }
+
+  axes
+}
+
+// A box's cross-section on some of the last axes, which is to be added or taken away. It's the
+// entry's position in the batch, doubled, plus 1 to take it away.
+type Face = Size
+
+fn add_boxes<T: Summable>(edit sums: [T], shape: [Int], batch: [Addition<T>]) {
+  var faces = List<Face>(), is_safe = true
+  faces.reserve_exact(batch.size)
+  for at, entry in batch {
+    cells = box_volume(entry.low, entry.high)
+    if cells > 0 { faces.push(2 * at) }
+    is_safe &= is_safe_in_any_order(entry.value, cells, batch.size)
+  }
+
+  axes = long_axes(shape, sums.size)
+  var marks = List<T>()
+  if is_safe {
+    _ = add_faces(edit sums, axes, batch, faces, edit marks)
+  } else {
+    add_by_marking(edit sums, axes, batch, faces, edit marks)
+  }
+}
+
+// If this holds for every entry, no sum of what a batch puts in the cells can overflow. The 1
+// leaves room to negate such a sum.
+inline fn is_safe_in_any_order<T: Summable>(value: T, cells: Int, entries: Size) -> Bool {
+  T.multiple_fits(value, i128(cells) * (entries + 1))
+}
+
+// Adds faces to a block's running totals, and returns a position before which none has changed.
+// `marks` is scratch space.
+fn add_faces<T: Summable>(
+  edit sums: [T],
+  axes: [Axis],
+  batch: [Addition<T>],
+  faces: [Face],
+  edit marks: List<T>,
+) -> Size {
+  decreases axes.size
+
+  if axes.is_empty() or not is_worth_sweeping(axes[0], faces.size) {
+    add_by_marking(edit sums, axes, batch, faces, edit marks)
+    return 0
+  }
+
+  Axis { size, width, .. } = axes[0]
+  (ends, bounds) = ends_by_slab(axes[0], batch, faces)
+  var rate = List.filled(width, T.zero()), change = List.filled(width, T.zero())
+  var slab: Size = 0, unchanged: Size = width, first_changed: Size = sums.size
+  while slab < size {
+    here = ends[bounds[slab]..bounds[slab + 1]]
+    var next: Size = slab + 1
+    while next < size and bounds[next] == bounds[next + 1] { next += 1 }
+
+    if not here.is_empty() {
+      // allow(deep-input): each level at least halves the block.
+      unchanged = min(unchanged, add_faces(edit rate, axes[1..], batch, here, edit marks))
+      first_changed = min(first_changed, slab * width + unchanged)
+      add_steadily(edit sums[slab * width..next * width], edit change, rate, unchanged)
+    }
+
+    slab = next
+  }
+
+  first_changed
+}
+
+// A block that fits the cache is only swept if that skips most of its slabs' marking.
+fn is_worth_sweeping(axis: Axis, face_count: Size) -> Bool {
+  axis.size >= min_slabs
+    and axis.width >= min_slab_cells
+    and (axis.size * axis.width > cached_cells or 2 * face_count <= axis.size)
+}
+
+// Lists each face at its first slab, and its opposite at the slab after its last, if there is one.
+// Slab s has the items from `bounds[s]` up to `bounds[s + 1]`.
+fn ends_by_slab<T: Summable>(
+  axis: Axis,
+  batch: [Addition<T>],
+  faces: [Face],
+) -> (List<Face>, List<Size>) {
+  var bounds = List<Size>.filled(axis.size + 1, 0)
+  for face in faces {
+    entry = batch[face / 2]
+    bounds[entry.low[axis.index]] += 1
+    bounds[entry.high[axis.index]] += 1
+  }
+
+  for slab in 0..axis.size { bounds[slab + 1] += bounds[slab] }
+
+  var ends = List<Face>.filled(2 * faces.size, 0)
+  for face in reverse faces {
+    entry = batch[face / 2]
+    (start, end) = (entry.low[axis.index], entry.high[axis.index])
+    bounds[start] -= 1
+    ends[bounds[start]] = face
+    bounds[end] -= 1
+    ends[bounds[end]] = face ^ 1
+  }
+
+  (ends, bounds)
+}
+
+// For each slab in turn, adds `rate` to `change`, and that to the slab. Both are zero before
+// `start`. It takes four slabs at a time, since memory delivers several streams faster than one.
+fn add_steadily<T: Summable>(edit slabs: [T], edit change: [T], rate: [T], start: Size) {
+  width = rate.size
+  var at: Size = 0
+  while at + 4 * width <= slabs.size {
+    add_to_slabs<T, 4>(edit slabs[at..at + 4 * width], edit change, rate, start)
+    at += 4 * width
+  }
+
+  edit rest = slabs[at..]
+  match rest.size / width {
+    3 => add_to_slabs<T, 3>(edit rest, edit change, rate, start)
+    2 => add_to_slabs<T, 2>(edit rest, edit change, rate, start)
+    1 => add_to_slabs<T, 1>(edit rest, edit change, rate, start)
+    else => {}
+  }
+}
+
+fn add_to_slabs<T: Summable, n>(edit slabs: [T], edit change: [T], rate: [T], start: Size) {
+  require change.size == rate.size, slabs.size == n * rate.size
+
+  for cell in start..rate.size {
+    var total = copy change[cell]
+    for k in 0..n {
+      at = k * rate.size + cell
+      slabs.prefetch(at + read_ahead / n)
+      total = total.plus(rate[cell])
+      slabs[at] = slabs[at].plus(total)
+    }
+
+    change[cell] = total
+  }
+}

@@ -1,0 +1,81 @@
+// Adds boxes to a block by marking their corners.
+
+part of summedarea
+
+// Accumulating the marks once gives what each cell gains, and doing it again gives what each
+// running total gains.
+fn add_by_marking<T: Summable>(
+  edit sums: [T],
+  axes: [Axis],
+  batch: [Addition<T>],
+  faces: [Face],
+  edit marks: List<T>,
+) {
+  marks.clear()
+  marks.grow_to(sums.size, T.zero())
+
+  var steps: [Size; max_drops] = [0; max_drops]
+  for done, face in faces {
+    // Faces are scattered over the batch, and each entry's corners are behind further pointers.
+    if faces.get(done + 16) is some(later) { batch.prefetch(later / 2) }
+    if faces.get(done + 8) is some(soon) {
+      batch[soon / 2].low.prefetch(axes.size)
+      batch[soon / 2].high.prefetch(axes.size)
+    }
+
+    entry = batch[face / 2]
+    var count = 0, first = 0
+    for axis in axes {
+      (low, high) = (entry.low[axis.index], entry.high[axis.index])
+
+      // A corner past the grid's edge needs no mark, so its step is overwritten.
+      steps[count] = (high - low) * axis.width
+      count += Int(high < axis.size)
+      first += low * axis.width
+    }
+
+    if count == 0 and face % 2 == 0 {
+      marks[first] = marks[first].plus(entry.value)
+    } else {
+      signed = [entry.value, entry.value.negated()]
+      mark_corners(edit marks, steps[..count], first, signed[face % 2], signed[1 - face % 2])
+    }
+  }
+
+  shape = axes.map(axis => Int(axis.size))
+  accumulate(edit marks, shape, 0)
+  accumulate(edit marks, shape, 0)
+  add_each(edit sums, marks)
+}
+
+// Marks the corner at `at`, and each that some of the steps lead to. Each step flips the sign.
+fn mark_corners<T: Summable>(edit marks: [T], steps: [Size], at: Size, value: T, opposite: T) {
+  decreases steps.size
+
+  match steps.size {
+    0 => marks[at] = marks[at].plus(value)
+    1 => mark_1(edit marks, steps, at, value, opposite)
+    2 => mark_2(edit marks, steps, at, value, opposite)
+    3 => mark_3(edit marks, steps, at, value, opposite)
+    else => {
+      // allow(deep-input): there are at most `max_drops` levels.
+      mark_corners(edit marks, steps[1..], at, value, opposite)
+      mark_corners(edit marks, steps[1..], at + steps[0], opposite, value)
+    }
+  }
+}
+
+inline fn mark_1<T: Summable>(edit marks: [T], steps: [Size], at: Int, value: T, opposite: T) {
+  marks[at] = marks[at].plus(value)
+  marks[at + steps[0]] = marks[at + steps[0]].plus(opposite)
+}
+
+inline fn mark_2<T: Summable>(edit marks: [T], steps: [Size], at: Int, value: T, opposite: T) {
+  mark_1(edit marks, steps, at, value, opposite)
+  mark_1(edit marks, steps, at + steps[1], opposite, value)
+}
+
+inline fn mark_3<T: Summable>(edit marks: [T], steps: [Size], at: Int, value: T, opposite: T) {
+  mark_2(edit marks, steps, at, value, opposite)
+  mark_2(edit marks, steps, at + steps[2], opposite, value)
+}
