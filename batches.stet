@@ -33,6 +33,24 @@ fn long_axes(shape: [Int], count: Size) -> List<Axis> {
 // entry's position in the batch, doubled, plus 1 to take it away.
 type Face = Size
 
+// Adds a batch of single cells to a table of zeros. Such a table is its own grid, so each entry
+// takes one write, and the grid is then accumulated as a new one would be.
+fn load_cells<T: Summable>(edit zeros: [T], shape: [Int], batch: [Addition<T>]) {
+  for done, entry in batch {
+    if batch.get(done + 16) is some(later) { zeros.prefetch(position(shape, later.low)) }
+    at = position(shape, entry.low)
+    zeros[at] = zeros[at].plus(entry.value)
+  }
+
+  accumulate(edit zeros, shape, 0)
+}
+
+inline fn position(shape: [Int], point: [Int]) -> Int {
+  var at = 0
+  for axis, size in shape { at = at * size + point[axis] }
+  at
+}
+
 fn add_boxes<T: Summable>(edit sums: [T], shape: [Int], batch: [Addition<T>]) {
   var faces = List<Face>(), is_safe = true
   faces.reserve_exact(batch.size)

@@ -77,6 +77,12 @@ fn is_empty_box(low: [Int], high: [Int]) -> Bool {
   any axis in 0..low.size { low[axis] == high[axis] }
 }
 
+inline fn is_one_cell(low: [Int], high: [Int]) -> Bool {
+  require low.size == high.size
+
+  every axis in 0..low.size { high[axis] - low[axis] == 1 }
+}
+
 // The number of cells in a box, which has to fit a grid that has some.
 inline fn box_volume(low: [Int], high: [Int]) -> Int {
   require low.size == high.size

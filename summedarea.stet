@@ -20,6 +20,8 @@ pub type Table<T: Summable> {
   // registers, and they show that a corner's index needs no check.
   rows: Size,
   columns: Size,
+  // Whether this is a table of zeros that hasn't had a batch yet.
+  is_blank: Bool,
   // The grid that the table stands for. Only claims can read it, and it takes no memory.
   pub readonly cells: ProofOnly<Cells>,
 } where rows * columns <= sums.size
@@ -52,7 +54,7 @@ pub fn Table.new(shape: [Int], take cells: List<T>) -> Table<T> fails ShapeError
   var sums = cells
   if not sums.is_empty() { accumulate(edit sums, shape, 0) }
   (rows, columns) = plane_size(shape)
-  Table { shape, sums, rows, columns, cells: proof_only(Cells { amounts }) }
+  Table { shape, sums, rows, columns, is_blank: false, cells: proof_only(Cells { amounts }) }
 }
 
 // Makes a table whose cells are all zero.
@@ -63,11 +65,12 @@ pub fn Table.zeros(shape: [Int]) -> Table<T> fails ShapeError {
     every amount in result.cells.amounts { amount == 0 }
   }
 
-  sums = List.filled(cell_count(shape), T.zero())
+  // `List.filled` may leave zeros in small pages, which are slower to read at random.
+  sums = List.filled_by(cell_count(shape), _ => T.zero())
   spec amounts = amounts_of(sums)
   proof zeros_are_their_own_table(amounts, shape)
   (rows, columns) = plane_size(shape)
-  Table { shape, sums, rows, columns, cells: proof_only(Cells { amounts }) }
+  Table { shape, sums, rows, columns, is_blank: true, cells: proof_only(Cells { amounts }) }
 }
 
 // Returns the sum of a box's cells, which is zero if it has none. In d dimensions it reads at most
@@ -99,17 +102,29 @@ pub fn Table.add(edit self, batch: [Addition<T>]) fails BatchError {
     }
   }
 
+  // A large batch is slow to read, so one pass both checks it and chooses how to add it.
+  var is_first_load = @is_blank
   for entry, addition in batch {
     check_box(@shape, addition.low, addition.high) catch reason {
       fail BatchError { entry, reason }
     }
+
+    is_first_load = is_first_load
+      and is_one_cell(addition.low, addition.high)
+      and is_safe_in_any_order(addition.value, 1, batch.size)
   }
 
   if batch.is_empty() or @sums.is_empty() { return }
 
   spec amounts =
     range_list(0, @sums.size).map(cell => @cells.amounts[cell] + added_to(cell, @shape, batch))
-  add_boxes(edit @sums, @shape, batch)
+  if is_first_load {
+    load_cells(edit @sums, @shape, batch)
+  } else {
+    add_boxes(edit @sums, @shape, batch)
+  }
+
+  @is_blank = false
   @cells = proof_only(Cells { amounts })
 }
 

@@ -71,3 +71,18 @@ test "a batch for a grid with no cells is still checked" {
   expect table.total([0, 0], [0, 2]) == 0
   expect table.add([Addition { low: [0, 0], high: [1, 2], value: 1 }]) fails BatchError { .. }
 }
+
+test "single cells add up, in a table of zeros and in one that has had a batch" {
+  var grid = Grid<Int>.new([2, 3], () => 0), table = Table<Int>.zeros([2, 3])
+  batch: List<Addition<Int>> = [
+    Addition { low: [0, 1], high: [1, 2], value: 1 },
+    Addition { low: [1, 0], high: [2, 1], value: 10 },
+    Addition { low: [0, 1], high: [1, 2], value: 100 },
+  ]
+
+  for _ in 0..2 {
+    table.add(batch)
+    grid.add(batch)
+    expect_same_totals(table, grid)
+  }
+}
