@@ -95,9 +95,18 @@ fn read_drops<T: Summable>(sums: [T], drops: [Size], last: Size) -> T {
     1 => read_1(sums, drops, last)
     2 => read_2(sums, drops, last)
     3 => read_3(sums, drops, last)
-    4 => read_4(sums, drops, last)
-    5 => read_5(sums, drops, last)
-    6 => read_6(sums, drops, last)
+    4 => {
+      prefetch_corners<T, 4>(sums, drops, last)
+      read_4(sums, drops, last)
+    }
+    5 => {
+      prefetch_corners<T, 5>(sums, drops, last)
+      read_5(sums, drops, last)
+    }
+    6 => {
+      prefetch_corners<T, 6>(sums, drops, last)
+      read_6(sums, drops, last)
+    }
     else => {
       var excess = T.zero()
       for k, drop in reverse drops {
@@ -107,6 +116,17 @@ fn read_drops<T: Summable>(sums: [T], drops: [Size], last: Size) -> T {
 
       T.total_without(sums[last], excess)
     }
+  }
+}
+
+// Asks for every corner at once. With 16 or more, the arithmetic between the loads would keep the
+// processor from looking far enough ahead.
+fn prefetch_corners<T: Summable, n>(sums: [T], drops: [Size], last: Int) {
+  if n == 0 {
+    sums.prefetch(last)
+  } else {
+    prefetch_corners<T, n - 1>(sums, drops, last - drops[n - 1])
+    prefetch_corners<T, n - 1>(sums, drops, last)
   }
 }
 
