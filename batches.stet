@@ -15,24 +15,6 @@ const cached_cells = 1 << 17
 const min_slabs = 4
 const min_slab_cells = 64
 
-// An axis of two cells or more, with its position in the shape and the size of its slabs.
-data Axis { index: Size, size: Size, width: Size }
-
-fn long_axes(shape: [Int], count: Size) -> List<Axis> {
-  var axes = List<Axis>(), width = count
-  for index, size in shape {
-    if size == 1 { continue }
-    width /= size
-    axes.push(Axis { index, size, width })
-  }
-
-  axes
-}
-
-// A box's cross-section on some of the last axes, which is to be added or taken away. It's the
-// entry's position in the batch, doubled, plus 1 to take it away.
-type Face = Size
-
 // Adds a batch of single cells to a table of zeros. Such a table is its own grid, so each entry
 // takes one write, and the grid is then accumulated as a new one would be.
 fn load_cells<T: Summable>(edit zeros: [T], shape: [Int], batch: [Addition<T>]) {
@@ -52,20 +34,20 @@ inline fn position(shape: [Int], point: [Int]) -> Int {
 }
 
 fn add_boxes<T: Summable>(edit sums: [T], shape: [Int], batch: [Addition<T>]) {
-  var faces = List<Face>(), is_safe = true
+  axes = long_axes(shape, sums.size)
+  var faces = List<Face<T>>(), is_safe = true
   faces.reserve_exact(batch.size)
-  for at, entry in batch {
+  for entry in batch {
     cells = box_volume(entry.low, entry.high)
-    if cells > 0 { faces.push(2 * at) }
+    if cells > 0 { faces.push(Face.of(entry, axes)) }
     is_safe &= is_safe_in_any_order(entry.value, cells, batch.size)
   }
 
-  axes = long_axes(shape, sums.size)
   var marks = List<T>()
   if is_safe {
-    _ = add_faces(edit sums, axes, batch, faces, edit marks)
+    _ = add_faces(edit sums, axes, faces, edit marks)
   } else {
-    add_by_marking(edit sums, axes, batch, faces, edit marks)
+    add_by_marking(edit sums, axes, faces, edit marks)
   }
 }
 
@@ -80,19 +62,18 @@ inline fn is_safe_in_any_order<T: Summable>(value: T, cells: Int, entries: Size)
 fn add_faces<T: Summable>(
   edit sums: [T],
   axes: [Axis],
-  batch: [Addition<T>],
-  faces: [Face],
+  faces: [Face<T>],
   edit marks: List<T>,
 ) -> Size {
   decreases axes.size
 
   if axes.is_empty() or not is_worth_sweeping(axes[0], faces.size) {
-    add_by_marking(edit sums, axes, batch, faces, edit marks)
+    add_by_marking(edit sums, axes, faces, edit marks)
     return 0
   }
 
   Axis { size, width, .. } = axes[0]
-  (ends, bounds) = ends_by_slab(axes[0], batch, faces)
+  (ends, bounds) = ends_by_slab(axes[0], faces)
   var rate = List.filled(width, T.zero()), change = List.filled(width, T.zero())
   var slab: Size = 0, unchanged: Size = width, first_changed: Size = sums.size
   while slab < size {
@@ -102,7 +83,7 @@ fn add_faces<T: Summable>(
 
     if not here.is_empty() {
       // allow(deep-input): each level at least halves the block.
-      unchanged = min(unchanged, add_faces(edit rate, axes[1..], batch, here, edit marks))
+      unchanged = min(unchanged, add_faces(edit rate, axes[1..], here, edit marks))
       first_changed = min(first_changed, slab * width + unchanged)
       add_steadily(edit sums[slab * width..next * width], edit change, rate, unchanged)
     }
@@ -118,35 +99,6 @@ fn is_worth_sweeping(axis: Axis, face_count: Size) -> Bool {
   axis.size >= min_slabs
     and axis.width >= min_slab_cells
     and (axis.size * axis.width > cached_cells or 2 * face_count <= axis.size)
-}
-
-// Lists each face at its first slab, and its opposite at the slab after its last, if there is one.
-// Slab s has the items from `bounds[s]` up to `bounds[s + 1]`.
-fn ends_by_slab<T: Summable>(
-  axis: Axis,
-  batch: [Addition<T>],
-  faces: [Face],
-) -> (List<Face>, List<Size>) {
-  var bounds = List<Size>.filled(axis.size + 1, 0)
-  for face in faces {
-    entry = batch[face / 2]
-    bounds[entry.low[axis.index]] += 1
-    bounds[entry.high[axis.index]] += 1
-  }
-
-  for slab in 0..axis.size { bounds[slab + 1] += bounds[slab] }
-
-  var ends = List<Face>.filled(2 * faces.size, 0)
-  for face in reverse faces {
-    entry = batch[face / 2]
-    (start, end) = (entry.low[axis.index], entry.high[axis.index])
-    bounds[start] -= 1
-    ends[bounds[start]] = face
-    bounds[end] -= 1
-    ends[bounds[end]] = face ^ 1
-  }
-
-  (ends, bounds)
 }
 
 // For each slab in turn, adds `rate` to `change`, and that to the slab. Both are zero before

@@ -7,26 +7,17 @@ part of summedarea
 fn add_by_marking<T: Summable>(
   edit sums: [T],
   axes: [Axis],
-  batch: [Addition<T>],
-  faces: [Face],
+  faces: [Face<T>],
   edit marks: List<T>,
 ) {
   marks.clear()
   marks.grow_to(sums.size, T.zero())
 
   var steps: [Size; max_drops] = [0; max_drops]
-  for done, face in faces {
-    // Faces are scattered over the batch, and each entry's corners are behind further pointers.
-    if faces.get(done + 16) is some(later) { batch.prefetch(later / 2) }
-    if faces.get(done + 8) is some(soon) {
-      batch[soon / 2].low.prefetch(axes.size)
-      batch[soon / 2].high.prefetch(axes.size)
-    }
-
-    entry = batch[face / 2]
+  for face in faces {
     var count = 0, first = 0
     for axis in axes {
-      (low, high) = (entry.low[axis.index], entry.high[axis.index])
+      (low, high) = face.span(axis)
 
       // A corner past the grid's edge needs no mark, so its step is overwritten.
       steps[count] = (high - low) * axis.width
@@ -34,12 +25,9 @@ fn add_by_marking<T: Summable>(
       first += low * axis.width
     }
 
-    if count == 0 and face % 2 == 0 {
-      marks[first] = marks[first].plus(entry.value)
-    } else {
-      signed = [entry.value, entry.value.negated()]
-      mark_corners(edit marks, steps[..count], first, signed[face % 2], signed[1 - face % 2])
-    }
+    // The least Int has no negation, so a value is only negated if some corner needs that.
+    opposite = if count > 0 { face.value.negated() } else { T.zero() }
+    mark_corners(edit marks, steps[..count], first, face.value, opposite)
   }
 
   shape = axes.map(axis => Int(axis.size))

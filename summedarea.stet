@@ -8,7 +8,7 @@ pub module
 import big
 import hint
 
-part summable, grid, running_totals, corners, batches, marks, meaning
+part summable, grid, running_totals, corners, batches, faces, marks, meaning
 part proofs/shapes, proofs/accumulating, proofs/reading, proofs/marking
 
 // A grid of values, kept as running totals.

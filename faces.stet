@@ -1,0 +1,75 @@
+// A compact copy of a batch. An entry's own corners are in two lists elsewhere in memory, which
+// would be slow to visit out of order.
+
+part of summedarea
+
+// An axis of two cells or more. `index` is its position in the shape, and `width` is the number of
+// cells in each of its slabs. `shift` and `mask` say where a packed point keeps its coordinate.
+//
+// A point always fits in an Int: an axis of size 5 wastes the most bits, and a grid of `max_cells`
+// made of those would need 62.
+data Axis { index: Size, size: Size, width: Size, shift: Shift, mask: Size }
+
+type Shift = Int where 0 <= it < 63
+
+fn Axis.coordinate(self, point: Int) -> Size { (point >> @shift) & @mask }
+
+// Lists the axes of a grid that has `count` cells, and leaves out those of size 1.
+fn long_axes(shape: [Int], count: Size) -> List<Axis> {
+  var axes = List<Axis>(), width = count, shift = 0
+  for index, size in shape {
+    if size == 1 { continue }
+    bits = u64(size - 1).bit_width()
+    width /= size
+    axes.push(Axis { index, size, width, shift, mask: (1 << bits) - 1 })
+    shift += bits
+  }
+
+  axes
+}
+
+// A box that has cells, by the packed points of its first and last. Within a block, it stands for
+// its cross-section on that block's axes.
+data Face<T: Summable> { first: Int, last: Int, value: T }
+
+inline fn Face.of(entry: Addition<T>, axes: [Axis]) -> Face<T> {
+  var first = 0, last = 0
+  for axis in axes {
+    first |= entry.low[axis.index] << axis.shift
+    last |= (entry.high[axis.index] - 1) << axis.shift
+  }
+
+  Face { first, last, value: entry.value }
+}
+
+// The box's low and high ends on one axis.
+inline fn Face.span(self, axis: Axis) -> (Int, Int) {
+  (axis.coordinate(@first), axis.coordinate(@last) + 1)
+}
+
+// Lists each face at its first slab, and its negation at the slab after its last, if there is one.
+// Slab s has the items from `bounds[s]` up to `bounds[s + 1]`.
+fn ends_by_slab<T: Summable>(axis: Axis, faces: [Face<T>]) -> (List<Face<T>>, List<Size>) {
+  var bounds = List<Size>.filled(axis.size + 1, 0)
+  for face in faces {
+    (low, high) = face.span(axis)
+    bounds[low] += 1
+    bounds[high] += Int(high < axis.size)
+  }
+
+  // Each bound starts at its slab's end, and moves back as the slab is filled.
+  for slab in 0..axis.size { bounds[slab + 1] += bounds[slab] }
+
+  var ends = List.filled(bounds[axis.size], Face { first: 0, last: 0, value: T.zero() })
+  for face in reverse faces {
+    (low, high) = face.span(axis)
+    bounds[low] -= 1
+    ends[bounds[low]] = face
+    if high < axis.size {
+      bounds[high] -= 1
+      ends[bounds[high]] = Face { first: face.first, last: face.last, value: face.value.negated() }
+    }
+  }
+
+  (ends, bounds)
+}
