@@ -16,12 +16,10 @@ const read_ahead = 512
 // An axis has a drop only if it has two cells or more, so `max_cells` allows no more than this.
 const max_drops = 48
 
-// In one, two and three dimensions, a box that has all of its corners is read in the caller's own
-// code. The rest are passed on in new arrays, so that the caller's can stay in registers.
+// In one, two and three dimensions, a box that fits and has cells is read in the caller's own code.
+// The rest are passed on in new arrays, so that the caller's can stay in registers.
 inline fn Table.line_total(self, start: Int, end: Int) -> T fails BoxError {
-  if @shape.size == 1 and 0 < start < end <= @sums.size {
-    return T.total_without(@sums[end - 1], @sums[start - 1])
-  }
+  if @shape.size == 1 and 0 <= start < end <= @sums.size { return read_row(@sums, 0, start, end) }
 
   hint.cold_path()
   @any_total([start], [end])
@@ -29,13 +27,12 @@ inline fn Table.line_total(self, start: Int, end: Int) -> T fails BoxError {
 
 inline fn Table.plane_total(self, top: Int, left: Int, bottom: Int, right: Int) -> T
     fails BoxError {
-  if (0 < top) & (top < bottom) & (bottom <= @rows) and 0 < left < right <= @columns {
+  if (0 <= top) & (top < bottom) & (bottom <= @rows) and 0 <= left < right <= @columns {
     (above, last) = ((top - 1) * @columns, (bottom - 1) * @columns)
 
     // A filter's next boxes are further along the same row.
     @sums.prefetch(last + right + read_ahead)
-    excess = T.total_without(@sums[above + right - 1], @sums[above + left - 1])
-    return T.total_without(@sums[last + right - 1], excess.plus(@sums[last + left - 1]))
+    return read_plane(@sums, 0, above, last, left, right, T.zero())
   }
 
   hint.cold_path()
@@ -46,16 +43,51 @@ inline fn Table.solid_total(self, low: [Int], high: [Int]) -> T fails BoxError {
   require low.size == 3, high.size == 3
 
   if @shape.size == 3
-      and 0 < low[0] < high[0] <= @shape[0]
-      and 0 < low[1] < high[1] <= @shape[1]
-      and 0 < low[2] < high[2] <= @shape[2] {
+      and 0 <= low[0] < high[0] <= @shape[0]
+      and 0 <= low[1] < high[1] <= @shape[1]
+      and 0 <= low[2] < high[2] <= @shape[2] {
     (row, plane) = (@shape[2], @shape[1] * @shape[2])
-    drops: [Size; 3] = [high[2] - low[2], (high[1] - low[1]) * row, (high[0] - low[0]) * plane]
-    return read_3(@sums, drops, (high[0] - 1) * plane + (high[1] - 1) * row + high[2] - 1)
+    (front, back) = ((low[0] - 1) * plane, (high[0] - 1) * plane)
+    (above, last) = ((low[1] - 1) * row, (high[1] - 1) * row)
+    (left, right) = (low[2], high[2])
+
+    var excess = T.zero()
+    if low[0] > 0 {
+      excess = read_plane(@sums, front, above, last, left, right, excess)
+    }
+
+    return read_plane(@sums, back, above, last, left, right, excess)
   }
 
   hint.cold_path()
   @any_total([low[0], low[1], low[2]], [high[0], high[1], high[2]])
+}
+
+// Reads a box's corners in the plane that begins at `start`, and takes `less` from the result.
+// Within that plane, the box's last row begins at `last`, and the one before its first at `above`,
+// which is negative if there's none.
+inline fn read_plane<T: Summable>(
+  sums: [T],
+  start: Int,
+  above: Int,
+  last: Int,
+  left: Int,
+  right: Int,
+  take less: T,
+) -> T {
+  var excess = less
+  if above >= 0 {
+    excess = excess.plus(read_row(sums, start + above, left, right))
+  }
+
+  if left > 0 { excess = excess.plus(sums[start + last + left - 1]) }
+  T.total_without(sums[start + last + right - 1], excess)
+}
+
+// Reads a box's corners in the row that begins at `start`.
+inline fn read_row<T: Summable>(sums: [T], start: Int, left: Int, right: Int) -> T {
+  if left == 0 { return sums[start + right - 1] }
+  T.total_without(sums[start + right - 1], sums[start + left - 1])
 }
 
 fn Table.any_total(self, low: [Int], high: [Int]) -> T fails BoxError {
