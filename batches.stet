@@ -33,6 +33,8 @@ inline fn position(shape: [Int], point: [Int]) -> Int {
   at
 }
 
+// Adds any batch that fits. Sweeping works out the difference between two slabs' rates, which can
+// overflow where no running total does, so a batch of huge values is marked on a whole second grid.
 fn add_boxes<T: Summable>(edit sums: [T], shape: [Int], batch: [Addition<T>]) {
   axes = long_axes(shape, sums.size)
   var faces = List<Face<T>>(), is_safe = true
@@ -44,8 +46,10 @@ fn add_boxes<T: Summable>(edit sums: [T], shape: [Int], batch: [Addition<T>]) {
   }
 
   var marks = List<T>()
-  if is_safe {
-    _ = add_faces(edit sums, axes, faces, edit marks)
+  if is_safe and is_worth_sweeping(axes, faces.size) {
+    // Taking the faces frees them before the sweep needs its slabs.
+    ends = ends_by_slab(axes[0], faces.take())
+    _ = sweep(edit sums, axes, ends, edit marks)
   } else {
     add_by_marking(edit sums, axes, faces, edit marks)
   }
@@ -65,21 +69,28 @@ fn add_faces<T: Summable>(
   faces: [Face<T>],
   edit marks: List<T>,
 ) -> Size {
-  decreases axes.size
+  decreases (axes.size, 1)
 
-  if axes.is_empty() or not is_worth_sweeping(axes[0], faces.size) {
+  if not is_worth_sweeping(axes, faces.size) {
     add_by_marking(edit sums, axes, faces, edit marks)
     return 0
   }
 
+  // allow(deep-input): each level at least halves the block.
+  sweep(edit sums, axes, ends_by_slab(axes[0], faces), edit marks)
+}
+
+// Does the same, one slab after another.
+fn sweep<T: Summable>(edit sums: [T], axes: [Axis], ends: Ends<T>, edit marks: List<T>) -> Size {
+  decreases (axes.size, 0)
+
   Axis { size, width, .. } = axes[0]
-  (ends, bounds) = ends_by_slab(axes[0], faces)
   var rate = List.filled(width, T.zero()), change = List.filled(width, T.zero())
   var slab: Size = 0, unchanged: Size = width, first_changed: Size = sums.size
   while slab < size {
-    here = ends[bounds[slab]..bounds[slab + 1]]
+    here = ends.at(slab)
     var next: Size = slab + 1
-    while next < size and bounds[next] == bounds[next + 1] { next += 1 }
+    while next < size and ends.at(next).is_empty() { next += 1 }
 
     if not here.is_empty() {
       // allow(deep-input): each level at least halves the block.
@@ -95,7 +106,8 @@ fn add_faces<T: Summable>(
 }
 
 // A block that fits the cache is only swept if that skips most of its slabs' marking.
-fn is_worth_sweeping(axis: Axis, face_count: Size) -> Bool {
+fn is_worth_sweeping(axes: [Axis], face_count: Size) -> Bool {
+  axis = axes.first() else return false
   axis.size >= min_slabs
     and axis.width >= min_slab_cells
     and (axis.size * axis.width > cached_cells or 2 * face_count <= axis.size)

@@ -47,9 +47,12 @@ inline fn Face.span(self, axis: Axis) -> (Int, Int) {
   (axis.coordinate(@first), axis.coordinate(@last) + 1)
 }
 
-// Lists each face at its first slab, and its negation at the slab after its last, if there is one.
-// Slab s has the items from `bounds[s]` up to `bounds[s + 1]`.
-fn ends_by_slab<T: Summable>(axis: Axis, faces: [Face<T>]) -> (List<Face<T>>, List<Size>) {
+// Each face at its first slab, and its negation at the slab after its last, if there is one.
+type Ends<T: Summable> { faces: List<Face<T>>, bounds: List<Size> }
+
+fn Ends.at(self, slab: Size) -> [Face<T>] { @faces[@bounds[slab]..@bounds[slab + 1]] }
+
+fn ends_by_slab<T: Summable>(axis: Axis, faces: [Face<T>]) -> Ends<T> {
   var bounds = List<Size>.filled(axis.size + 1, 0)
   for face in faces {
     (low, high) = face.span(axis)
@@ -71,5 +74,5 @@ fn ends_by_slab<T: Summable>(axis: Axis, faces: [Face<T>]) -> (List<Face<T>>, Li
     }
   }
 
-  (ends, bounds)
+  Ends { faces: ends, bounds }
 }
