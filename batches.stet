@@ -116,6 +116,8 @@ fn is_worth_sweeping(axes: [Axis], face_count: Size) -> Bool {
 // For each slab in turn, adds `rate` to `change`, and that to the slab. Both are zero before
 // `start`. It takes four slabs at a time, since memory delivers several streams faster than one.
 fn add_steadily<T: Summable>(edit slabs: [T], edit change: [T], rate: [T], start: Size) {
+  require rate.size > 0
+
   width = rate.size
   var at: Size = 0
   while at + 4 * width <= slabs.size {

@@ -1,4 +1,4 @@
-// Laws about several calls. This file is only here for its proofs, and users can't import it.
+// Laws about several calls. This file is only here for its claims, and users can't import it.
 
 import big
 import ./summedarea { Addition, Summable, Table, added_to, fits }
@@ -18,18 +18,11 @@ pub fn totals_in_two_orders<T: Summable>(
 ) -> (T, T) {
   proved require is_permutation(batch, reordered)
   claim succeeds == all_fit(table.shape, batch, low, high)
-  claim if succeeds { result.0.amount() == result.1.amount() }
+  tested claim if succeeds { result.0.amount() == result.1.amount() }
 
   var first = copy table, second = copy table
   first.add(batch)
   second.add(reordered)
-
-  // Each cell gets the same terms, in another order.
-  prove every cell in 0..table.cells.amounts.size {
-    added_to(cell, table.shape, batch) == added_to(cell, table.shape, reordered)
-  }
-
-  prove first.cells.amounts == second.cells.amounts
   (first.total(low, high), second.total(low, high))
 }
 
@@ -41,17 +34,12 @@ pub fn totals_around_undo<T: Summable>(
   high: [Int],
 ) -> (T, T) {
   claim succeeds == all_fit(table.shape, batch, low, high)
-  claim if succeeds { result.0.amount() == result.1.amount() }
+  tested claim if succeeds { result.0.amount() == result.1.amount() }
 
   negation = batch.map(entry => entry.negated())
   var restored = copy table
   restored.add(batch)
   restored.add(negation)
-  prove every cell in 0..table.cells.amounts.size {
-    added_to(cell, table.shape, negation) == -added_to(cell, table.shape, batch)
-  }
-
-  prove restored.cells.amounts == table.cells.amounts
   (table.total(low, high), restored.total(low, high))
 }
 

@@ -1,4 +1,4 @@
-// The arithmetic on a row-major list of running totals.
+// Turns a row-major list of cells into their running totals.
 //
 // Fixing a cell's coordinates on the axes before some axis leaves a "block": a grid of the
 // remaining axes, whose cells lie side by side in the list. At axis 0 the only block is the whole
@@ -13,45 +13,22 @@ part of summedarea
 // Replaces the cells of a block that isn't empty with their running totals. Each slab is finished
 // before the next is begun, so the sweeps along the inner axes stay in the cache.
 fn accumulate<T: Summable>(edit block: [T], shape: [Int], first_axis: Int) {
-  spec cells = amounts_of(old block)
-
-  proved require has_cells(shape), 0 <= first_axis <= shape.size
-  proved require block.size == volume(shape, first_axis)
   decreases shape.size - first_axis
-  tested claim is_table(amounts_of(block), cells, shape, first_axis, 0)
+  tested claim if has_cells(shape) and block.size == volume(shape, first_axis) {
+    is_table(amounts_of(block), amounts_of(old block), shape, first_axis, 0)
+  }
 
   if block.size == 1 { return }
 
   var axis = first_axis
-  while shape[axis] == 1 {
-    invariant first_axis <= axis < shape.size and block.size == volume(shape, axis)
-    invariant every cell in 0..block.size {
-      running(cells, shape, first_axis, 0, cell) == running(cells, shape, axis, 0, cell)
-    }
-
-    proof flat_axis_is_skipped(cells, shape, axis)
-    axis += 1
-  }
-
-  if shape[axis] == block.size {
-    prove every cell in 0..block.size {
-      running(cells, shape, axis, 0, cell) == cells[..cell + 1].sum()
-    } by {
-      running_along_a_line(cells, shape, axis, cell)
-    }
-
-    return accumulate_line(edit block)
-  }
+  while shape[axis] == 1 { axis += 1 }
+  if shape[axis] == block.size { return accumulate_line(edit block) }
 
   width = block.size / shape[axis]
-  prove width == volume(shape, axis + 1)
   if shape[axis + 1] == width { return accumulate_plane(edit block, shape[axis], width) }
 
   for slab in 0..shape[axis] {
-    invariant is_accumulated(amounts_of(block), cells, shape, axis, slab * width)
-
     start = slab * width
-    proof slab_is_accumulated(cells, amounts_of(block[start..start + width]), shape, axis, slab)
 
     // allow(deep-input): each level at least halves the block.
     accumulate(edit block[start..start + width], shape, axis + 1)

@@ -1,4 +1,4 @@
-// Says what a running total is, and shows that `accumulate` works them out.
+// Says what a running total is, and how those of a block follow from those of its slabs.
 //
 // These proofs are about lists of amounts. A block is named by its axis and by `start`, the
 // position of its first cell, and `cell` is a position within that block.
@@ -125,14 +125,14 @@ proof fn running_by_slab(cells: [Int], shape: [Int], axis: Int, start: Int, slab
       + if slab > 0 { running(cells, shape, axis, start, cell - width) } else { 0 }
 }
 
-// Whether the first `done` cells of a block have been replaced by their running totals.
-spec fn is_accumulated(block: [Int], cells: [Int], shape: [Int], axis: Int, done: Int) -> Bool {
-  block.size == cells.size and every cell in 0..block.size {
-    block[cell] == if cell < done { running(cells, shape, axis, 0, cell) } else { cells[cell] }
-  }
-}
-
-proof fn slab_is_accumulated(cells: [Int], slab_cells: [Int], shape: [Int], axis: Int, slab: Int) {
+// Nothing uses this at present. It's kept for proving the tuned `accumulate`.
+internal proof fn slab_is_accumulated(
+  cells: [Int],
+  slab_cells: [Int],
+  shape: [Int],
+  axis: Int,
+  slab: Int,
+) {
   spec width = volume(shape, axis + 1)
   spec start = slab * width
 
@@ -149,7 +149,8 @@ proof fn slab_is_accumulated(cells: [Int], slab_cells: [Int], shape: [Int], axis
   }
 }
 
-proof fn flat_axis_is_skipped(cells: [Int], shape: [Int], axis: Int) {
+// Nothing uses this at present. It's kept for proving the tuned `accumulate`.
+internal proof fn flat_axis_is_skipped(cells: [Int], shape: [Int], axis: Int) {
   require 0 <= axis < shape.size, shape[axis] == 1
   claim every cell in 0..volume(shape, axis) {
     running(cells, shape, axis, 0, cell) == running(cells, shape, axis + 1, 0, cell)
@@ -164,7 +165,8 @@ proof fn running_at_first_cell(cells: [Int], shape: [Int], axis: Int, start: Int
   if axis < shape.size { running_at_first_cell(cells, shape, axis + 1, start) }
 }
 
-proof fn running_along_a_line(cells: [Int], shape: [Int], axis: Int, cell: Int) {
+// Nothing uses this at present. It's kept for proving the tuned `accumulate`.
+internal proof fn running_along_a_line(cells: [Int], shape: [Int], axis: Int, cell: Int) {
   require has_cells(shape), 0 <= axis < shape.size, volume(shape, axis + 1) == 1
   require 0 <= cell < cells.size
   decreases cell

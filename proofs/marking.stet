@@ -63,7 +63,8 @@ proof fn mark_by_slab(
   marks_stay_in_block(shape, low, high, axis + 1, (slab - high[axis]) * width + cell, -amount)
 }
 
-proof fn marks_spread(
+// Nothing uses this at present. It's kept for proving the tuned `Table.add`.
+internal proof fn marks_spread(
   marked: [Int],
   unmarked: [Int],
   shape: [Int],
@@ -113,7 +114,8 @@ proof fn marks_spread(
 }
 
 // The sum of two tables is the table of their grids' sum.
-proof fn tables_add(cells: [Int], first: [Int], second: [Int], shape: [Int]) {
+// Nothing uses this at present. It's kept for proving the tuned `Table.add`.
+internal proof fn tables_add(cells: [Int], first: [Int], second: [Int], shape: [Int]) {
   require has_cells(shape), cells.size == volume(shape, 0)
   require is_sum(cells, 0, first, 0, second, 0, cells.size)
   claim every cell in 0..cells.size {

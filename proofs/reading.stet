@@ -32,7 +32,14 @@ spec fn partial_sum(
   partial_sum(cells, shape, low, high, axis, start, count - 1) + last
 }
 
-proof fn corners_give_box_sum(sums: [Int], cells: [Int], shape: [Int], low: [Int], high: [Int]) {
+// Nothing uses this at present. It's kept for proving the tuned `Table.total`.
+internal proof fn corners_give_box_sum(
+  sums: [Int],
+  cells: [Int],
+  shape: [Int],
+  low: [Int],
+  high: [Int],
+) {
   require is_solid(shape, low, high), is_table(sums, cells, shape, 0, 0), cells.size == sums.size
   claim corners(sums, shape, low, high, 0, 0) == box_sum(cells, shape, low, high)
 
@@ -46,7 +53,8 @@ proof fn corners_give_box_sum(sums: [Int], cells: [Int], shape: [Int], low: [Int
   }
 }
 
-proof fn empty_box_sums_to_zero(cells: [Int], shape: [Int], low: [Int], high: [Int]) {
+// Nothing uses this at present. It's kept for proving the tuned `Table.total`.
+internal proof fn empty_box_sums_to_zero(cells: [Int], shape: [Int], low: [Int], high: [Int]) {
   require fits(shape, low, high), not is_solid(shape, low, high)
   claim box_sum(cells, shape, low, high) == 0
 
