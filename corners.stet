@@ -17,12 +17,13 @@ const read_ahead = 512
 const max_drops = 48
 
 // In one, two and three dimensions, a box that fits and has cells is read in the caller's own code.
-// The rest are passed on in new arrays, so that the caller's can stay in registers.
+// Any other is refused or empty. It's checked in new arrays, so that the caller's can stay in
+// registers.
 inline fn Table.line_total(self, start: Int, end: Int) -> T fails BoxError {
   if @shape.size == 1 and 0 <= start < end <= @sums.size { return read_row(@sums, 0, start, end) }
 
-  hint.cold_path()
-  @any_total([start], [end])
+  check_box(@shape, [start], [end])
+  T.zero()
 }
 
 inline fn Table.plane_total(self, top: Int, left: Int, bottom: Int, right: Int) -> T
@@ -35,8 +36,8 @@ inline fn Table.plane_total(self, top: Int, left: Int, bottom: Int, right: Int) 
     return read_plane(@sums, 0, above, last, left, right, T.zero())
   }
 
-  hint.cold_path()
-  @any_total([top, left], [bottom, right])
+  check_box(@shape, [top, left], [bottom, right])
+  T.zero()
 }
 
 inline fn Table.solid_total(self, low: [Int], high: [Int]) -> T fails BoxError {
@@ -59,8 +60,8 @@ inline fn Table.solid_total(self, low: [Int], high: [Int]) -> T fails BoxError {
     return read_plane(@sums, back, above, last, left, right, excess)
   }
 
-  hint.cold_path()
-  @any_total([low[0], low[1], low[2]], [high[0], high[1], high[2]])
+  check_box(@shape, [low[0], low[1], low[2]], [high[0], high[1], high[2]])
+  T.zero()
 }
 
 // Reads a box's corners in the plane that begins at `start`, and takes `less` from the result.
@@ -91,7 +92,6 @@ inline fn read_row<T: Summable>(sums: [T], start: Int, left: Int, right: Int) ->
 }
 
 fn Table.any_total(self, low: [Int], high: [Int]) -> T fails BoxError {
-  hint.no_inline()
   check_box(@shape, low, high)
   if is_empty_box(low, high) { return T.zero() }
 

@@ -6,7 +6,6 @@
 pub module
 
 import big
-import hint
 
 part summable, grid, running_totals, corners, batches, faces, marks, meaning
 part proofs/shapes, proofs/accumulating, proofs/reading, proofs/marking
