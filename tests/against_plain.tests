@@ -4,7 +4,8 @@ import big
 import random
 import sim
 import summedarea { Addition, Summable, Table }
-import ./model { Corners, random_box, random_int }
+import tasks
+import ./model { Corners, Grid, random_box, random_int }
 import ./plain { PlainTable }
 
 // Draws a shape of up to ten axes, some of which may have size 1.
@@ -113,4 +114,35 @@ test "grids that outgrow the cache agree with the plain table" {
   for box in batch {
     expect table.total(box.low, box.high) == plain.total(box.low, box.high)
   }
+}
+
+test "near an Int's limit, each answer of the plain table is kept" (from_zeros: Bool, shift: u8) {
+  sim.allow_panics(1)
+  shapes: List<List<Int>> = [[3], [2, 3], [2, 2, 3], [2, 2, 2, 2], [4, 64]]
+  shape = shapes[Sim.below(shapes.size)]
+  huge = Int.max_value() >> Int(shift % 3)
+  values = [1, huge, -huge, -huge - 1]
+
+  var cells = Grid<Int>.new(shape, () => 0).cells.map(cell => cell.value)
+  if not from_zeros {
+    for _ in 0..3 { cells[Sim.below(cells.size)] = sim.one_of(values) }
+  }
+
+  batch = List.filled_by(Sim.below(3), _ => {
+    place = mixed_box(shape, 6)
+    Addition<Int> { low: place.low, high: place.high, value: sim.one_of(values) }
+  })
+
+  box = random_box(shape)
+  expected = tasks.isolated(() => {
+    var plain = PlainTable<Int>.new(shape, cells)
+    plain.add(batch)
+    plain.total(box.low, box.high)
+  }) catch _ {
+    return
+  }
+
+  var table = if from_zeros { Table<Int>.zeros(shape) } else { Table<Int>.new(shape, cells) }
+  table.add(batch)
+  expect table.total(box.low, box.high) == expected
 }
