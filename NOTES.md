@@ -21,3 +21,6 @@
   nothing. It still has to lie within the grid. A box whose `low` is above its `high` is refused.
 - A grid with no axes has one cell. A grid with an axis of size 0 has none, and is allowed.
 - A refusal names the first entry and the first axis that are at fault.
+- A caller's type whose addition can overflow, such as a record of Ints, doesn't panic within
+  README.md's bound. Past it, a batch whose huge values cancel may panic although every running
+  total fits. Defining `multiple_fits` has such a batch added as a batch of Ints would be.

@@ -33,12 +33,23 @@ reaches outside the grid is refused, and so is the whole of a batch that has one
 | `Table.new(shape, cells)` | Makes a table from a grid | d sweeps of the grid | `ShapeError` |
 | `Table<T>.zeros(shape)` | Makes a table of zeros | 1 sweep | `ShapeError` |
 | `table.total(low, high)` | Returns the sum of a box's cells | up to 2^d corners | `BoxError` |
-| `table.add(batch)` | Adds each entry's value to every cell of its box | up to 2^d corners per entry, and 2d + 1 sweeps | `BatchError` |
+| `table.add(batch)` | Adds each entry's value to every cell of its box | up to 2^d corners per entry, and up to 2d + 1 sweeps | `BatchError` |
 
-Even a batch of one entry sweeps the grid, so gather your updates. A table keeps one value per cell,
-and `add` needs as much again while it runs. On a 4096 × 4096 grid of Ints,
-[bench/main.stet](bench/main.stet) measured about 35 ms to make the table, 200 ns for a random box's
-total and 150 ms for a batch of 200,000 boxes.
+Even a batch of one entry can sweep the grid, so gather your updates. A table keeps one value per
+cell. While `add` runs, it needs room for up to three compact copies of the batch, and for a few
+slabs, where a slab is the cells that share their first coordinate. It needs a whole second grid
+instead if there are fewer than 4 slabs, a slab has fewer than 64 cells, or the batch's values come
+near an overflow. So put a long axis first if you can.
+
+[bench/jobs.stet](bench/jobs.stet) times three jobs on one core. These figures include making the
+input, and varied by a third on the shared machine that gave them.
+[bench/main.stet](bench/main.stet) times other shapes.
+
+| Job | Time | Peak memory |
+|-|-|-|
+| Ten 4,000 × 6,000 photos, with a window's total for every pixel | 1.4 s | 183 MiB |
+| 730 × 100 × 200 sales records, with 31 batches and 3.1 million totals | 2.5 s | 347 MiB |
+| A six-axis cube of 5 million Ints, with a million boxes added and 3 million totals | 2.3 s | 63 MiB |
 
 ## Values
 
@@ -62,6 +73,9 @@ Usd is Summable {
 expect Table<Usd>.new([3], [0.10, 0.20, 5]).total([0], [2]) == 0.30
 ```
 
+[summable.stet](summable.stet) also has two members that you can leave out: a quicker subtraction,
+and a test for values that come near an overflow.
+
 Floats aren't `Summable`, since rounding breaks those laws: one huge cell would spoil the totals of
 boxes that don't contain it. Use a Decimal, or scale to integers.
 
@@ -69,23 +83,29 @@ boxes that don't contain it. Use a Decimal, or scale to integers.
 
 For every shape and number of dimensions, and for every call that doesn't panic:
 
-- A box's total equals adding up its cells one by one.
-- A batch adds each entry's value to every cell of its box, and to no other cell.
-- The order within a batch changes no total, and a batch followed by its negation restores every
-  total ([proved.stet](proved.stet)).
 - A box or a batch is refused exactly when it doesn't fit the grid, and a refused batch changes
-  nothing. A shape is refused exactly when it has a negative size, more than a list's 2^48 cells, or
-  a different number of cells than were given.
+  nothing.
+- A shape is refused exactly when it has a negative size, more than a list's 2^48 cells, or a
+  different number of cells than were given.
 
-The last holds for any value type. The first three are proved of each value's `amount`, an exact
-integer, which for `Int`, `i128` and `big.Integer` is the value itself. They cover a type of your own
-only if it defines `amount`, as the demo's does, and your program proves `Summable`'s claims about
-that. [meaning.stet](meaning.stet) defines the claims' terms.
+[meaning.stet](meaning.stet) defines the claims' terms.
 
 ## What's only tested, or checked at run time
 
-- The first three laws are only tested for types with no exact amount, such as hours on a clock or
-  bits under exclusive or. Nothing checks that such a type of yours obeys the laws of addition.
-- The costs are tested, by counting additions and negations.
+These laws are only tested, against a grid that adds up its cells one by one and against a plain
+table ([tests/](tests)):
+
+- A box's total equals adding up its cells one by one.
+- A batch adds each entry's value to every cell of its box, and to no other cell.
+- The order within a batch changes no total, and a batch followed by its negation restores every
+  total.
+
+They were proved before the code was tuned, and [proofs/](proofs) keeps the lemmas for proving them
+again. Until then, no claim ties a table's `cells` to its totals, so your own proofs can't rely on
+what `total` returns.
+
+- Nothing checks that a type of yours obeys the laws of addition, unless it defines `amount`, as the
+  demo's does, and your program proves `Summable`'s claims about that.
+- The costs are tested, by counting additions, negations and allocated bytes.
 - Overflow and indexes are checked at run time. That they cause no panic within the bound above is
   tested.

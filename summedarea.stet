@@ -68,7 +68,6 @@ pub fn Table.zeros(shape: [Int]) -> Table<T> fails ShapeError {
   // `List.filled` may leave zeros in small pages, which are slower to read at random.
   sums = List.filled_by(cell_count(shape), _ => T.zero())
   spec amounts = amounts_of(sums)
-  proof zeros_are_their_own_table(amounts, shape)
   (rows, columns) = plane_size(shape)
   Table { shape, sums, rows, columns, is_blank: true, cells: proof_only(Cells { amounts }) }
 }

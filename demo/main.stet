@@ -37,7 +37,7 @@ Sales is Summable {
     Sales { orders: @orders + other.orders, dollars: @dollars + other.dollars }
   }
 
-  // This is optional. No two values have the same amount, so the package's proofs cover both
+  // This is optional. No two values have the same amount, so the package's claims cover both
   // fields.
   spec fn amount(self) -> Int { @orders * (1 << 64) + @dollars }
 }

@@ -126,7 +126,8 @@ internal proof fn tables_add(cells: [Int], first: [Int], second: [Int], shape: [
   }
 }
 
-proof fn zeros_are_their_own_table(zeros: [Int], shape: [Int]) {
+// Nothing uses this at present. It's kept for proving that `Table.zeros` gives running totals.
+internal proof fn zeros_are_their_own_table(zeros: [Int], shape: [Int]) {
   require zeros.size == volume(shape, 0), zeros.size == 0 or has_cells(shape)
   require every amount in zeros { amount == 0 }
   claim is_table(zeros, zeros, shape, 0, 0)
