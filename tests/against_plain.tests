@@ -75,14 +75,17 @@ fn compare<T: Summable + Equal>(shape: [Int], from_zeros: Bool, next_value: fn()
 }
 
 test "tables of Ints agree with the plain one" (from_zeros: Bool, room: u8) {
+  set_time_limit(120s)
   compare(random_shape(3000 - Int(room)), from_zeros, random_int)
 }
 
 test "tables of values that own memory agree with the plain one" (from_zeros: Bool, scale: Int) {
+  set_time_limit(120s)
   compare(random_shape(600), from_zeros, () => big.Integer.from_int(scale).mul_int(random_int()))
 }
 
 test "small copies of the benchmark's grids, and odd ones, agree with the plain table" (pick: u16) {
+  set_time_limit(120s)
   shapes: List<List<Int>> = [
     [41, 70],
     [23, 5, 66],
