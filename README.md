@@ -87,6 +87,7 @@ For every shape and number of dimensions, and for every call that doesn't panic:
   nothing.
 - A shape is refused exactly when it has a negative size, more than a list's 2^48 cells, or a
   different number of cells than were given.
+- A refusal gives a true reason, and names the first entry and the first axis that are at fault.
 
 [meaning.stet](meaning.stet) defines the claims' terms.
 

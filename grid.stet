@@ -34,6 +34,10 @@ BoxError is Shown {
 
 fn cell_count(shape: [Int]) -> Size fails ShapeError {
   claim succeeds == (is_shape(shape) and volume(shape, 0) <= max_cells)
+  claim if fails reason {
+    is_shape_fault(reason, shape) and reason is not :wrong_cell_count(_)
+  }
+
   claim if succeeds {
     result == volume(shape, 0) and (result > 0) == has_cells(shape)
   }
@@ -63,6 +67,7 @@ fn plane_size(shape: [Int]) -> (Int, Int) {
 
 fn check_box(shape: [Int], low: [Int], high: [Int]) fails BoxError {
   claim succeeds == fits(shape, low, high)
+  claim if fails reason { is_box_fault(reason, shape, low, high) }
 
   if low.size != shape.size or high.size != shape.size { fail :wrong_dimensions }
   for axis, size in shape {

@@ -19,6 +19,34 @@ pub spec fn fits(shape: [Int], low: [Int], high: [Int]) -> Bool {
     and every axis in 0..shape.size { 0 <= low[axis] <= high[axis] <= shape[axis] }
 }
 
+// Whether this says why a shape is refused, and names the first axis that's at fault.
+pub spec fn is_shape_fault(reason: ShapeError, shape: [Int]) -> Bool {
+  match reason {
+    :negative_size(axis) => 0 <= axis < shape.size and shape[axis] < 0 and is_shape(shape[..axis])
+    :too_many_cells => is_shape(shape) and volume(shape, 0) > 1 << 48
+    :wrong_cell_count(expected) => is_shape(shape) and expected == volume(shape, 0)
+  }
+}
+
+// Whether this says why a box is refused, and names the first axis that's at fault.
+pub spec fn is_box_fault(reason: BoxError, shape: [Int], low: [Int], high: [Int]) -> Bool {
+  if low.size != shape.size or high.size != shape.size { return reason is :wrong_dimensions }
+
+  match reason {
+    :wrong_dimensions => false
+    :reversed(axis) => is_first_misfit(axis, shape, low, high) and low[axis] > high[axis]
+    :out_of_range(axis) => is_first_misfit(axis, shape, low, high) and low[axis] <= high[axis]
+  }
+}
+
+pub spec fn is_first_misfit(axis: Int, shape: [Int], low: [Int], high: [Int]) -> Bool {
+  require low.size == shape.size, high.size == shape.size
+
+  0 <= axis < shape.size
+    and not (0 <= low[axis] <= high[axis] <= shape[axis])
+    and every earlier in 0..axis { 0 <= low[earlier] <= high[earlier] <= shape[earlier] }
+}
+
 pub spec fn amounts_of<T: Summable>(values: [T]) -> [Int] {
   claim result.size == values.size
   claim every at in 0..values.size { result[at] == values[at].amount() }

@@ -43,6 +43,7 @@ BatchError is Shown {
 // It sweeps the grid once per dimension, in the memory that `cells` already has.
 pub fn Table.new(shape: [Int], take cells: List<T>) -> Table<T> fails ShapeError {
   claim succeeds == (is_shape(shape) and cells.size == volume(shape, 0))
+  claim if fails reason { is_shape_fault(reason, shape) }
   claim if succeeds {
     result.shape == shape and result.cells.amounts == amounts_of(cells)
   }
@@ -60,6 +61,10 @@ pub fn Table.new(shape: [Int], take cells: List<T>) -> Table<T> fails ShapeError
 // Makes a table whose cells are all zero.
 pub fn Table.zeros(shape: [Int]) -> Table<T> fails ShapeError {
   claim succeeds == (is_shape(shape) and volume(shape, 0) <= 1 << 48)
+  claim if fails reason {
+    is_shape_fault(reason, shape) and reason is not :wrong_cell_count(_)
+  }
+
   claim if succeeds { result.shape == shape }
   claim if succeeds {
     every amount in result.cells.amounts { amount == 0 }
@@ -76,6 +81,7 @@ pub fn Table.zeros(shape: [Int]) -> Table<T> fails ShapeError {
 // 2^d values, however large the box is.
 pub inline fn Table.total(self, low: [Int], high: [Int]) -> T fails BoxError {
   claim succeeds == fits(@shape, low, high)
+  claim if fails reason { is_box_fault(reason, @shape, low, high) }
 
   if low.size == 1 and high.size == 1 { return @line_total(low[0], high[0]) }
   if low.size == 2 and high.size == 2 { return @plane_total(low[0], low[1], high[0], high[1]) }
@@ -90,6 +96,12 @@ pub inline fn Table.total(self, low: [Int], high: [Int]) -> T fails BoxError {
 // far cheaper than many small ones.
 pub fn Table.add(edit self, batch: [Addition<T>]) fails BatchError {
   claim succeeds == every addition in batch { fits(@shape, addition.low, addition.high) }
+  claim if fails BatchError { entry, reason } {
+    0 <= entry < batch.size
+      and is_box_fault(reason, @shape, batch[entry].low, batch[entry].high)
+      and every earlier in batch[..entry] { fits(@shape, earlier.low, earlier.high) }
+  }
+
   claim if fails { identical(self, old self) }
   claim @shape == old @shape
   claim if succeeds {

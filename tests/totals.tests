@@ -59,6 +59,15 @@ test "a box that doesn't fit is refused, even if it's empty" {
   expect table.total([Int.min_value(), 0], [Int.max_value(), 1]) fails :out_of_range(0)
 }
 
+test "a box with several faults is refused for the first" {
+  dimensions = each(2..=5)
+  table = Table<Int>.zeros(List.filled(dimensions, 3))
+  (low, high) = (List.filled(dimensions - 2, 0), List.filled(dimensions - 2, 3))
+  expect table.total(low + [0, 2], high + [4, 1]) fails :out_of_range(at) and at == dimensions - 2
+  expect table.total(low + [2, 0], high + [1, 4]) fails :reversed(at) and at == dimensions - 2
+  expect table.total(low + [5, 0], high + [4, 3]) fails :reversed(at) and at == dimensions - 2
+}
+
 test "a box that starts inside the grid is still checked on every axis" {
   (axes, dimensions) = (each(1..=4), each(1..=4))
   table = Table<Int>.zeros(List.filled(axes, 3))
