@@ -18,6 +18,8 @@ const min_slab_cells = 64
 // Adds a batch of single cells to a table of zeros. Such a table is its own grid, so each entry
 // takes one write, and the grid is then accumulated as a new one would be.
 fn load_cells<T: Summable>(edit zeros: [T], shape: [Int], batch: [Addition<T>]) {
+  proved require has_cells(shape), zeros.size == volume(shape, 0)
+
   for done, entry in batch {
     if batch.get(done + 16) is some(later) { zeros.prefetch(position(shape, later.low)) }
     at = position(shape, entry.low)
@@ -36,6 +38,8 @@ inline fn position(shape: [Int], point: [Int]) -> Int {
 // Adds any batch that fits. Sweeping works out the difference between two slabs' rates, which can
 // overflow where no running total does, so a batch of huge values is marked on a whole second grid.
 fn add_boxes<T: Summable>(edit sums: [T], shape: [Int], batch: [Addition<T>]) {
+  proved require has_cells(shape), sums.size == volume(shape, 0)
+
   axes = long_axes(shape, sums.size)
   var faces = List<Face<T>>(), is_safe = true
   faces.reserve_exact(batch.size)
@@ -69,6 +73,7 @@ fn add_faces<T: Summable>(
   faces: [Face<T>],
   edit marks: List<T>,
 ) -> Size {
+  proved require is_layout(axes), sums.size == block_size(axes)
   decreases (axes.size, 1)
 
   if not is_worth_sweeping(axes, faces.size) {
@@ -82,6 +87,7 @@ fn add_faces<T: Summable>(
 
 // Does the same, one slab after another.
 fn sweep<T: Summable>(edit sums: [T], axes: [Axis], ends: Ends<T>, edit marks: List<T>) -> Size {
+  proved require is_layout(axes), axes.size > 0, sums.size == block_size(axes)
   decreases (axes.size, 0)
 
   Axis { size, width, .. } = axes[0]

@@ -16,8 +16,16 @@ fn Axis.coordinate(self, point: Int) -> Size { (point >> @shift) & @mask }
 
 // Lists the axes of a grid that has `count` cells, and leaves out those of size 1.
 fn long_axes(shape: [Int], count: Size) -> List<Axis> {
+  proved require has_cells(shape), count == volume(shape, 0)
+  claim is_layout(result) and block_size(result) == count
+
   var axes = List<Axis>(), width = count, shift = 0
+  proof volume_is_positive(shape, 0)
   for index, size in shape {
+    invariant width == volume(shape, index) and width >= 1
+    invariant if axes.is_empty() { width == count } else { block_size(axes) == count }
+    invariant is_layout_down_to(axes, width)
+
     if size == 1 { continue }
     bits = u64(size - 1).bit_width()
     width /= size

@@ -10,6 +10,8 @@ fn add_by_marking<T: Summable>(
   faces: [Face<T>],
   edit marks: List<T>,
 ) {
+  proved require is_layout(axes), sums.size == block_size(axes)
+
   marks.clear()
   marks.grow_to(sums.size, T.zero())
 
@@ -31,6 +33,7 @@ fn add_by_marking<T: Summable>(
   }
 
   shape = axes.map(axis => Int(axis.size))
+  proof layout_has_volume(axes, 0)
   accumulate(edit marks, shape, 0)
   accumulate(edit marks, shape, 0)
   add_each(edit sums, marks)

@@ -13,22 +13,56 @@ part of summedarea
 // Replaces the cells of a block that isn't empty with their running totals. Each slab is finished
 // before the next is begun, so the sweeps along the inner axes stay in the cache.
 fn accumulate<T: Summable>(edit block: [T], shape: [Int], first_axis: Int) {
+  spec cells = amounts_of(old block)
+
+  proved require has_cells(shape), 0 <= first_axis <= shape.size
+  proved require block.size == volume(shape, first_axis)
   decreases shape.size - first_axis
-  tested claim if has_cells(shape) and block.size == volume(shape, first_axis) {
-    is_table(amounts_of(block), amounts_of(old block), shape, first_axis, 0)
+  claim is_table(amounts_of(block), cells, shape, first_axis, 0)
+
+  if block.size == 1 {
+    proof running_at_first_cell(cells, shape, first_axis, 0)
+    return
   }
 
-  if block.size == 1 { return }
-
   var axis = first_axis
-  while shape[axis] == 1 { axis += 1 }
-  if shape[axis] == block.size { return accumulate_line(edit block) }
+  while shape[axis] == 1 {
+    invariant first_axis <= axis < shape.size and block.size == volume(shape, axis)
+    invariant every cell in 0..block.size {
+      running(cells, shape, first_axis, 0, cell) == running(cells, shape, axis, 0, cell)
+    }
+
+    proof flat_axis_is_skipped(cells, shape, axis)
+    axis += 1
+  }
+
+  if shape[axis] == block.size {
+    prove every cell in 0..block.size {
+      running(cells, shape, axis, 0, cell) == cells[..cell + 1].sum()
+    } by {
+      running_along_a_line(cells, shape, axis, cell)
+    }
+
+    return accumulate_line(edit block)
+  }
 
   width = block.size / shape[axis]
-  if shape[axis + 1] == width { return accumulate_plane(edit block, shape[axis], width) }
+  prove width == volume(shape, axis + 1)
+  if shape[axis + 1] == width {
+    prove every cell in 0..block.size {
+      running(cells, shape, axis, 0, cell) == in_plane(cells, width, cell)
+    } by {
+      running_in_a_plane(cells, shape, axis, cell)
+    }
+
+    return accumulate_plane(edit block, shape[axis], width)
+  }
 
   for slab in 0..shape[axis] {
+    invariant is_accumulated(amounts_of(block), cells, shape, axis, slab * width)
+
     start = slab * width
+    proof slab_is_accumulated(cells, amounts_of(block[start..start + width]), shape, axis, slab)
 
     // allow(deep-input): each level at least halves the block.
     accumulate(edit block[start..start + width], shape, axis + 1)
@@ -55,13 +89,41 @@ fn accumulate_line<T: Summable>(edit line: [T]) {
 // Sweeps both axes of a plane in one pass. It takes four rows at a time, since memory delivers
 // several streams faster than one.
 fn accumulate_plane<T: Summable>(edit plane: [T], rows: Size, width: Size) {
+  spec cells = amounts_of(old plane)
+
   require plane.size == rows * width, rows > 0
+  proved require width > 0
+  claim every at in 0..plane.size { plane[at].amount() == in_plane(cells, width, at) }
+
+  prove every at in 0..width {
+    in_plane(cells, width, at) == amounts_of(plane[..width])[..at + 1].sum()
+  } by {
+    first_row_is_a_line(cells, width, at)
+    prove amounts_of(plane[..width])[..at + 1] == cells[..at + 1]
+  }
 
   accumulate_line(edit plane[..width])
   var row: Size = 1
   while row + 4 <= rows {
+    invariant 1 <= row <= rows
+    invariant is_plane_accumulated(amounts_of(plane), cells, width, row * width)
+
+    spec next = amounts_of(plane[(row - 1) * width..(row + 4) * width])
+    prove every at in 0..next.size {
+      down_rows(next, width, at) == in_plane(cells, width, (row - 1) * width + at)
+    } by {
+      rows_continue_plane(next, cells, width, row - 1, at)
+    }
+
     accumulate_rows<T, 4>(edit plane[(row - 1) * width..(row + 4) * width], width)
     row += 4
+  }
+
+  spec last = amounts_of(plane[(row - 1) * width..])
+  prove every at in 0..last.size {
+    down_rows(last, width, at) == in_plane(cells, width, (row - 1) * width + at)
+  } by {
+    rows_continue_plane(last, cells, width, row - 1, at)
   }
 
   edit rest = plane[(row - 1) * width..]
@@ -75,13 +137,41 @@ fn accumulate_plane<T: Summable>(edit plane: [T], rows: Size, width: Size) {
 
 // Accumulates the n rows that follow a finished one.
 inline fn accumulate_rows<T: Summable, n>(edit rows: [T], width: Size) {
+  spec given = amounts_of(old rows)
+
   require rows.size == (n + 1) * width
+  proved require width > 0
+  claim every cell in 0..rows.size { rows[cell].amount() == down_rows(given, width, cell) }
 
   var along = [T.zero(); n]
   for column in 0..width {
+    invariant every cell in 0..rows.size {
+      rows[cell].amount()
+        == if cell % width < column { down_rows(given, width, cell) } else { given[cell] }
+    }
+
+    invariant every row in 0..n {
+      along[row].amount() == before_column(given, width, row + 1, column)
+    }
+
     var total = copy rows[column]
     for k in 0..n {
+      invariant total.amount() == down_rows(given, width, k * width + column)
+      invariant every cell in 0..rows.size {
+        rows[cell].amount()
+          == if cell % width < column + Int(cell < (k + 1) * width) {
+            down_rows(given, width, cell)
+          } else {
+            given[cell]
+          }
+      }
+
+      invariant every row in 0..n {
+        along[row].amount() == before_column(given, width, row + 1, column + Int(row < k))
+      }
+
       at = (k + 1) * width + column
+      proof cell_in_slab(width, k + 1, column)
       rows.prefetch(at + read_ahead / n)
       along[k] = along[k].plus(rows[at])
       total = total.plus(along[k])

@@ -8,7 +8,8 @@ pub module
 import big
 
 part summable, grid, running_totals, corners, batches, faces, marks, meaning
-part proofs/shapes, proofs/accumulating, proofs/reading, proofs/marking
+part proofs/shapes, proofs/accumulating, proofs/planes, proofs/reading, proofs/marking
+part proofs/axes
 
 // A grid of values, kept as running totals.
 pub type Table<T: Summable> {

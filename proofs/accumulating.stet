@@ -33,6 +33,13 @@ spec fn is_table(sums: [Int], cells: [Int], shape: [Int], axis: Int, start: Int)
     and every cell in 0..sums.size { sums[cell] == running(cells, shape, axis, start, cell) }
 }
 
+// Whether a block has running totals before `done`, and still has its cells from there on.
+spec fn is_accumulated(block: [Int], cells: [Int], shape: [Int], axis: Int, done: Int) -> Bool {
+  block.size == cells.size and every cell in 0..block.size {
+    block[cell] == if cell < done { running(cells, shape, axis, 0, cell) } else { cells[cell] }
+  }
+}
+
 // Whether `size` items of z are the sums of those of x and y, each from its own start.
 spec fn is_sum(z: [Int], z_at: Int, x: [Int], x_at: Int, y: [Int], y_at: Int, size: Int) -> Bool {
   every at in z_at..z_at + size {
@@ -125,14 +132,7 @@ proof fn running_by_slab(cells: [Int], shape: [Int], axis: Int, start: Int, slab
       + if slab > 0 { running(cells, shape, axis, start, cell - width) } else { 0 }
 }
 
-// Nothing uses this at present. It's kept for proving the tuned `accumulate`.
-internal proof fn slab_is_accumulated(
-  cells: [Int],
-  slab_cells: [Int],
-  shape: [Int],
-  axis: Int,
-  slab: Int,
-) {
+proof fn slab_is_accumulated(cells: [Int], slab_cells: [Int], shape: [Int], axis: Int, slab: Int) {
   spec width = volume(shape, axis + 1)
   spec start = slab * width
 
@@ -149,8 +149,7 @@ internal proof fn slab_is_accumulated(
   }
 }
 
-// Nothing uses this at present. It's kept for proving the tuned `accumulate`.
-internal proof fn flat_axis_is_skipped(cells: [Int], shape: [Int], axis: Int) {
+proof fn flat_axis_is_skipped(cells: [Int], shape: [Int], axis: Int) {
   require 0 <= axis < shape.size, shape[axis] == 1
   claim every cell in 0..volume(shape, axis) {
     running(cells, shape, axis, 0, cell) == running(cells, shape, axis + 1, 0, cell)
@@ -165,8 +164,7 @@ proof fn running_at_first_cell(cells: [Int], shape: [Int], axis: Int, start: Int
   if axis < shape.size { running_at_first_cell(cells, shape, axis + 1, start) }
 }
 
-// Nothing uses this at present. It's kept for proving the tuned `accumulate`.
-internal proof fn running_along_a_line(cells: [Int], shape: [Int], axis: Int, cell: Int) {
+proof fn running_along_a_line(cells: [Int], shape: [Int], axis: Int, cell: Int) {
   require has_cells(shape), 0 <= axis < shape.size, volume(shape, axis + 1) == 1
   require 0 <= cell < cells.size
   decreases cell

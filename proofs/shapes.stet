@@ -40,6 +40,16 @@ proof fn cell_is_in_a_slab(shape: [Int], axis: Int, cell: Int) {
   claim (cell / width + 1) * width <= volume(shape, axis)
 }
 
+// A slab has just one cell at each position within it.
+proof fn cell_in_slab(width: Int, slab: Int, inner: Int) {
+  spec start = slab * width
+
+  require slab >= 0, 0 <= inner < width
+
+  claim (start + inner) / width == slab and (start + inner) % width == inner
+  claim every cell in start..start + width { cell % width == cell - start }
+}
+
 // Whether a box fits and has a cell.
 spec fn is_solid(shape: [Int], low: [Int], high: [Int]) -> Bool {
   fits(shape, low, high)

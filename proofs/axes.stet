@@ -1,0 +1,30 @@
+// Says how a list of axes describes a block.
+
+part of summedarea
+
+spec fn block_size(axes: [Axis]) -> Int {
+  if axes.is_empty() { 1 } else { axes[0].size * axes[0].width }
+}
+
+// Whether each axis's slabs are blocks of the axes after it.
+spec fn is_layout(axes: [Axis]) -> Bool { is_layout_down_to(axes, 1) }
+
+// The same, for axes whose last has slabs of `width` cells.
+spec fn is_layout_down_to(axes: [Axis], width: Int) -> Bool {
+  every at in 0..axes.size {
+    axes[at].size >= 2
+      and axes[at].width >= 1
+      and axes[at].width
+        == if at + 1 < axes.size { axes[at + 1].size * axes[at + 1].width } else { width }
+  }
+}
+
+spec fn sizes_of(axes: [Axis]) -> [Int] { axes.map(axis => Int(axis.size)) }
+
+proof fn layout_has_volume(axes: [Axis], at: Int) {
+  require is_layout(axes), 0 <= at <= axes.size
+  decreases axes.size - at
+  claim volume(sizes_of(axes), at) == block_size(axes[at..])
+
+  if at < axes.size { layout_has_volume(axes, at + 1) }
+}
