@@ -12,7 +12,11 @@ data Axis { index: Size, size: Size, width: Size, shift: Shift, mask: Size }
 
 type Shift = Int where 0 <= it < 63
 
-fn Axis.coordinate(self, point: Int) -> Size { (point >> @shift) & @mask }
+fn Axis.coordinate(self, point: Int) -> Size {
+  claim result == unpacked(point, self)
+
+  (point >> @shift) & @mask
+}
 
 // Lists the axes of a grid that has `count` cells, and leaves out those of size 1.
 fn long_axes(shape: [Int], count: Size) -> List<Axis> {

@@ -11,14 +11,25 @@ fn add_by_marking<T: Summable>(
   edit marks: List<T>,
 ) {
   proved require is_layout(axes), sums.size == block_size(axes)
+  proved require are_within(patches_of(faces), axes)
+  claim has_gained(amounts_of(sums), amounts_of(old sums), axes, patches_of(faces))
 
   marks.clear()
   marks.grow_to(sums.size, T.zero())
+  proof zeros_mark_nothing(amounts_of(marks), axes)
 
   var steps: [Size; max_drops] = [0; max_drops]
-  for face in faces {
+  for done, face in faces {
+    invariant marks.size == sums.size
+    invariant are_marks_of(amounts_of(marks), axes, patches_of(faces)[..done])
+
+    spec patch = patch_of(face)
     var count = 0, first = 0
-    for axis in axes {
+    for at, axis in axes {
+      invariant 0 <= count <= min(at, max_drops)
+      invariant steps[..count] + patch.steps(axes[at..]) == patch.steps(axes)
+      invariant first + patch.first_corner(axes[at..]) == patch.first_corner(axes)
+
       (low, high) = face.span(axis)
 
       // A corner past the grid's edge needs no mark, so its step is overwritten.
@@ -29,19 +40,25 @@ fn add_by_marking<T: Summable>(
 
     // The least Int has no negation, so a value is only negated if some corner needs that.
     opposite = if count > 0 { face.value.negated() } else { T.zero() }
+    spec unmarked = amounts_of(marks)
     mark_corners(edit marks, steps[..count], first, face.value, opposite)
+    proof one_more_is_marked(amounts_of(marks), unmarked, axes, patches_of(faces)[..done], patch)
   }
 
   shape = axes.map(axis => Int(axis.size))
   proof layout_has_volume(axes, 0)
+  spec gains = table_of(amounts_of(marks), shape)
   accumulate(edit marks, shape, 0)
+  prove amounts_of(marks) == gains
   accumulate(edit marks, shape, 0)
   add_each(edit sums, marks)
 }
 
 // Marks the corner at `at`, and each that some of the steps lead to. Each step flips the sign.
 fn mark_corners<T: Summable>(edit marks: [T], steps: [Size], at: Size, value: T, opposite: T) {
+  proved require steps.is_empty() or opposite.amount() == -value.amount()
   decreases steps.size
+  claim is_marked(amounts_of(marks), amounts_of(old marks), steps, at, value.amount())
 
   match steps.size {
     0 => marks[at] = marks[at].plus(value)
@@ -57,16 +74,25 @@ fn mark_corners<T: Summable>(edit marks: [T], steps: [Size], at: Size, value: T,
 }
 
 inline fn mark_1<T: Summable>(edit marks: [T], steps: [Size], at: Int, value: T, opposite: T) {
+  proved require steps.size >= 1, opposite.amount() == -value.amount()
+  claim is_marked(amounts_of(marks), amounts_of(old marks), steps[..1], at, value.amount())
+
   marks[at] = marks[at].plus(value)
   marks[at + steps[0]] = marks[at + steps[0]].plus(opposite)
 }
 
 inline fn mark_2<T: Summable>(edit marks: [T], steps: [Size], at: Int, value: T, opposite: T) {
+  proved require steps.size >= 2, opposite.amount() == -value.amount()
+  claim is_marked(amounts_of(marks), amounts_of(old marks), steps[..2], at, value.amount())
+
   mark_1(edit marks, steps, at, value, opposite)
   mark_1(edit marks, steps, at + steps[1], opposite, value)
 }
 
 inline fn mark_3<T: Summable>(edit marks: [T], steps: [Size], at: Int, value: T, opposite: T) {
+  proved require steps.size >= 3, opposite.amount() == -value.amount()
+  claim is_marked(amounts_of(marks), amounts_of(old marks), steps[..3], at, value.amount())
+
   mark_2(edit marks, steps, at, value, opposite)
   mark_2(edit marks, steps, at + steps[2], opposite, value)
 }
