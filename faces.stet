@@ -20,8 +20,9 @@ fn Axis.coordinate(self, point: Int) -> Size {
 
 // Lists the axes of a grid that has `count` cells, and leaves out those of size 1.
 fn long_axes(shape: [Int], count: Size) -> List<Axis> {
-  proved require has_cells(shape), count == volume(shape, 0)
+  proved require has_cells(shape), count == volume(shape, 0) <= max_cells
   claim is_layout(result) and block_size(result) == count
+  claim are_long_axes(result, shape, shape.size) and is_packed(result)
 
   var axes = List<Axis>(), width = count, shift = 0
   proof volume_is_positive(shape, 0)
@@ -29,10 +30,14 @@ fn long_axes(shape: [Int], count: Size) -> List<Axis> {
     invariant width == volume(shape, index) and width >= 1
     invariant if axes.is_empty() { width == count } else { block_size(axes) == count }
     invariant is_layout_down_to(axes, width)
+    invariant are_long_axes(axes, shape, index) and is_packed(axes)
+    invariant shift == packed_bits(axes, axes.size) and fewest_cells(shift) * width <= max_cells
 
     if size == 1 { continue }
     bits = u64(size - 1).bit_width()
     width /= size
+    prove bits >= 1 and 1 << (bits - 1) < size <= 1 << bits
+    proof axis_has_room(shift, bits, size, width)
     axes.push(Axis { index, size, width, shift, mask: (1 << bits) - 1 })
     shift += bits
   }
@@ -45,8 +50,24 @@ fn long_axes(shape: [Int], count: Size) -> List<Axis> {
 data Face<T: Summable> { first: Int, last: Int, value: T }
 
 inline fn Face.of(entry: Addition<T>, axes: [Axis]) -> Face<T> {
+  proved require is_packed(axes), entry.low.size == entry.high.size
+  proved require every axis in axes {
+    axis.index < entry.low.size and 0 <= entry.low[axis.index] < entry.high[axis.index] <= axis.size
+  }
+
+  claim patch_of(result).has_ends(axes, entry.low, entry.high)
+  claim result.value.amount() == entry.value.amount()
+
   var first = 0, last = 0
-  for axis in axes {
+  for done, axis in axes {
+    invariant 0 <= first < 1 << packed_bits(axes, done) and 0 <= last < 1 << packed_bits(axes, done)
+    invariant every at in 0..done {
+      unpacked(first, axes[at]) == entry.low[axes[at].index]
+        and unpacked(last, axes[at]) == entry.high[axes[at].index] - 1
+    }
+
+    proof coordinate_is_packed(axes, done, first, entry.low[axis.index])
+    proof coordinate_is_packed(axes, done, last, entry.high[axis.index] - 1)
     first |= entry.low[axis.index] << axis.shift
     last |= (entry.high[axis.index] - 1) << axis.shift
   }

@@ -28,3 +28,21 @@ proof fn layout_has_volume(axes: [Axis], at: Int) {
 
   if at < axes.size { layout_has_volume(axes, at + 1) }
 }
+
+// The number of a shape's axes up to and including the last of these `count`.
+spec fn axes_before(axes: [Axis], count: Int) -> Int {
+  if 0 < count <= axes.size { axes[count - 1].index + 1 } else { 0 }
+}
+
+// Whether these are a shape's axes before `end`, leaving out just those of size 1.
+spec fn are_long_axes(axes: [Axis], shape: [Int], end: Int) -> Bool {
+  axes_before(axes, axes.size) <= end <= shape.size
+    and (every flat in axes_before(axes, axes.size)..end { shape[flat] == 1 })
+    and every at, axis in axes {
+      axes_before(axes, at) <= axis.index < end
+        and axis.size == shape[axis.index]
+        and axis.size >= 2
+        and axis.width == volume(shape, axis.index + 1)
+        and every flat in axes_before(axes, at)..axis.index { shape[flat] == 1 }
+    }
+}
