@@ -86,25 +86,60 @@ type Ends<T: Summable> { faces: List<Face<T>>, bounds: List<Size> }
 fn Ends.at(self, slab: Size) -> [Face<T>] { @faces[@bounds[slab]..@bounds[slab + 1]] }
 
 fn ends_by_slab<T: Summable>(axis: Axis, faces: [Face<T>]) -> Ends<T> {
+  spec patches = patches_of(faces)
+
+  proved require every patch in patches { 0 <= patch.low(axis) < patch.high(axis) <= axis.size }
+  claim result.are_sorted(patches, axis)
+
   var bounds = List<Size>.filled(axis.size + 1, 0)
-  for face in faces {
+  for index, face in faces {
+    invariant bounds.size == axis.size + 1
+    invariant every slab in 0..bounds.size {
+      bounds[slab] == ends_at(patches[..index], axis, slab).size
+    }
+
+    proof one_more_has_ends(patches, axis, index)
     (low, high) = face.span(axis)
     bounds[low] += 1
     bounds[high] += Int(high < axis.size)
   }
 
   // Each bound starts at its slab's end, and moves back as the slab is filled.
-  for slab in 0..axis.size { bounds[slab + 1] += bounds[slab] }
+  for slab in 0..axis.size {
+    invariant bounds.size == axis.size + 1
+    invariant every at in 0..bounds.size {
+      bounds[at]
+        == ends_at(patches, axis, at).size
+          + if at <= slab { ends_before(patches, axis, at).size } else { 0 }
+    }
+
+    bounds[slab + 1] += bounds[slab]
+  }
+
+  proof none_end_past_the_edge(patches, axis)
 
   var ends = List.filled(bounds[axis.size], Face { first: 0, last: 0, value: T.zero() })
-  for face in reverse faces {
+  for index, face in reverse faces {
+    invariant are_placed(patches_of(ends), bounds, patches, axis)
+    invariant every slab in 0..bounds.size { bounds[slab] == end_bound(patches, axis, slab, index) }
+
     (low, high) = face.span(axis)
+    proof one_more_has_ends(patches, axis, index)
+    proof end_has_its_place(patches, axis, low, index)
     bounds[low] -= 1
     ends[bounds[low]] = face
     if high < axis.size {
+      proof end_has_its_place(patches, axis, high, index)
       bounds[high] -= 1
       ends[bounds[high]] = Face { first: face.first, last: face.last, value: face.value.negated() }
     }
+  }
+
+  prove every slab in 0..axis.size {
+    bounds[slab] <= bounds[slab + 1] <= ends.size
+      and patches_of(ends)[bounds[slab]..bounds[slab + 1]] == ends_at(patches, axis, slab)
+  } by {
+    placed_ends_are_sorted(patches_of(ends), bounds, patches, axis, slab)
   }
 
   Ends { faces: ends, bounds }
