@@ -122,15 +122,32 @@ fn is_worth_sweeping(axes: [Axis], face_count: Size) -> Bool {
 // For each slab in turn, adds `rate` to `change`, and that to the slab. Both are zero before
 // `start`. It takes four slabs at a time, since memory delivers several streams faster than one.
 fn add_steadily<T: Summable>(edit slabs: [T], edit change: [T], rate: [T], start: Size) {
+  spec before = amounts_of(old slabs)
+  spec first_change = amounts_of(old change)
+  spec rates = amounts_of(rate)
+
   require rate.size > 0
+  proved require slabs.size % rate.size == 0, are_zero_before(first_change, rates, start)
+  claim has_grown(amounts_of(slabs), before, first_change, rates, slabs.size)
+  claim is_later_change(amounts_of(change), first_change, rates, slabs.size / rate.size)
 
   width = rate.size
   var at: Size = 0
+  spec var count = 0
   while at + 4 * width <= slabs.size {
+    invariant count >= 0 and at == count * width and at <= slabs.size
+    invariant has_grown(amounts_of(slabs), before, first_change, rates, at)
+    invariant is_later_change(amounts_of(change), first_change, rates, count)
+
+    proof growth_continues(amounts_of(change), first_change, rates, count, 4 * width)
     add_to_slabs<T, 4>(edit slabs[at..at + 4 * width], edit change, rate, start)
     at += 4 * width
+    spec count += 4
   }
 
+  proof growth_continues(amounts_of(change), first_change, rates, count, slabs.size - at)
+  prove (slabs.size - at) / width == slabs.size / width - count
+  prove slabs.size - at == (slabs.size / width - count) * width
   edit rest = slabs[at..]
   match rest.size / width {
     3 => add_to_slabs<T, 3>(edit rest, edit change, rate, start)
@@ -141,12 +158,37 @@ fn add_steadily<T: Summable>(edit slabs: [T], edit change: [T], rate: [T], start
 }
 
 fn add_to_slabs<T: Summable, n>(edit slabs: [T], edit change: [T], rate: [T], start: Size) {
+  spec before = amounts_of(old slabs)
+  spec first_change = amounts_of(old change)
+  spec rates = amounts_of(rate)
+
   require change.size == rate.size, slabs.size == n * rate.size
+  proved require rate.size > 0, are_zero_before(first_change, rates, start)
+  claim has_grown(amounts_of(slabs), before, first_change, rates, slabs.size)
+  claim is_later_change(amounts_of(change), first_change, rates, n)
 
   for cell in start..rate.size {
+    invariant every place in 0..slabs.size {
+      slabs[place].amount() - before[place]
+        == if place % rate.size < cell { steady_gain(first_change, rates, place) } else { 0 }
+    }
+
+    invariant every inner in 0..rate.size {
+      change[inner].amount() - first_change[inner]
+        == if inner < cell { n * rates[inner] } else { 0 }
+    }
+
     var total = copy change[cell]
     for k in 0..n {
+      invariant total.amount() == first_change[cell] + k * rates[cell]
+      invariant every place in 0..slabs.size {
+        is_done = place % rate.size < cell + Int(place < k * rate.size)
+        slabs[place].amount() - before[place]
+          == if is_done { steady_gain(first_change, rates, place) } else { 0 }
+      }
+
       at = k * rate.size + cell
+      proof cell_in_slab(rate.size, k, cell)
       slabs.prefetch(at + read_ahead / n)
       total = total.plus(rate[cell])
       slabs[at] = slabs[at].plus(total)
