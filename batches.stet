@@ -74,7 +74,10 @@ fn add_faces<T: Summable>(
   edit marks: List<T>,
 ) -> Size {
   proved require is_layout(axes), sums.size == block_size(axes)
+  proved require are_within(patches_of(faces), axes)
   decreases (axes.size, 1)
+  claim has_gained(amounts_of(sums), amounts_of(old sums), axes, patches_of(faces))
+  claim is_unchanged_before(amounts_of(sums), amounts_of(old sums), result)
 
   if not is_worth_sweeping(axes, faces.size) {
     add_by_marking(edit sums, axes, faces, edit marks)
@@ -87,22 +90,57 @@ fn add_faces<T: Summable>(
 
 // Does the same, one slab after another.
 fn sweep<T: Summable>(edit sums: [T], axes: [Axis], ends: Ends<T>, edit marks: List<T>) -> Size {
+  spec before = amounts_of(old sums)
+  spec patches = ends.patches
+
   proved require is_layout(axes), axes.size > 0, sums.size == block_size(axes)
+  proved require are_within(patches, axes), ends.are_sorted(axes[0])
   decreases (axes.size, 0)
+  claim has_gained(amounts_of(sums), before, axes, patches)
+  claim is_unchanged_before(amounts_of(sums), before, result)
 
   Axis { size, width, .. } = axes[0]
   var rate = List.filled(width, T.zero()), change = List.filled(width, T.zero())
   var slab: Size = 0, unchanged: Size = width, first_changed: Size = sums.size
+  proof no_rate_before_the_grid(axes, patches)
   while slab < size {
+    invariant slab <= size and is_swept(amounts_of(sums), before, axes, patches, slab * width)
+    invariant is_rate(amounts_of(rate), axes, patches, slab - 1)
+    invariant is_change(amounts_of(change), axes, patches, slab - 1)
+    invariant are_zero_before(amounts_of(change), amounts_of(rate), unchanged)
+    invariant is_unchanged_before(amounts_of(sums), before, first_changed)
+    invariant if slab == 0 { unchanged == width }
+    invariant if 0 < slab < size { ends_at(patches, axes[0], slab).size > 0 }
+
     here = ends.at(slab)
     var next: Size = slab + 1
-    while next < size and ends.at(next).is_empty() { next += 1 }
+    while next < size and ends.at(next).is_empty() {
+      invariant slab < next <= size
+      invariant every quiet in slab + 1..next { ends_at(patches, axes[0], quiet).is_empty() }
+
+      next += 1
+    }
+
+    prove patches_of(here) == ends_at(patches, axes[0], slab)
+    prove every cell in 0..width {
+      rate_at(axes, patches, slab, cell)
+        == rate[cell].amount() + total_gain(axes[1..], patches_of(here), cell)
+    } by {
+      rate_changes_at_ends(axes, patches, slab, cell)
+    }
 
     if not here.is_empty() {
+      proof ends_are_within(axes, patches, slab)
+
       // allow(deep-input): each level at least halves the block.
       unchanged = min(unchanged, add_faces(edit rate, axes[1..], here, edit marks))
       first_changed = min(first_changed, slab * width + unchanged)
+      proof run_is_steady(amounts_of(change), amounts_of(rate), axes, patches, slab, next)
       add_steadily(edit sums[slab * width..next * width], edit change, rate, unchanged)
+    }
+
+    proof if here.is_empty() {
+      run_is_steady(amounts_of(change), amounts_of(rate), axes, patches, slab, next)
     }
 
     slab = next

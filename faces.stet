@@ -81,7 +81,8 @@ inline fn Face.span(self, axis: Axis) -> (Int, Int) {
 }
 
 // Each face at its first slab, and its negation at the slab after its last, if there is one.
-type Ends<T: Summable> { faces: List<Face<T>>, bounds: List<Size> }
+// `patches` has the faces as they were given.
+type Ends<T: Summable> { faces: List<Face<T>>, bounds: List<Size>, patches: ProofOnly<List<Patch>> }
 
 fn Ends.at(self, slab: Size) -> [Face<T>] { @faces[@bounds[slab]..@bounds[slab + 1]] }
 
@@ -89,7 +90,7 @@ fn ends_by_slab<T: Summable>(axis: Axis, faces: [Face<T>]) -> Ends<T> {
   spec patches = patches_of(faces)
 
   proved require every patch in patches { 0 <= patch.low(axis) < patch.high(axis) <= axis.size }
-  claim result.are_sorted(patches, axis)
+  claim result.patches == patches and result.are_sorted(axis)
 
   var bounds = List<Size>.filled(axis.size + 1, 0)
   for index, face in faces {
@@ -142,5 +143,5 @@ fn ends_by_slab<T: Summable>(axis: Axis, faces: [Face<T>]) -> Ends<T> {
     placed_ends_are_sorted(patches_of(ends), bounds, patches, axis, slab)
   }
 
-  Ends { faces: ends, bounds }
+  Ends { faces: ends, bounds, patches: proof_only(patches) }
 }

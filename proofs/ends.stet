@@ -45,10 +45,10 @@ spec fn are_placed(ends: [Patch], bounds: [Int], patches: [Patch], axis: Axis) -
   }
 }
 
-spec fn Ends.are_sorted(self, patches: [Patch], axis: Axis) -> Bool {
+spec fn Ends.are_sorted(self, axis: Axis) -> Bool {
   @bounds.size == axis.size + 1 and every slab in 0..axis.size {
     @bounds[slab] <= @bounds[slab + 1] <= @faces.size
-      and patches_of(@faces)[@bounds[slab]..@bounds[slab + 1]] == ends_at(patches, axis, slab)
+      and patches_of(@faces)[@bounds[slab]..@bounds[slab + 1]] == ends_at(@patches, axis, slab)
   }
 }
 
