@@ -19,33 +19,71 @@ const min_slab_cells = 64
 // takes one write, and the grid is then accumulated as a new one would be.
 fn load_cells<T: Summable>(edit zeros: [T], shape: [Int], batch: [Addition<T>]) {
   proved require has_cells(shape), zeros.size == volume(shape, 0)
+  proved require every value in zeros { value.amount() == 0 }
+  proved require every entry in batch { is_single_cell(shape, entry.low, entry.high) }
+  claim is_table(amounts_of(zeros), additions(shape, batch), shape, 0, 0)
 
   for done, entry in batch {
+    invariant every cell in 0..zeros.size {
+      zeros[cell].amount() == added_to(cell, shape, batch[..done])
+    }
+
     if batch.get(done + 16) is some(later) { zeros.prefetch(position(shape, later.low)) }
     at = position(shape, entry.low)
+    prove every cell in 0..zeros.size {
+      covers(shape, entry.low, entry.high, 0, cell) == (cell == at)
+    } by {
+      single_cell_is_covered(shape, entry.low, entry.high, 0, cell)
+    }
+
     zeros[at] = zeros[at].plus(entry.value)
   }
 
+  prove amounts_of(zeros) == additions(shape, batch)
   accumulate(edit zeros, shape, 0)
 }
 
 inline fn position(shape: [Int], point: [Int]) -> Int {
+  proved require is_point(shape, point)
+  claim result == position_of(shape, point, 0)
+
   var at = 0
-  for axis, size in shape { at = at * size + point[axis] }
+  for axis, size in shape {
+    invariant at * volume(shape, axis) + position_of(shape, point, axis)
+      == position_of(shape, point, 0)
+
+    at = at * size + point[axis]
+  }
+
   at
 }
 
 // Adds any batch that fits. Sweeping works out the difference between two slabs' rates, which can
 // overflow where no running total does, so a batch of huge values is marked on a whole second grid.
 fn add_boxes<T: Summable>(edit sums: [T], shape: [Int], batch: [Addition<T>]) {
-  proved require has_cells(shape), sums.size == volume(shape, 0)
+  proved require has_cells(shape), sums.size == volume(shape, 0), all_fit(shape, batch)
+  claim every cell in 0..sums.size {
+    sums[cell].amount() - (old sums)[cell].amount()
+      == running(additions(shape, batch), shape, 0, 0, cell)
+  }
 
   axes = long_axes(shape, sums.size)
   var faces = List<Face<T>>(), is_safe = true
   faces.reserve_exact(batch.size)
-  for entry in batch {
+  proof zeros_are_their_own_table(additions(shape, batch[..0]), shape)
+  for done, entry in batch {
+    invariant are_within(patches_of(faces), axes)
+    invariant stand_for(patches_of(faces), axes, shape, batch[..done])
+
     cells = box_volume(entry.low, entry.high)
+    spec earlier = patches_of(faces)
     if cells > 0 { faces.push(Face.of(entry, axes)) }
+    proof if cells > 0 {
+      one_more_stands_for(earlier, patch_of(faces[faces.size - 1]), axes, shape, batch, done)
+    } else {
+      empty_box_adds_nothing(shape, batch, done)
+    }
+
     is_safe &= is_safe_in_any_order(entry.value, cells, batch.size)
   }
 

@@ -91,8 +91,16 @@ inline fn is_one_cell(low: [Int], high: [Int]) -> Bool {
 // The number of cells in a box, which has to fit a grid that has some.
 inline fn box_volume(low: [Int], high: [Int]) -> Int {
   require low.size == high.size
+  proved require every axis in 0..low.size { low[axis] <= high[axis] }
+  claim (result > 0) == every axis in 0..low.size { low[axis] < high[axis] }
 
   var count = 1
-  for axis in 0..low.size { count *= high[axis] - low[axis] }
+  for axis in 0..low.size {
+    invariant count >= 0
+      and (count > 0) == every earlier in 0..axis { low[earlier] < high[earlier] }
+
+    count *= high[axis] - low[axis]
+  }
+
   count
 }

@@ -19,6 +19,10 @@ pub spec fn fits(shape: [Int], low: [Int], high: [Int]) -> Bool {
     and every axis in 0..shape.size { 0 <= low[axis] <= high[axis] <= shape[axis] }
 }
 
+pub spec fn all_fit<T: Summable>(shape: [Int], batch: [Addition<T>]) -> Bool {
+  every entry in batch { fits(shape, entry.low, entry.high) }
+}
+
 // Whether this says why a shape is refused, and names the first axis that's at fault.
 pub spec fn is_shape_fault(reason: ShapeError, shape: [Int]) -> Bool {
   match reason {
@@ -52,6 +56,19 @@ pub spec fn amounts_of<T: Summable>(values: [T]) -> [Int] {
   claim every at in 0..values.size { result[at] == values[at].amount() }
 
   values.map(value => value.amount())
+}
+
+// Whether these are the coordinates of one of a grid's cells.
+pub spec fn is_point(shape: [Int], point: [Int]) -> Bool {
+  point.size == shape.size and every axis in 0..shape.size { 0 <= point[axis] < shape[axis] }
+}
+
+// A point's row-major position, in a grid of the axes from `axis` on.
+pub spec fn position_of(shape: [Int], point: [Int], axis: Int) -> Int {
+  decreases shape.size - axis
+
+  if not (0 <= axis < shape.size) or point.size != shape.size { return 0 }
+  point[axis] * volume(shape, axis + 1) + position_of(shape, point, axis + 1)
 }
 
 // Whether a box has the cell at this row-major position, in a grid of the axes from `axis` on.

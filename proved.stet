@@ -1,7 +1,7 @@
 // Laws about several calls. This file is only here for its claims, and users can't import it.
 
 import big
-import ./summedarea { Addition, Summable, Table, added_to, fits }
+import ./summedarea { Addition, Summable, Table, added_to, all_fit, fits }
 
 // The claims about amounts are about these three types' own values.
 pub proof fn amounts_are_the_values(int: Int, wide: i128, huge: big.Integer) {
@@ -17,7 +17,7 @@ pub fn totals_in_two_orders<T: Summable>(
   high: [Int],
 ) -> (T, T) {
   proved require is_permutation(batch, reordered)
-  claim succeeds == all_fit(table.shape, batch, low, high)
+  claim succeeds == (all_fit(table.shape, batch) and fits(table.shape, low, high))
   tested claim if succeeds { result.0.amount() == result.1.amount() }
 
   var first = copy table, second = copy table
@@ -33,7 +33,7 @@ pub fn totals_around_undo<T: Summable>(
   low: [Int],
   high: [Int],
 ) -> (T, T) {
-  claim succeeds == all_fit(table.shape, batch, low, high)
+  claim succeeds == (all_fit(table.shape, batch) and fits(table.shape, low, high))
   tested claim if succeeds { result.0.amount() == result.1.amount() }
 
   negation = batch.map(entry => entry.negated())
@@ -41,8 +41,4 @@ pub fn totals_around_undo<T: Summable>(
   restored.add(batch)
   restored.add(negation)
   (table.total(low, high), restored.total(low, high))
-}
-
-spec fn all_fit<T: Summable>(shape: [Int], batch: [Addition<T>], low: [Int], high: [Int]) -> Bool {
-  fits(shape, low, high) and every entry in batch { fits(shape, entry.low, entry.high) }
 }

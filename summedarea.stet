@@ -10,7 +10,7 @@ import big
 part summable, grid, running_totals, corners, batches, faces, marks, meaning
 part proofs/shapes, proofs/accumulating, proofs/planes, proofs/reading, proofs/marking
 part proofs/axes, proofs/patches, proofs/packing, proofs/ends, proofs/steady
-part proofs/sweeping
+part proofs/sweeping, proofs/adding
 
 // A grid of values, kept as running totals.
 pub type Table<T: Summable> {
@@ -23,13 +23,16 @@ pub type Table<T: Summable> {
   columns: Size,
   // Whether this is a table of zeros that hasn't had a batch yet.
   is_blank: Bool,
-  // The grid that the table stands for. Only claims can read it, and it takes no memory. No claim
-  // ties it to `sums` or to `total` at present: tests/ checks the totals against a plain grid.
+  // The grid that the table stands for. Only claims can read it, and it takes no memory.
   pub readonly cells: ProofOnly<Cells>,
 } where rows * columns <= sums.size
   claim @cells.amounts.size == @sums.size
   claim @sums.size == volume(@shape, 0) and (@sums.size > 0) == has_cells(@shape)
   claim @rows == 0 or (@shape.size == 2 and @rows == @shape[0] and @columns == @shape[1])
+  claim is_table(amounts_of(@sums), @cells.amounts, @shape, 0, 0)
+  claim if @is_blank {
+    every amount in @cells.amounts { amount == 0 }
+  }
 
 // One entry of a batch. It adds `value` to every cell of a box.
 pub data Addition<T: Summable> { low: List<Int>, high: List<Int>, value: T }
@@ -75,6 +78,7 @@ pub fn Table.zeros(shape: [Int]) -> Table<T> fails ShapeError {
   // `List.filled` may leave zeros in small pages, which are slower to read at random.
   sums = List.filled_by(cell_count(shape), _ => T.zero())
   spec amounts = amounts_of(sums)
+  proof zeros_are_their_own_table(amounts, shape)
   (rows, columns) = plane_size(shape)
   Table { shape, sums, rows, columns, is_blank: true, cells: proof_only(Cells { amounts }) }
 }
@@ -97,11 +101,11 @@ pub inline fn Table.total(self, low: [Int], high: [Int]) -> T fails BoxError {
 // 2d + 1 sweeps of the grid. Even one entry can change every running total, so one large batch is
 // far cheaper than many small ones.
 pub fn Table.add(edit self, batch: [Addition<T>]) fails BatchError {
-  claim succeeds == every addition in batch { fits(@shape, addition.low, addition.high) }
+  claim succeeds == all_fit(@shape, batch)
   claim if fails BatchError { entry, reason } {
     0 <= entry < batch.size
       and is_box_fault(reason, @shape, batch[entry].low, batch[entry].high)
-      and every earlier in batch[..entry] { fits(@shape, earlier.low, earlier.high) }
+      and all_fit(@shape, batch[..entry])
   }
 
   claim if fails { identical(self, old self) }
@@ -115,6 +119,11 @@ pub fn Table.add(edit self, batch: [Addition<T>]) fails BatchError {
   // A large batch is slow to read, so one pass both checks it and chooses how to add it.
   var is_first_load = @is_blank
   for entry, addition in batch {
+    invariant if is_first_load {
+      @is_blank
+        and every earlier in batch[..entry] { is_single_cell(@shape, earlier.low, earlier.high) }
+    }
+
     check_box(@shape, addition.low, addition.high) catch reason {
       fail BatchError { entry, reason }
     }
@@ -129,8 +138,11 @@ pub fn Table.add(edit self, batch: [Addition<T>]) fails BatchError {
   spec amounts =
     range_list(0, @sums.size).map(cell => @cells.amounts[cell] + added_to(cell, @shape, batch))
   if is_first_load {
+    proof zeros_are_their_own_table(@cells.amounts, @shape)
+    prove amounts == additions(@shape, batch)
     load_cells(edit @sums, @shape, batch)
   } else {
+    proof tables_add(amounts, @cells.amounts, additions(@shape, batch), @shape)
     add_boxes(edit @sums, @shape, batch)
   }
 

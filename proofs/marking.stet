@@ -233,8 +233,7 @@ proof fn one_more_is_marked(
 }
 
 // The sum of two tables is the table of their grids' sum.
-// Nothing uses this at present. It's kept for proving the tuned `Table.add`.
-internal proof fn tables_add(cells: [Int], first: [Int], second: [Int], shape: [Int]) {
+proof fn tables_add(cells: [Int], first: [Int], second: [Int], shape: [Int]) {
   require has_cells(shape), cells.size == volume(shape, 0)
   require is_sum(cells, 0, first, 0, second, 0, cells.size)
   claim every cell in 0..cells.size {

@@ -50,6 +50,14 @@ proof fn cell_in_slab(width: Int, slab: Int, inner: Int) {
   claim every cell in start..start + width { cell % width == cell - start }
 }
 
+proof fn point_is_in_block(shape: [Int], point: [Int], axis: Int) {
+  require is_point(shape, point), 0 <= axis <= shape.size
+  decreases shape.size - axis
+  claim 0 <= position_of(shape, point, axis) < volume(shape, axis)
+
+  if axis < shape.size { point_is_in_block(shape, point, axis + 1) }
+}
+
 // Whether a box fits and has a cell.
 spec fn is_solid(shape: [Int], low: [Int], high: [Int]) -> Bool {
   fits(shape, low, high)

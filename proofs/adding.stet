@@ -1,0 +1,77 @@
+// Shows that a batch's faces, or its single cells, add what its entries do.
+
+part of summedarea
+
+// What a batch adds to each of a grid's cells.
+spec fn additions<T: Summable>(shape: [Int], batch: [Addition<T>]) -> [Int] {
+  claim result.size == max(volume(shape, 0), 0)
+  claim every cell in 0..result.size { result[cell] == added_to(cell, shape, batch) }
+
+  range_list(0, volume(shape, 0)).map(cell => added_to(cell, shape, batch))
+}
+
+// Whether the patches add to each running total what the batch does.
+spec fn stand_for<T: Summable>(
+  patches: [Patch],
+  axes: [Axis],
+  shape: [Int],
+  batch: [Addition<T>],
+) -> Bool {
+  every cell in 0..volume(shape, 0) {
+    running(additions(shape, batch), shape, 0, 0, cell) == total_gain(axes, patches, cell)
+  }
+}
+
+proof fn empty_box_adds_nothing<T: Summable>(shape: [Int], batch: [Addition<T>], index: Int) {
+  require has_cells(shape), 0 <= index < batch.size
+  require fits(shape, batch[index].low, batch[index].high)
+  require not is_solid(shape, batch[index].low, batch[index].high)
+  claim additions(shape, batch[..index + 1]) == additions(shape, batch[..index])
+
+  entry = batch[index]
+  prove every cell in 0..volume(shape, 0) { not covers(shape, entry.low, entry.high, 0, cell) } by {
+    empty_box_covers_nothing(shape, entry.low, entry.high, 0, cell)
+  }
+}
+
+proof fn one_more_stands_for<T: Summable>(
+  patches: [Patch],
+  patch: Patch,
+  axes: [Axis],
+  shape: [Int],
+  batch: [Addition<T>],
+  index: Int,
+) {
+  require 0 <= index < batch.size, is_solid(shape, batch[index].low, batch[index].high)
+  require are_long_axes(axes, shape, shape.size), stand_for(patches, axes, shape, batch[..index])
+  require patch.has_ends(axes, batch[index].low, batch[index].high)
+  require patch.amount == batch[index].value.amount()
+  claim stand_for(patches + [patch], axes, shape, batch[..index + 1]) and patch.is_within(axes)
+
+  entry = batch[index]
+  (more, less) = (additions(shape, batch[..index + 1]), additions(shape, batch[..index]))
+  ends_make_a_box(patch, axes, shape, entry.low, entry.high, 0, 0)
+  prove every cell in 0..volume(shape, 0) {
+    running(more, shape, 0, 0, cell) - running(less, shape, 0, 0, cell) == gain(axes, patch, cell)
+  } by {
+    box_gives_gain(more, less, patch, axes, shape, entry.low, entry.high, 0, 0, cell)
+  }
+}
+
+spec fn is_single_cell(shape: [Int], low: [Int], high: [Int]) -> Bool {
+  fits(shape, low, high) and every axis in 0..shape.size { high[axis] == low[axis] + 1 }
+}
+
+proof fn single_cell_is_covered(shape: [Int], low: [Int], high: [Int], axis: Int, cell: Int) {
+  require is_single_cell(shape, low, high), 0 <= axis <= shape.size
+  require 0 <= cell < volume(shape, axis)
+  decreases shape.size - axis
+  claim covers(shape, low, high, axis, cell) == (cell == position_of(shape, low, axis))
+
+  if axis == shape.size { return }
+  width = volume(shape, axis + 1)
+  cell_is_in_a_slab(shape, axis, cell)
+  point_is_in_block(shape, low, axis + 1)
+  cell_in_slab(width, low[axis], position_of(shape, low, axis + 1))
+  single_cell_is_covered(shape, low, high, axis + 1, cell % width)
+}
