@@ -83,6 +83,10 @@ boxes that don't contain it. Use a Decimal, or scale to integers.
 
 For every shape and number of dimensions, and for every call that doesn't panic:
 
+- A box's total equals adding up its cells one by one.
+- A batch adds each entry's value to every cell of its box, and to no other cell.
+- The order within a batch changes no total, and a batch followed by its negation restores every
+  total.
 - A box or a batch is refused exactly when it doesn't fit the grid, and a refused batch changes
   nothing.
 - A shape is refused exactly when it has a negative size, more than a list's 2^48 cells, or a
@@ -92,18 +96,6 @@ For every shape and number of dimensions, and for every call that doesn't panic:
 [meaning.stet](meaning.stet) defines the claims' terms.
 
 ## What's only tested, or checked at run time
-
-These laws are only tested, against a grid that adds up its cells one by one and against a plain
-table ([tests/](tests)):
-
-- A box's total equals adding up its cells one by one.
-- A batch adds each entry's value to every cell of its box, and to no other cell.
-- The order within a batch changes no total, and a batch followed by its negation restores every
-  total.
-
-They were proved before the code was tuned, and [proofs/](proofs) keeps the lemmas for proving them
-again. Until then, no claim ties a table's `cells` to its totals, so your own proofs can't rely on
-what `total` returns.
 
 - Nothing checks that a type of yours obeys the laws of addition, unless it defines `amount`, as the
   demo's does, and your program proves `Summable`'s claims about that.

@@ -20,6 +20,12 @@ const max_drops = 48
 // Any other is refused or empty. It's checked in new arrays, so that the caller's can stay in
 // registers.
 inline fn Table.line_total(self, start: Int, end: Int) -> T fails BoxError {
+  claim succeeds == fits(@shape, [start], [end])
+  claim if fails reason { is_box_fault(reason, @shape, [start], [end]) }
+  claim if succeeds {
+    result.amount() == box_corners(amounts_of(@sums), @shape, [start], [end])
+  }
+
   if @shape.size == 1 and 0 <= start < end <= @sums.size { return read_row(@sums, 0, start, end) }
 
   check_box(@shape, [start], [end])
@@ -28,6 +34,12 @@ inline fn Table.line_total(self, start: Int, end: Int) -> T fails BoxError {
 
 inline fn Table.plane_total(self, top: Int, left: Int, bottom: Int, right: Int) -> T
     fails BoxError {
+  claim succeeds == fits(@shape, [top, left], [bottom, right])
+  claim if fails reason { is_box_fault(reason, @shape, [top, left], [bottom, right]) }
+  claim if succeeds {
+    result.amount() == box_corners(amounts_of(@sums), @shape, [top, left], [bottom, right])
+  }
+
   if (0 <= top) & (top < bottom) & (bottom <= @rows) and 0 <= left < right <= @columns {
     (above, last) = ((top - 1) * @columns, (bottom - 1) * @columns)
 
@@ -42,6 +54,11 @@ inline fn Table.plane_total(self, top: Int, left: Int, bottom: Int, right: Int) 
 
 inline fn Table.solid_total(self, low: [Int], high: [Int]) -> T fails BoxError {
   require low.size == 3, high.size == 3
+  claim succeeds == fits(@shape, low, high)
+  claim if fails reason { is_box_fault(reason, @shape, low, high) }
+  claim if succeeds {
+    result.amount() == box_corners(amounts_of(@sums), @shape, low, high)
+  }
 
   if @shape.size == 3
       and 0 <= low[0] < high[0] <= @shape[0]
@@ -92,6 +109,12 @@ inline fn read_row<T: Summable>(sums: [T], start: Int, left: Int, right: Int) ->
 }
 
 fn Table.any_total(self, low: [Int], high: [Int]) -> T fails BoxError {
+  claim succeeds == fits(@shape, low, high)
+  claim if fails reason { is_box_fault(reason, @shape, low, high) }
+  claim if succeeds {
+    result.amount() == box_corners(amounts_of(@sums), @shape, low, high)
+  }
+
   check_box(@shape, low, high)
   if is_empty_box(low, high) { return T.zero() }
 
@@ -105,9 +128,13 @@ fn Table.any_total(self, low: [Int], high: [Int]) -> T fails BoxError {
 // before its low end. Drops are listed from the last axis to the first.
 inline fn read_corners<T: Summable, room>(sums: [T], shape: [Int], low: [Int], high: [Int]) -> T {
   require low.size == shape.size, high.size == shape.size
+  claim result.amount() == corners(amounts_of(sums), shape, low, high, 0, 0)
 
   var drops: [Size; room] = [0; room], count = 0, last = 0, stride = 1
   for axis, size in reverse shape {
+    invariant 0 <= count <= room and drops[..count] == drops_of(shape, low, high, axis)
+    invariant last == last_cell(shape, high, axis) and stride == volume(shape, axis)
+
     // A branch here would be hard to predict, so a drop that isn't needed is just overwritten.
     drops[count] = (high[axis] - low[axis]) * stride
     count += Int(low[axis] > 0)
@@ -115,12 +142,14 @@ inline fn read_corners<T: Summable, room>(sums: [T], shape: [Int], low: [Int], h
     stride *= size
   }
 
+  proof drops_reach_corners(amounts_of(sums), shape, low, high, 0, 0)
   read_drops(sums, drops[..count], last)
 }
 
 // Returns the total of the box that has these drops, and whose last cell is at `last`.
 fn read_drops<T: Summable>(sums: [T], drops: [Size], last: Size) -> T {
   decreases drops.size
+  claim result.amount() == dropped(amounts_of(sums), drops, last)
 
   match drops.size {
     0 => sums[last]
@@ -142,6 +171,9 @@ fn read_drops<T: Summable>(sums: [T], drops: [Size], last: Size) -> T {
     else => {
       var excess = T.zero()
       for k, drop in reverse drops {
+        invariant dropped(amounts_of(sums), drops[..k], last) - excess.amount()
+          == dropped(amounts_of(sums), drops, last)
+
         // allow(deep-input): there are at most `max_drops` levels.
         excess = excess.plus(read_drops(sums, drops[..k], last - drop))
       }
@@ -165,16 +197,25 @@ fn prefetch_corners<T: Summable, n>(sums: [T], drops: [Size], last: Int) {
 // These are `read_drops` for 1 to 6 drops. They're written out since an inline function can't
 // recurse.
 inline fn read_1<T: Summable>(sums: [T], drops: [Size], last: Int) -> T {
+  proved require drops.size >= 1
+  claim result.amount() == dropped(amounts_of(sums), drops[..1], last)
+
   T.total_without(sums[last], sums[last - drops[0]])
 }
 
 inline fn read_2<T: Summable>(sums: [T], drops: [Size], last: Int) -> T {
+  proved require drops.size >= 2
+  claim result.amount() == dropped(amounts_of(sums), drops[..2], last)
+
   excess = read_1(sums, drops, last - drops[1]).plus(sums[last - drops[0]])
 
   T.total_without(sums[last], excess)
 }
 
 inline fn read_3<T: Summable>(sums: [T], drops: [Size], last: Int) -> T {
+  proved require drops.size >= 3
+  claim result.amount() == dropped(amounts_of(sums), drops[..3], last)
+
   excess = read_2(sums, drops, last - drops[2])
     .plus(read_1(sums, drops, last - drops[1]))
     .plus(sums[last - drops[0]])
@@ -183,6 +224,9 @@ inline fn read_3<T: Summable>(sums: [T], drops: [Size], last: Int) -> T {
 }
 
 inline fn read_4<T: Summable>(sums: [T], drops: [Size], last: Int) -> T {
+  proved require drops.size >= 4
+  claim result.amount() == dropped(amounts_of(sums), drops[..4], last)
+
   excess = read_3(sums, drops, last - drops[3])
     .plus(read_2(sums, drops, last - drops[2]))
     .plus(read_1(sums, drops, last - drops[1]))
@@ -192,6 +236,9 @@ inline fn read_4<T: Summable>(sums: [T], drops: [Size], last: Int) -> T {
 }
 
 inline fn read_5<T: Summable>(sums: [T], drops: [Size], last: Int) -> T {
+  proved require drops.size >= 5
+  claim result.amount() == dropped(amounts_of(sums), drops[..5], last)
+
   excess = read_4(sums, drops, last - drops[4])
     .plus(read_3(sums, drops, last - drops[3]))
     .plus(read_2(sums, drops, last - drops[2]))
@@ -202,6 +249,9 @@ inline fn read_5<T: Summable>(sums: [T], drops: [Size], last: Int) -> T {
 }
 
 inline fn read_6<T: Summable>(sums: [T], drops: [Size], last: Int) -> T {
+  proved require drops.size >= 6
+  claim result.amount() == dropped(amounts_of(sums), drops[..6], last)
+
   excess = read_5(sums, drops, last - drops[5])
     .plus(read_4(sums, drops, last - drops[4]))
     .plus(read_3(sums, drops, last - drops[3]))

@@ -18,11 +18,16 @@ pub fn totals_in_two_orders<T: Summable>(
 ) -> (T, T) {
   proved require is_permutation(batch, reordered)
   claim succeeds == (all_fit(table.shape, batch) and fits(table.shape, low, high))
-  tested claim if succeeds { result.0.amount() == result.1.amount() }
+  claim if succeeds { result.0.amount() == result.1.amount() }
 
   var first = copy table, second = copy table
   first.add(batch)
   second.add(reordered)
+  prove every cell in 0..table.cells.amounts.size {
+    added_to(cell, table.shape, batch) == added_to(cell, table.shape, reordered)
+  }
+
+  prove first.cells.amounts == second.cells.amounts
   (first.total(low, high), second.total(low, high))
 }
 
@@ -34,11 +39,16 @@ pub fn totals_around_undo<T: Summable>(
   high: [Int],
 ) -> (T, T) {
   claim succeeds == (all_fit(table.shape, batch) and fits(table.shape, low, high))
-  tested claim if succeeds { result.0.amount() == result.1.amount() }
+  claim if succeeds { result.0.amount() == result.1.amount() }
 
   negation = batch.map(entry => entry.negated())
   var restored = copy table
   restored.add(batch)
   restored.add(negation)
+  prove every cell in 0..table.cells.amounts.size {
+    added_to(cell, table.shape, negation) == -added_to(cell, table.shape, batch)
+  }
+
+  prove restored.cells.amounts == table.cells.amounts
   (table.total(low, high), restored.total(low, high))
 }

@@ -10,7 +10,7 @@ import big
 part summable, grid, running_totals, corners, batches, faces, marks, meaning
 part proofs/shapes, proofs/accumulating, proofs/planes, proofs/reading, proofs/marking
 part proofs/axes, proofs/patches, proofs/packing, proofs/ends, proofs/steady
-part proofs/sweeping, proofs/adding
+part proofs/sweeping, proofs/adding, proofs/drops
 
 // A grid of values, kept as running totals.
 pub type Table<T: Summable> {
@@ -28,7 +28,7 @@ pub type Table<T: Summable> {
 } where rows * columns <= sums.size
   claim @cells.amounts.size == @sums.size
   claim @sums.size == volume(@shape, 0) and (@sums.size > 0) == has_cells(@shape)
-  claim @rows == 0 or (@shape.size == 2 and @rows == @shape[0] and @columns == @shape[1])
+  claim if @shape.size == 2 and @sums.size > 0 { [@rows, @columns] == @shape } else { @rows == 0 }
   claim is_table(amounts_of(@sums), @cells.amounts, @shape, 0, 0)
   claim if @is_blank {
     every amount in @cells.amounts { amount == 0 }
@@ -88,6 +88,13 @@ pub fn Table.zeros(shape: [Int]) -> Table<T> fails ShapeError {
 pub inline fn Table.total(self, low: [Int], high: [Int]) -> T fails BoxError {
   claim succeeds == fits(@shape, low, high)
   claim if fails reason { is_box_fault(reason, @shape, low, high) }
+  claim if succeeds {
+    result.amount() == box_sum(@cells.amounts, @shape, low, high)
+  }
+
+  proof if fits(@shape, low, high) {
+    box_corners_give_sum(amounts_of(@sums), @cells.amounts, @shape, low, high)
+  }
 
   if low.size == 1 and high.size == 1 { return @line_total(low[0], high[0]) }
   if low.size == 2 and high.size == 2 { return @plane_total(low[0], low[1], high[0], high[1]) }

@@ -15,6 +15,11 @@ spec fn corners(sums: [Int], shape: [Int], low: [Int], high: [Int], axis: Int, s
   if low[axis] > 0 { upper - lower } else { upper }
 }
 
+// What a box's corners give in the whole grid. An empty box has none.
+spec fn box_corners(sums: [Int], shape: [Int], low: [Int], high: [Int]) -> Int {
+  if is_solid(shape, low, high) { corners(sums, shape, low, high, 0, 0) } else { 0 }
+}
+
 // The sum of those of a block's first `count` cells that are in a box.
 spec fn partial_sum(
   cells: [Int],
@@ -32,14 +37,18 @@ spec fn partial_sum(
   partial_sum(cells, shape, low, high, axis, start, count - 1) + last
 }
 
-// Nothing uses this at present. It's kept for proving the tuned `Table.total`.
-internal proof fn corners_give_box_sum(
-  sums: [Int],
-  cells: [Int],
-  shape: [Int],
-  low: [Int],
-  high: [Int],
-) {
+proof fn box_corners_give_sum(sums: [Int], cells: [Int], shape: [Int], low: [Int], high: [Int]) {
+  require fits(shape, low, high), is_table(sums, cells, shape, 0, 0), cells.size == sums.size
+  claim box_corners(sums, shape, low, high) == box_sum(cells, shape, low, high)
+
+  if is_solid(shape, low, high) {
+    corners_give_box_sum(sums, cells, shape, low, high)
+  } else {
+    empty_box_sums_to_zero(cells, shape, low, high)
+  }
+}
+
+proof fn corners_give_box_sum(sums: [Int], cells: [Int], shape: [Int], low: [Int], high: [Int]) {
   require is_solid(shape, low, high), is_table(sums, cells, shape, 0, 0), cells.size == sums.size
   claim corners(sums, shape, low, high, 0, 0) == box_sum(cells, shape, low, high)
 
@@ -53,8 +62,7 @@ internal proof fn corners_give_box_sum(
   }
 }
 
-// Nothing uses this at present. It's kept for proving the tuned `Table.total`.
-internal proof fn empty_box_sums_to_zero(cells: [Int], shape: [Int], low: [Int], high: [Int]) {
+proof fn empty_box_sums_to_zero(cells: [Int], shape: [Int], low: [Int], high: [Int]) {
   require fits(shape, low, high), not is_solid(shape, low, high)
   claim box_sum(cells, shape, low, high) == 0
 
