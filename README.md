@@ -85,6 +85,8 @@ For every shape and number of dimensions, and for every call that doesn't panic:
 
 - A box's total equals adding up its cells one by one.
 - A batch adds each entry's value to every cell of its box, and to no other cell.
+- A cell reads back as the value that it was given, plus those of just the entries that have its
+  coordinates. The whole grid's total is the plain sum of the list that it was made from.
 - The order within a batch changes no total, and a batch followed by its negation restores every
   total.
 - A box or a batch is refused exactly when it doesn't fit the grid, and a refused batch changes

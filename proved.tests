@@ -1,4 +1,5 @@
 import random
+import sim
 import ./tests/model { Grid, SmallShape, random_batch, random_box, random_int }
 
 test "the laws hold on generated tables" (sizes: SmallShape, seed: u32) {
@@ -12,4 +13,12 @@ test "the laws hold on generated tables" (sizes: SmallShape, seed: u32) {
   expect first == second
   (before, after) = totals_around_undo(grid.table(), batch, box.low, box.high)
   expect before == after
+
+  cells = grid.cells.map(cell => cell.value)
+  expect grand_total(grid.shape, cells) == cells.sum()
+
+  var changed = copy grid
+  changed.add(batch)
+  cell = changed.cells[Sim.below(cells.size)]
+  expect cell_after_batch(grid.shape, cells, batch, cell.point) == cell.value
 }

@@ -10,7 +10,7 @@ import big
 part summable, grid, running_totals, corners, batches, faces, marks, meaning
 part proofs/shapes, proofs/accumulating, proofs/planes, proofs/reading, proofs/marking
 part proofs/axes, proofs/patches, proofs/packing, proofs/ends, proofs/steady
-part proofs/sweeping, proofs/adding, proofs/drops
+part proofs/sweeping, proofs/adding, proofs/drops, proofs/coordinates
 
 // A grid of values, kept as running totals.
 pub type Table<T: Summable> {
