@@ -64,6 +64,7 @@ inline fn Table.solid_total(self, low: [Int], high: [Int]) -> T fails BoxError {
       and 0 <= low[0] < high[0] <= @shape[0]
       and 0 <= low[1] < high[1] <= @shape[1]
       and 0 <= low[2] < high[2] <= @shape[2] {
+    prove @sums.size == @shape[0] * (@shape[1] * @shape[2]) by { unfold volume(@shape, 0) 4 }
     (row, plane) = (@shape[2], @shape[1] * @shape[2])
     (front, back) = ((low[0] - 1) * plane, (high[0] - 1) * plane)
     (above, last) = ((low[1] - 1) * row, (high[1] - 1) * row)
@@ -93,6 +94,9 @@ inline fn read_plane<T: Summable>(
   right: Int,
   take less: T,
 ) -> T {
+  proved require 0 <= left < right, 0 <= start, 0 <= last, above <= last
+  proved require start + last + right <= sums.size
+
   var excess = less
   if above >= 0 {
     excess = excess.plus(read_row(sums, start + above, left, right))
@@ -104,6 +108,8 @@ inline fn read_plane<T: Summable>(
 
 // Reads a box's corners in the row that begins at `start`.
 inline fn read_row<T: Summable>(sums: [T], start: Int, left: Int, right: Int) -> T {
+  proved require 0 <= start, 0 <= left < right, start + right <= sums.size
+
   if left == 0 { return sums[start + right - 1] }
   T.total_without(sums[start + right - 1], sums[start + left - 1])
 }
@@ -128,12 +134,18 @@ fn Table.any_total(self, low: [Int], high: [Int]) -> T fails BoxError {
 // before its low end. Drops are listed from the last axis to the first.
 inline fn read_corners<T: Summable, room>(sums: [T], shape: [Int], low: [Int], high: [Int]) -> T {
   require low.size == shape.size, high.size == shape.size
+  proved require is_solid(shape, low, high), sums.size == volume(shape, 0) <= max_cells
+  proved require room >= min(shape.size, max_drops + 1)
   claim result.amount() == corners(amounts_of(sums), shape, low, high, 0, 0)
 
   var drops: [Size; room] = [0; room], count = 0, last = 0, stride = 1
   for axis, size in reverse shape {
     invariant 0 <= count <= room and drops[..count] == drops_of(shape, low, high, axis)
     invariant last == last_cell(shape, high, axis) and stride == volume(shape, axis)
+    invariant drops[..count].sum() <= last < stride
+    invariant count <= shape.size - axis and count <= max_drops and 1 << count <= stride
+
+    proof block_is_within_grid(shape, axis)
 
     // A branch here would be hard to predict, so a drop that isn't needed is just overwritten.
     drops[count] = (high[axis] - low[axis]) * stride
@@ -148,6 +160,7 @@ inline fn read_corners<T: Summable, room>(sums: [T], shape: [Int], low: [Int], h
 
 // Returns the total of the box that has these drops, and whose last cell is at `last`.
 fn read_drops<T: Summable>(sums: [T], drops: [Size], last: Size) -> T {
+  proved require drops.sum() <= last < sums.size
   decreases drops.size
   claim result.amount() == dropped(amounts_of(sums), drops, last)
 
@@ -186,6 +199,8 @@ fn read_drops<T: Summable>(sums: [T], drops: [Size], last: Size) -> T {
 // Asks for every corner at once. With 16 or more, the arithmetic between the loads would keep the
 // processor from looking far enough ahead.
 fn prefetch_corners<T: Summable, n>(sums: [T], drops: [Size], last: Int) {
+  proved require drops.size >= n, drops[..n].sum() <= last
+
   if n == 0 {
     sums.prefetch(last)
   } else {
@@ -197,14 +212,14 @@ fn prefetch_corners<T: Summable, n>(sums: [T], drops: [Size], last: Int) {
 // These are `read_drops` for 1 to 6 drops. They're written out since an inline function can't
 // recurse.
 inline fn read_1<T: Summable>(sums: [T], drops: [Size], last: Int) -> T {
-  proved require drops.size >= 1
+  proved require drops.size >= 1, drops[..1].sum() <= last < sums.size
   claim result.amount() == dropped(amounts_of(sums), drops[..1], last)
 
   T.total_without(sums[last], sums[last - drops[0]])
 }
 
 inline fn read_2<T: Summable>(sums: [T], drops: [Size], last: Int) -> T {
-  proved require drops.size >= 2
+  proved require drops.size >= 2, drops[..2].sum() <= last < sums.size
   claim result.amount() == dropped(amounts_of(sums), drops[..2], last)
 
   excess = read_1(sums, drops, last - drops[1]).plus(sums[last - drops[0]])
@@ -213,7 +228,7 @@ inline fn read_2<T: Summable>(sums: [T], drops: [Size], last: Int) -> T {
 }
 
 inline fn read_3<T: Summable>(sums: [T], drops: [Size], last: Int) -> T {
-  proved require drops.size >= 3
+  proved require drops.size >= 3, drops[..3].sum() <= last < sums.size
   claim result.amount() == dropped(amounts_of(sums), drops[..3], last)
 
   excess = read_2(sums, drops, last - drops[2])
@@ -224,7 +239,7 @@ inline fn read_3<T: Summable>(sums: [T], drops: [Size], last: Int) -> T {
 }
 
 inline fn read_4<T: Summable>(sums: [T], drops: [Size], last: Int) -> T {
-  proved require drops.size >= 4
+  proved require drops.size >= 4, drops[..4].sum() <= last < sums.size
   claim result.amount() == dropped(amounts_of(sums), drops[..4], last)
 
   excess = read_3(sums, drops, last - drops[3])
@@ -236,7 +251,7 @@ inline fn read_4<T: Summable>(sums: [T], drops: [Size], last: Int) -> T {
 }
 
 inline fn read_5<T: Summable>(sums: [T], drops: [Size], last: Int) -> T {
-  proved require drops.size >= 5
+  proved require drops.size >= 5, drops[..5].sum() <= last < sums.size
   claim result.amount() == dropped(amounts_of(sums), drops[..5], last)
 
   excess = read_4(sums, drops, last - drops[4])
@@ -249,7 +264,7 @@ inline fn read_5<T: Summable>(sums: [T], drops: [Size], last: Int) -> T {
 }
 
 inline fn read_6<T: Summable>(sums: [T], drops: [Size], last: Int) -> T {
-  proved require drops.size >= 6
+  proved require drops.size >= 6, drops[..6].sum() <= last < sums.size
   claim result.amount() == dropped(amounts_of(sums), drops[..6], last)
 
   excess = read_5(sums, drops, last - drops[5])

@@ -100,3 +100,24 @@ pub fn grand_total<T: Summable>(shape: [Int], cells: [T]) -> T {
   proof box_sum_of_whole_grid(amounts_of(cells), shape, origin)
   Table<T>.new(shape, cells).total(origin, shape)
 }
+
+// No index, shift or count of the package's own can panic, whatever a caller passes. These are
+// proved for a type whose own arithmetic always returns, so they leave out a value's overflow. They
+// also leave out running out of stack.
+pub fn any_total<T: Summable>(table: Table<T>, low: [Int], high: [Int]) -> T {
+  claim never panics except ["deep recursion"]
+
+  table.total(low, high)
+}
+
+pub fn any_table<T: Summable>(shape: [Int], cells: [T]) -> Table<T> {
+  claim never panics except ["deep recursion"]
+
+  Table.new(shape, cells)
+}
+
+pub fn any_zeros<T: Summable>(shape: [Int]) -> Table<T> {
+  claim never panics
+
+  Table<T>.zeros(shape)
+}
