@@ -95,6 +95,9 @@ For every shape and number of dimensions, and for every call that doesn't panic:
   different number of cells than were given.
 - A refusal gives a true reason, and names the first entry and the first axis that are at fault.
 
+It's also proved that no index, shift or count of the package's own can panic, whatever you pass it.
+That leaves out your values' own arithmetic, and running out of stack or memory.
+
 [meaning.stet](meaning.stet) defines the claims' terms.
 
 ## What's only tested, or checked at run time
@@ -102,5 +105,4 @@ For every shape and number of dimensions, and for every call that doesn't panic:
 - Nothing checks that a type of yours obeys the laws of addition, unless it defines `amount`, as the
   demo's does, and your program proves `Summable`'s claims about that.
 - The costs are tested, by counting additions, negations and allocated bytes.
-- Overflow and indexes are checked at run time. That they cause no panic within the bound above is
-  tested.
+- A value's overflow is checked at run time. That none happens within the bound above is tested.

@@ -44,14 +44,17 @@ fn load_cells<T: Summable>(edit zeros: [T], shape: [Int], batch: [Addition<T>]) 
 }
 
 inline fn position(shape: [Int], point: [Int]) -> Int {
-  proved require is_point(shape, point)
-  claim result == position_of(shape, point, 0)
+  proved require is_point(shape, point), volume(shape, 0) <= max_cells
+  claim result == position_of(shape, point, 0) and 0 <= result < volume(shape, 0)
 
+  proof point_is_in_block(shape, point, 0)
   var at = 0
   for axis, size in shape {
     invariant at * volume(shape, axis) + position_of(shape, point, axis)
       == position_of(shape, point, 0)
+    invariant at >= 0
 
+    proof point_is_in_block(shape, point, axis + 1)
     at = at * size + point[axis]
   }
 
@@ -75,7 +78,7 @@ fn add_boxes<T: Summable>(edit sums: [T], shape: [Int], batch: [Addition<T>]) {
     invariant are_within(patches_of(faces), axes)
     invariant stand_for(patches_of(faces), axes, shape, batch[..done])
 
-    cells = box_volume(entry.low, entry.high)
+    cells = box_volume(entry.low, entry.high, proof_only(shape))
     spec earlier = patches_of(faces)
     if cells > 0 { faces.push(Face.of(entry, axes)) }
     proof if cells > 0 {
@@ -189,6 +192,8 @@ fn sweep<T: Summable>(edit sums: [T], axes: [Axis], ends: Ends<T>, edit marks: L
 
 // A block that fits the cache is only swept if that skips most of its slabs' marking.
 fn is_worth_sweeping(axes: [Axis], face_count: Size) -> Bool {
+  proved require block_size(axes) <= max_cells
+
   axis = axes.first() else return false
   axis.size >= min_slabs
     and axis.width >= min_slab_cells

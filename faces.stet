@@ -101,6 +101,7 @@ fn ends_by_slab<T: Summable>(axis: Axis, faces: [Face<T>]) -> Ends<T> {
 
     proof one_more_has_ends(patches, axis, index)
     (low, high) = face.span(axis)
+    prove low == patches[index].low(axis) and high == patches[index].high(axis)
     bounds[low] += 1
     bounds[high] += Int(high < axis.size)
   }
@@ -114,6 +115,7 @@ fn ends_by_slab<T: Summable>(axis: Axis, faces: [Face<T>]) -> Ends<T> {
           + if at <= slab { ends_before(patches, axis, at).size } else { 0 }
     }
 
+    proof each_patch_has_two_ends(patches, axis, slab + 2)
     bounds[slab + 1] += bounds[slab]
   }
 

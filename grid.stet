@@ -89,9 +89,9 @@ inline fn is_one_cell(low: [Int], high: [Int]) -> Bool {
 }
 
 // The number of cells in a box, which has to fit a grid that has some.
-inline fn box_volume(low: [Int], high: [Int]) -> Int {
+inline fn box_volume(low: [Int], high: [Int], shape: ProofOnly<List<Int>>) -> Int {
   require low.size == high.size
-  proved require every axis in 0..low.size { low[axis] <= high[axis] }
+  proved require fits(shape, low, high), has_cells(shape), volume(shape, 0) <= max_cells
   claim (result > 0) == every axis in 0..low.size { low[axis] < high[axis] }
 
   var count = 1
@@ -99,6 +99,10 @@ inline fn box_volume(low: [Int], high: [Int]) -> Int {
     invariant count >= 0
       and (count > 0) == every earlier in 0..axis { low[earlier] < high[earlier] }
 
+    invariant count * volume(shape, axis) <= max_cells
+
+    proof volume_is_positive(shape, axis + 1)
+    prove count * (high[axis] - low[axis]) <= count * shape[axis]
     count *= high[axis] - low[axis]
   }
 

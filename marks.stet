@@ -18,19 +18,24 @@ fn add_by_marking<T: Summable>(
   marks.grow_to(sums.size, T.zero())
   proof zeros_mark_nothing(amounts_of(marks), axes)
 
+  proof layout_is_shallow(axes)
   var steps: [Size; max_drops] = [0; max_drops]
   for done, face in faces {
     invariant marks.size == sums.size
     invariant are_marks_of(amounts_of(marks), axes, patches_of(faces)[..done])
 
     spec patch = patch_of(face)
+    proof corners_are_in_block(patch, axes, 0)
     var count = 0, first = 0
     for at, axis in axes {
-      invariant 0 <= count <= min(at, max_drops)
+      invariant 0 <= count <= at and first >= 0
       invariant steps[..count] + patch.steps(axes[at..]) == patch.steps(axes)
       invariant first + patch.first_corner(axes[at..]) == patch.first_corner(axes)
 
+      proof corners_are_in_block(patch, axes, at + 1)
+      proof inner_block_is_smaller(axes, at)
       (low, high) = face.span(axis)
+      prove 0 <= low < high <= axis.size and axis.size * axis.width <= sums.size
 
       // A corner past the grid's edge needs no mark, so its step is overwritten.
       steps[count] = (high - low) * axis.width
@@ -57,6 +62,7 @@ fn add_by_marking<T: Summable>(
 // Marks the corner at `at`, and each that some of the steps lead to. Each step flips the sign.
 fn mark_corners<T: Summable>(edit marks: [T], steps: [Size], at: Size, value: T, opposite: T) {
   proved require steps.is_empty() or opposite.amount() == -value.amount()
+  proved require at + steps.sum() < marks.size
   decreases steps.size
   claim is_marked(amounts_of(marks), amounts_of(old marks), steps, at, value.amount())
 
@@ -75,6 +81,7 @@ fn mark_corners<T: Summable>(edit marks: [T], steps: [Size], at: Size, value: T,
 
 inline fn mark_1<T: Summable>(edit marks: [T], steps: [Size], at: Int, value: T, opposite: T) {
   proved require steps.size >= 1, opposite.amount() == -value.amount()
+  proved require at >= 0, at + steps[..1].sum() < marks.size
   claim is_marked(amounts_of(marks), amounts_of(old marks), steps[..1], at, value.amount())
 
   marks[at] = marks[at].plus(value)
@@ -83,6 +90,7 @@ inline fn mark_1<T: Summable>(edit marks: [T], steps: [Size], at: Int, value: T,
 
 inline fn mark_2<T: Summable>(edit marks: [T], steps: [Size], at: Int, value: T, opposite: T) {
   proved require steps.size >= 2, opposite.amount() == -value.amount()
+  proved require at >= 0, at + steps[..2].sum() < marks.size
   claim is_marked(amounts_of(marks), amounts_of(old marks), steps[..2], at, value.amount())
 
   mark_1(edit marks, steps, at, value, opposite)
@@ -91,6 +99,7 @@ inline fn mark_2<T: Summable>(edit marks: [T], steps: [Size], at: Int, value: T,
 
 inline fn mark_3<T: Summable>(edit marks: [T], steps: [Size], at: Int, value: T, opposite: T) {
   proved require steps.size >= 3, opposite.amount() == -value.amount()
+  proved require at >= 0, at + steps[..3].sum() < marks.size
   claim is_marked(amounts_of(marks), amounts_of(old marks), steps[..3], at, value.amount())
 
   mark_2(edit marks, steps, at, value, opposite)

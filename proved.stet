@@ -121,3 +121,9 @@ pub fn any_zeros<T: Summable>(shape: [Int]) -> Table<T> {
 
   Table<T>.zeros(shape)
 }
+
+pub fn any_batch<T: Summable>(edit table: Table<T>, batch: [Addition<T>]) {
+  claim never panics except ["deep recursion"]
+
+  table.add(batch)
+}

@@ -29,6 +29,23 @@ proof fn layout_has_volume(axes: [Axis], at: Int) {
   if at < axes.size { layout_has_volume(axes, at + 1) }
 }
 
+proof fn inner_block_is_smaller(axes: [Axis], at: Int) {
+  require is_layout(axes), 0 <= at <= axes.size
+  decreases at
+  claim block_size(axes[at..]) <= block_size(axes)
+
+  if at > 0 { inner_block_is_smaller(axes, at - 1) }
+}
+
+// Each axis at least doubles a block, so one that fits in a list has few of them.
+proof fn layout_is_shallow(axes: [Axis]) {
+  require is_layout(axes), block_size(axes) <= max_cells
+  decreases axes.size
+  claim axes.size <= max_drops and 1 << axes.size <= block_size(axes)
+
+  if axes.size > 0 { layout_is_shallow(axes[1..]) }
+}
+
 // The number of a shape's axes up to and including the last of these `count`.
 spec fn axes_before(axes: [Axis], count: Int) -> Int {
   if 0 < count <= axes.size { axes[count - 1].index + 1 } else { 0 }

@@ -78,6 +78,32 @@ proof fn none_end_past_the_edge(patches: [Patch], axis: Axis) {
   if patches.size > 0 { none_end_past_the_edge(patches[..patches.size - 1], axis) }
 }
 
+proof fn last_patch_has_two_ends(patches: [Patch], axis: Axis, slab: Int) {
+  spec last = patches[patches.size - 1]
+
+  require patches.size > 0
+  decreases slab
+
+  claim ends_before(patches, axis, slab).size
+    <= ends_before(patches[..patches.size - 1], axis, slab).size
+      + Int(last.low(axis) < slab)
+      + Int(last.high(axis) < slab)
+
+  if slab > 0 { last_patch_has_two_ends(patches, axis, slab - 1) }
+}
+
+proof fn each_patch_has_two_ends(patches: [Patch], axis: Axis, slab: Int) {
+  decreases (patches.size, slab)
+  claim ends_before(patches, axis, slab).size <= 2 * patches.size
+
+  if patches.size > 0 {
+    last_patch_has_two_ends(patches, axis, slab)
+    each_patch_has_two_ends(patches[..patches.size - 1], axis, slab)
+  } else if slab > 0 {
+    each_patch_has_two_ends(patches, axis, slab - 1)
+  }
+}
+
 // A patch's end belongs just after those of the earlier patches at the same slab.
 proof fn end_has_its_place(patches: [Patch], axis: Axis, slab: Int, index: Int) {
   spec sorted = ends_before(patches, axis, axis.size)

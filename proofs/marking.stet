@@ -149,6 +149,17 @@ spec fn Patch.first_corner(self, axes: [Axis]) -> Int {
 spec fn Patch.lows(self, axes: [Axis]) -> [Int] { axes.map(axis => @low(axis)) }
 spec fn Patch.highs(self, axes: [Axis]) -> [Int] { axes.map(axis => @high(axis)) }
 
+proof fn corners_are_in_block(patch: Patch, axes: [Axis], at: Int) {
+  spec first = patch.first_corner(axes[at..])
+
+  require is_layout(axes), patch.is_within(axes), 0 <= at <= axes.size
+  decreases axes.size - at
+
+  claim 0 <= first <= first + patch.steps(axes[at..]).sum() < block_size(axes[at..])
+
+  if at < axes.size { corners_are_in_block(patch, axes, at + 1) }
+}
+
 proof fn patch_is_its_own_box(patch: Patch, axes: [Axis], at: Int) {
   require is_layout(axes), 0 <= at <= axes.size
   decreases axes.size - at
