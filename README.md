@@ -57,10 +57,12 @@ input, and varied by a third on the shared machine that gave them.
 even one that you never ask for. That can't happen while the magnitudes of everything that has been
 put in the cells add up to a number that fits. `big.Integer` has no limit.
 
-For a type of your own, give a zero, a negation and an associative, commutative addition:
+For a type of your own, give a zero, a negation and an associative, commutative addition. Give it an
+`amount` too, which is the whole number that a value stands for. It never runs, but the package's
+claims are about amounts, so without it they say nothing about your totals.
 
 ```stet
-import grids/summedarea { Summable, Table }
+import grids/summedarea { Summable, Table, box_sum }
 
 type Usd = Decimal(2)
 
@@ -68,10 +70,21 @@ Usd is Summable {
   fn zero() -> Usd { 0 }
   fn plus(self, other: Usd) -> Usd { self + other }
   fn negated(self) -> Usd { -self }
+  spec fn amount(self) -> Int { @units }
 }
 
-expect Table<Usd>.new([3], [0.10, 0.20, 5]).total([0], [2]) == 0.30
+// Your own proofs can then rely on a total.
+fn takings(days: Table<Usd>, first: Int, end: Int) -> Usd {
+  claim if succeeds { result.units == box_sum(days.cells.amounts, days.shape, [first], [end]) }
+
+  days.total([first], [end])
+}
+
+expect takings(Table<Usd>.new([3], [0.10, 0.20, 5]), 0, 2) == 0.30
 ```
+
+The claims tell two values apart only if their amounts differ. For a record, give each field its own
+digits, as the demo's `@orders * (1 << 64) + @dollars` does.
 
 [summable.stet](summable.stet) also has two members that you can leave out: a quicker subtraction,
 and a test for values that come near an overflow.

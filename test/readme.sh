@@ -1,0 +1,33 @@
+#!/bin/sh
+# Uses README.md's samples in a project of their own, as a caller would. The second has a claim that
+# only proves if the package's claims cover its type.
+set -e
+
+package=$(pwd)
+folder=$(mktemp -d)
+trap 'rm -rf "$folder"' EXIT
+
+sample() {
+  awk -v wanted="$1" '/^```/ { is_inside = /stet/ && ++seen == wanted; next } is_inside' \
+    "$package/README.md"
+}
+
+cd "$folder"
+stet new . tool empty
+stet add "$package" grids/summedarea
+
+sample 1 > src/main.stet
+test "$(stet run src/main.stet | tr '\n' ' ')" = "16 36 16 "
+
+sample 2 > src/main.stet
+cat >> src/main.stet <<'END'
+
+fn main() {
+  var days = Table<Usd>.zeros([3])
+  days.add([summedarea.Addition { low: [0], high: [2], value: 1.25 }])
+  Console.print("{takings(days, 1, 3)}")
+}
+END
+
+stet prove --thorough
+stet test
