@@ -2,7 +2,7 @@
 
 import sim
 import summedarea { Addition, Summable, Table }
-import ./model { SmallShape, random_batch }
+import ./model { SmallShape, cell_count, random_batch }
 
 port Meter {
   tick()
@@ -41,6 +41,24 @@ test "a query's cost goes by its dimensions, and not by its volume" {
   expect Meter.ticks - one_cell == one_cell
 }
 
+test "a query in many dimensions costs its corners too" {
+  dimensions = each(6..=11)
+  table = Table<Metered>.zeros(List.filled(dimensions, 3))
+  _ = table.total(List.filled(dimensions, 1), List.filled(dimensions, 2))
+  one_cell = Meter.ticks
+  expect 1 << dimensions <= one_cell <= 2 << dimensions
+
+  _ = table.total(List.filled(dimensions, 1), table.shape)
+  expect Meter.ticks - one_cell == one_cell
+}
+
+test "a query has no corners on the axes where it starts at the edge" {
+  inner = each(0..=10)
+  table = Table<Metered>.zeros(List.filled(10, 2))
+  _ = table.total(List.filled_by(10, axis => Int(axis < inner)), table.shape)
+  expect Meter.ticks <= 2 << inner
+}
+
 test "building a table costs one sweep per dimension" {
   _ = Table<Metered>.new([4, 5, 6], List.filled(120, Metered {}))
   expect Meter.ticks <= 3 * 120
@@ -49,10 +67,49 @@ test "building a table costs one sweep per dimension" {
 test "a batch costs its corners and 2d + 1 sweeps" (sizes: SmallShape) {
   shape = sizes.map(size => Int(size))
   batch = random_batch(shape, () => Metered {})
-  var table = Table<Metered>.zeros(shape), cells = 1
-  for size in shape { cells *= size }
+  var table = Table<Metered>.zeros(shape)
   table.add(batch)
-  expect Meter.ticks <= batch.size * (2 << shape.size) + (2 * shape.size + 1) * cells
+  expect Meter.ticks <= batch.size * (2 << shape.size) + (2 * shape.size + 1) * cell_count(shape)
+}
+
+// These boxes stop short of each edge, so they have every corner. Between them they start at as
+// many slabs as they can.
+fn inner_boxes(shape: [Int], count: Int) -> List<Addition<Metered>> {
+  List.filled_by(count, at => Addition {
+    low: shape.map(size => at % (size - 1)),
+    high: shape.map(size => size - 1),
+    value: Metered {},
+  })
+}
+
+test "a swept batch of a few boxes costs two sweeps, and the slabs where they start or end" {
+  shapes: List<List<Int>> = [[60, 64], [41, 8, 9], [30, 8, 64], [50, 3, 3, 3, 3]]
+  (shape, count) = (shapes[each(0..4)], each(1, 3))
+  var table = Table<Metered>.zeros(shape)
+  table.add(inner_boxes(shape, count))
+
+  cells = cell_count(shape)
+  marking = (count + 1) * (2 * shape.size - 1) * (cells / shape[0])
+  expect cells <= Meter.ticks <= count * (2 << shape.size) + 2 * cells + marking
+}
+
+// A grid that outgrows the cache is swept however many boxes there are. So are the last one's
+// slabs.
+test "a swept batch with ends at every slab costs its corners and 2d + 1 sweeps" {
+  set_time_limit(120s)
+  shapes: List<List<Int>> = [[2100, 64], [52, 51, 50], [20, 9, 9, 9, 9], [4, 2100, 64]]
+  shape = shapes[each(0..4)]
+  var table = Table<Metered>.zeros(shape)
+  table.add(inner_boxes(shape, 2100))
+
+  cells = cell_count(shape)
+  expect cells <= Meter.ticks <= 2100 * (2 << shape.size) + (2 * shape.size + 1) * cells
+}
+
+test "a first batch of single cells costs one write each, and one sweep per dimension" {
+  var table = Table<Metered>.zeros([9, 8, 8])
+  table.add(List.filled(500, Addition { low: [1, 2, 3], high: [2, 3, 4], value: Metered {} }))
+  expect Meter.ticks <= 500 + 3 * cell_count(table.shape)
 }
 
 test "a thousand large boxes share their sweeps" {

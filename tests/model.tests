@@ -38,6 +38,12 @@ fn is_inside(point: [Int], low: [Int], high: [Int]) -> Bool {
   every axis in 0..point.size { low[axis] <= point[axis] < high[axis] }
 }
 
+pub fn cell_count(shape: [Int]) -> Int {
+  var count = 1
+  for size in shape { count *= size }
+  count
+}
+
 // Every point of a grid, with the last axis varying fastest.
 fn points(shape: [Int]) -> List<List<Int>> {
   var all: List<List<Int>> = [[]]
