@@ -11,6 +11,20 @@ pub data Corners { low: List<Int>, high: List<Int> }
 pub type SmallShape = List<SmallSize> where it.size <= 4
 pub type SmallSize = Int where 1 <= it <= 3
 
+// Between them, these take each way of making a table and reading a total. A batch of up to four
+// boxes is marked on the first seven. It's swept on the last two, and so are the last one's slabs.
+pub const shapes_for_each_path: List<List<Int>> = [
+  [9],
+  [7, 3],
+  [3, 8, 2],
+  [2, 3, 6, 2],
+  [2, 2, 2, 2, 2, 2],
+  [2, 2, 2, 2, 2, 2, 2],
+  [2, 2, 2, 2, 1, 2, 2, 2, 2],
+  [11, 64],
+  [8, 8, 64],
+]
+
 pub fn Grid.new(shape: [Int], next_value: fn() -> T) -> Grid<T> {
   Grid { shape, cells: points(shape).map(point => Cell { point, value: next_value() }) }
 }
@@ -72,6 +86,20 @@ pub fn boxes(shape: [Int]) -> List<Corners> {
 
 pub fn expect_same_totals<T: Summable + Equal>(table: Table<T>, grid: Grid<T>) {
   for box in boxes(grid.shape) {
+    expect table.total(box.low, box.high) == grid.total(box.low, box.high)
+  }
+}
+
+// For a grid that has too many boxes to try them all.
+pub fn expect_some_totals<T: Summable + Equal>(table: Table<T>, grid: Grid<T>) {
+  // These are the whole grid, and the box that has the most corners.
+  for start in [0, 1] {
+    low = grid.shape.map(size => min(start, size - 1))
+    expect table.total(low, grid.shape) == grid.total(low, grid.shape)
+  }
+
+  for _ in 0..4 {
+    box = random_box(grid.shape)
     expect table.total(box.low, box.high) == grid.total(box.low, box.high)
   }
 }

@@ -4,7 +4,10 @@ import big
 import sim
 import summedarea { Addition, Summable, Table }
 import tasks
-import ./model { Grid, expect_same_totals, random_batch, random_int }
+import ./model {
+  Grid, expect_same_totals, expect_some_totals, random_batch, random_box, random_int,
+  shapes_for_each_path,
+}
 
 // Hours on a clock, where adding a value often enough comes back to zero.
 data Hour { number: Int }
@@ -44,6 +47,31 @@ test "the laws hold for hours on a clock" (offset: u8) {
 
 test "the laws hold for switches" (mask: u8) {
   expect_the_laws(() => Switches { bits: u8(Sim.below(256)) ^ mask })
+}
+
+// No `amount` but zero keeps the laws for these two types, so only tests cover their totals.
+fn expect_the_laws_on_each_path<T: Summable + Equal>(next_value: fn() -> T) {
+  for shape in shapes_for_each_path {
+    before = Grid<T>.new(shape, next_value)
+    batch = List.filled_by(1 + Sim.below(4), _ => {
+      box = random_box(shape)
+      Addition { low: box.low, high: box.high, value: next_value() }
+    })
+
+    var table = before.table(), after = copy before
+    table.add(batch.reversed())
+    after.add(batch)
+    expect_some_totals(table, after)
+
+    table.add(batch.map(entry => entry.negated()))
+    expect_some_totals(table, before)
+  }
+}
+
+test "the laws hold for hours and switches on each path" (offset: u8) {
+  set_time_limit(120s)
+  expect_the_laws_on_each_path(() => Hour { number: (Sim.below(12) + offset) % 12 })
+  expect_the_laws_on_each_path(() => Switches { bits: u8(Sim.below(256)) ^ offset })
 }
 
 test "the laws hold for totals that an Int can't hold" (scale: Int) {

@@ -1,0 +1,83 @@
+// Takes a caller's record right up to README.md's bound on magnitudes, on each of the package's
+// paths. The record has no `multiple_fits`, so nothing steers its batches away from a sweep.
+
+import sim
+import summedarea { Addition, Summable, Table }
+import ./model { Corners, Grid, cell_count, expect_some_totals, random_box, shapes_for_each_path }
+
+// The first two fields never cancel, so their grand totals are the largest that the bound allows.
+data Flows { gained: Int, lost: Int, mixed: Int }
+
+Flows is Summable {
+  fn zero() -> Flows { Flows { gained: 0, lost: 0, mixed: 0 } }
+  fn negated(self) -> Flows { Flows { gained: -@gained, lost: -@lost, mixed: -@mixed } }
+
+  fn plus(self, other: Flows) -> Flows {
+    Flows { gained: @gained + other.gained, lost: @lost + other.lost, mixed: @mixed + other.mixed }
+  }
+}
+
+fn flows(magnitude: Int) -> Flows {
+  Flows { gained: magnitude, lost: -magnitude, mixed: sim.one_of([magnitude, -magnitude]) }
+}
+
+// What's left of the bound.
+type Budget { left: Int = Int.max_value() }
+
+// Draws a value for each of a box's cells. Most of the bound often goes to one box, since a value
+// that's counted twice only overflows if it's large.
+fn Budget.spend(edit self, box: Corners, share: Int) -> Addition<Flows> {
+  cells = cell_count(List.filled_by(box.low.size, axis => box.high[axis] - box.low[axis]))
+  magnitude = @left / 8 * share / cells
+  @left -= magnitude * cells
+  Addition { low: box.low, high: box.high, value: flows(magnitude) }
+}
+
+fn Budget.batch(edit self, shape: [Int], are_single: Bool) -> List<Addition<Flows>> {
+  List.filled_by(1 + Sim.below(3), _ => {
+    box = if are_single or Sim.below(2) == 0 { random_cell(shape) } else { random_box(shape) }
+    @spend(box, sim.one_of([0, 1, 4, 7]))
+  })
+}
+
+// Favors the first cell, which is in every running total.
+fn random_cell(shape: [Int]) -> Corners {
+  is_first = Sim.below(3) == 0
+  high = shape.map(size => if is_first { 1 } else { 1 + Sim.below(size) })
+  Corners { low: high.map(end => end - 1), high }
+}
+
+type Start = from_cells | first_load | from_zeros
+
+fn fill_to_the_bound(shape: [Int], start: Start) {
+  var budget = Budget {}, grid = Grid<Flows>.new(shape, () => Flows.zero())
+  first = budget.batch(shape, start is :first_load)
+  grid.add(first)
+
+  var table = if start is :from_cells { grid.table() } else { Table<Flows>.zeros(shape) }
+  if start is not :from_cells { table.add(first) }
+  expect_some_totals(table, grid)
+
+  var second = budget.batch(shape, false)
+  last = random_cell(shape)
+  second.push(Addition { low: last.low, high: last.high, value: flows(budget.left) })
+  table.add(second)
+  grid.add(second)
+  expect_some_totals(table, grid)
+  expect table.total(shape.map(_ => 0), shape).gained == Int.max_value()
+}
+
+test "a record doesn't overflow within the bound, on any path" (start: Start, _run: u16) {
+  set_time_limit(120s)
+  for shape in shapes_for_each_path { fill_to_the_bound(shape, start) }
+}
+
+test "one cell can take the whole bound, in a batch that's swept" {
+  shape = [8, 8, 64]
+  low = [each(0, 3, 7), each(0, 7), each(0, 63)]
+  value = Flows { gained: Int.max_value(), lost: -Int.max_value(), mixed: 0 }
+  var table = Table<Flows>.new(shape, List.filled(cell_count(shape), Flows.zero()))
+  table.add([Addition { low, high: low.map(start => start + 1), value }])
+  expect table.total([0, 0, 0], shape) == value
+  expect table.total(low, shape) == value
+}
