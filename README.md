@@ -94,28 +94,40 @@ boxes that don't contain it. Use a Decimal, or scale to integers.
 
 ## What's proved
 
-For every shape and number of dimensions, and for every call that doesn't panic:
+These hold for every shape and number of dimensions, on each of the code's paths, and for every call
+that doesn't panic:
 
 - A box's total equals adding up its cells one by one.
 - A batch adds each entry's value to every cell of its box, and to no other cell.
 - A cell reads back as the value that it was given, plus those of just the entries that have its
-  coordinates. The whole grid's total is the plain sum of the list that it was made from.
+  coordinates. A new table's whole total is the plain sum of the list that it was made from.
 - The order within a batch changes no total, and a batch followed by its negation restores every
   total.
+
+Those four are about the values' amounts. An `Int`, an `i128` or a `big.Integer` is proved to be its
+own amount. For a type of yours, a claim in your program that relies on them has them proved again,
+along with `Summable`'s claims about your `amount`. These hold for any type:
+
 - A box or a batch is refused exactly when it doesn't fit the grid, and a refused batch changes
   nothing.
 - A shape is refused exactly when it has a negative size, more than a list's 2^48 cells, or a
   different number of cells than were given.
 - A refusal gives a true reason, and names the first entry and the first axis that are at fault.
+- No index, shift or count of the package's own can panic, whatever you pass it. That leaves out
+  your values' own arithmetic, and running out of stack or memory.
 
-It's also proved that no index, shift or count of the package's own can panic, whatever you pass it.
-That leaves out your values' own arithmetic, and running out of stack or memory.
-
-[meaning.stet](meaning.stet) defines the claims' terms.
+The claims are on the calls in [summedarea.stet](summedarea.stet) and in [proved.stet](proved.stet).
+[meaning.stet](meaning.stet) defines their terms, and the lemmas are in [proofs/](proofs).
 
 ## What's only tested, or checked at run time
 
-- Nothing checks that a type of yours obeys the laws of addition, unless it defines `amount`, as the
-  demo's does, and your program proves `Summable`'s claims about that.
-- The costs are tested, by counting additions, negations and allocated bytes.
-- A value's overflow is checked at run time. That none happens within the bound above is tested.
+- The totals of a type with no `amount` are only tested. Some types can't have a useful one, such as
+  hours on a clock, whose sums wrap around. [tests/](tests) compares two such types, on each path,
+  with a grid that adds up its cells one by one.
+- Nothing checks that such a type obeys the laws of addition.
+- A value's overflow is checked at run time. That none happens within the bound above is tested,
+  for `Int` on one small grid, and for a record of Ints on each path.
+- The costs are tested, by counting additions, negations and allocated bytes. That covers queries in
+  up to 11 dimensions, and each way of adding a batch.
+- That no shape runs out of stack is tested, on one with 400,001 axes. That every call ends is only
+  tested too.

@@ -104,25 +104,25 @@ pub fn grand_total<T: Summable>(shape: [Int], cells: [T]) -> T {
 // No index, shift or count of the package's own can panic, whatever a caller passes. These are
 // proved for a type whose own arithmetic always returns, so they leave out a value's overflow. They
 // also leave out running out of stack.
-pub fn any_total<T: Summable>(table: Table<T>, low: [Int], high: [Int]) -> T {
+pub fn read_any_box<T: Summable>(table: Table<T>, low: [Int], high: [Int]) -> T {
   claim never panics except ["deep recursion"]
 
   table.total(low, high)
 }
 
-pub fn any_table<T: Summable>(shape: [Int], cells: [T]) -> Table<T> {
+pub fn make_any_table<T: Summable>(shape: [Int], cells: [T]) -> Table<T> {
   claim never panics except ["deep recursion"]
 
   Table.new(shape, cells)
 }
 
-pub fn any_zeros<T: Summable>(shape: [Int]) -> Table<T> {
+pub fn make_any_zeros<T: Summable>(shape: [Int]) -> Table<T> {
   claim never panics
 
   Table<T>.zeros(shape)
 }
 
-pub fn any_batch<T: Summable>(edit table: Table<T>, batch: [Addition<T>]) {
+pub fn add_any_batch<T: Summable>(edit table: Table<T>, batch: [Addition<T>]) {
   claim never panics except ["deep recursion"]
 
   table.add(batch)

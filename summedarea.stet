@@ -8,9 +8,10 @@ pub module
 import big
 
 part summable, grid, running_totals, corners, batches, faces, marks, meaning
-part proofs/shapes, proofs/accumulating, proofs/planes, proofs/reading, proofs/marking
-part proofs/axes, proofs/patches, proofs/packing, proofs/ends, proofs/steady
-part proofs/sweeping, proofs/adding, proofs/drops, proofs/coordinates
+part proofs/shapes, proofs/coordinates, proofs/accumulating, proofs/planes
+part proofs/reading, proofs/drops
+part proofs/axes, proofs/patches, proofs/packing, proofs/marking
+part proofs/ends, proofs/steady, proofs/sweeping, proofs/adding
 
 // A grid of values, kept as running totals.
 pub type Table<T: Summable> {
