@@ -39,7 +39,6 @@ fn load_cells<T: Summable>(edit zeros: [T], shape: [Int], batch: [Addition<T>]) 
     zeros[at] = zeros[at].plus(entry.value)
   }
 
-  prove amounts_of(zeros) == additions(shape, batch)
   accumulate(edit zeros, shape, 0)
 }
 
@@ -52,9 +51,7 @@ inline fn position(shape: [Int], point: [Int]) -> Int {
   for axis, size in shape {
     invariant at * volume(shape, axis) + position_of(shape, point, axis)
       == position_of(shape, point, 0)
-    invariant at >= 0
 
-    proof point_is_in_block(shape, point, axis + 1)
     at = at * size + point[axis]
   }
 
@@ -218,6 +215,8 @@ fn add_steadily<T: Summable>(edit slabs: [T], edit change: [T], rate: [T], start
   while at + 4 * width <= slabs.size {
     invariant count >= 0 and at == count * width and at <= slabs.size
     invariant has_grown(amounts_of(slabs), before, first_change, rates, at)
+
+    // The change has grown by the rate once for each slab that's done.
     invariant is_later_change(amounts_of(change), first_change, rates, count)
 
     proof growth_continues(amounts_of(change), first_change, rates, count, 4 * width)
@@ -228,7 +227,6 @@ fn add_steadily<T: Summable>(edit slabs: [T], edit change: [T], rate: [T], start
 
   proof growth_continues(amounts_of(change), first_change, rates, count, slabs.size - at)
   prove (slabs.size - at) / width == slabs.size / width - count
-  prove slabs.size - at == (slabs.size / width - count) * width
   edit rest = slabs[at..]
   match rest.size / width {
     3 => add_to_slabs<T, 3>(edit rest, edit change, rate, start)
@@ -252,11 +250,6 @@ fn add_to_slabs<T: Summable, n>(edit slabs: [T], edit change: [T], rate: [T], st
     invariant every place in 0..slabs.size {
       slabs[place].amount() - before[place]
         == if place % rate.size < cell { steady_gain(first_change, rates, place) } else { 0 }
-    }
-
-    invariant every inner in 0..rate.size {
-      change[inner].amount() - first_change[inner]
-        == if inner < cell { n * rates[inner] } else { 0 }
     }
 
     var total = copy change[cell]

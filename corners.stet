@@ -64,7 +64,7 @@ inline fn Table.solid_total(self, low: [Int], high: [Int]) -> T fails BoxError {
       and 0 <= low[0] < high[0] <= @shape[0]
       and 0 <= low[1] < high[1] <= @shape[1]
       and 0 <= low[2] < high[2] <= @shape[2] {
-    prove @sums.size == @shape[0] * (@shape[1] * @shape[2]) by { unfold volume(@shape, 0) 4 }
+    prove @sums.size == @shape[0] * (@shape[1] * @shape[2])
     (row, plane) = (@shape[2], @shape[1] * @shape[2])
     (front, back) = ((low[0] - 1) * plane, (high[0] - 1) * plane)
     (above, last) = ((low[1] - 1) * row, (high[1] - 1) * row)

@@ -36,7 +36,6 @@ fn long_axes(shape: [Int], count: Size) -> List<Axis> {
     if size == 1 { continue }
     bits = u64(size - 1).bit_width()
     width /= size
-    prove bits >= 1 and 1 << (bits - 1) < size <= 1 << bits
     proof axis_has_room(shift, bits, size, width)
     axes.push(Axis { index, size, width, shift, mask: (1 << bits) - 1 })
     shift += bits
@@ -61,6 +60,8 @@ inline fn Face.of(entry: Addition<T>, axes: [Axis]) -> Face<T> {
   var first = 0, last = 0
   for done, axis in axes {
     invariant 0 <= first < 1 << packed_bits(axes, done) and 0 <= last < 1 << packed_bits(axes, done)
+
+    // Each coordinate that has been packed still reads back.
     invariant every at in 0..done {
       unpacked(first, axes[at]) == entry.low[axes[at].index]
         and unpacked(last, axes[at]) == entry.high[axes[at].index] - 1

@@ -88,7 +88,7 @@ inline fn is_one_cell(low: [Int], high: [Int]) -> Bool {
   every axis in 0..low.size { high[axis] - low[axis] == 1 }
 }
 
-// The number of cells in a box, which has to fit a grid that has some.
+// The number of cells in a box, which has to fit a grid of this shape that has some.
 inline fn box_volume(low: [Int], high: [Int], shape: ProofOnly<List<Int>>) -> Int {
   require low.size == high.size
   proved require fits(shape, low, high), has_cells(shape), volume(shape, 0) <= max_cells

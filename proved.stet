@@ -27,6 +27,8 @@ pub fn totals_in_two_orders<T: Summable>(
   var first = copy table, second = copy table
   first.add(batch)
   second.add(reordered)
+
+  // Each cell gets the same terms, in another order.
   prove every cell in 0..table.cells.amounts.size {
     added_to(cell, table.shape, batch) == added_to(cell, table.shape, reordered)
   }

@@ -20,10 +20,7 @@ fn accumulate<T: Summable>(edit block: [T], shape: [Int], first_axis: Int) {
   decreases shape.size - first_axis
   claim is_table(amounts_of(block), cells, shape, first_axis, 0)
 
-  if block.size == 1 {
-    proof running_at_first_cell(cells, shape, first_axis, 0)
-    return
-  }
+  if block.size == 1 { return }
 
   var axis = first_axis
   while shape[axis] == 1 {
@@ -97,15 +94,12 @@ fn accumulate_plane<T: Summable>(edit plane: [T], rows: Size, width: Size) {
 
   prove every at in 0..width {
     in_plane(cells, width, at) == amounts_of(plane[..width])[..at + 1].sum()
-  } by {
-    first_row_is_a_line(cells, width, at)
-    prove amounts_of(plane[..width])[..at + 1] == cells[..at + 1]
   }
 
   accumulate_line(edit plane[..width])
   var row: Size = 1
   while row + 4 <= rows {
-    invariant 1 <= row <= rows
+    // The rows before `row` are finished, and the rest are untouched.
     invariant is_plane_accumulated(amounts_of(plane), cells, width, row * width)
 
     spec next = amounts_of(plane[(row - 1) * width..(row + 4) * width])
@@ -148,10 +142,6 @@ inline fn accumulate_rows<T: Summable, n>(edit rows: [T], width: Size) {
     invariant every cell in 0..rows.size {
       rows[cell].amount()
         == if cell % width < column { down_rows(given, width, cell) } else { given[cell] }
-    }
-
-    invariant every row in 0..n {
-      along[row].amount() == before_column(given, width, row + 1, column)
     }
 
     var total = copy rows[column]

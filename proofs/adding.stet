@@ -70,8 +70,6 @@ proof fn single_cell_is_covered(shape: [Int], low: [Int], high: [Int], axis: Int
 
   if axis == shape.size { return }
   width = volume(shape, axis + 1)
-  cell_is_in_a_slab(shape, axis, cell)
   point_is_in_block(shape, low, axis + 1)
-  cell_in_slab(width, low[axis], position_of(shape, low, axis + 1))
   single_cell_is_covered(shape, low, high, axis + 1, cell % width)
 }

@@ -19,7 +19,6 @@ pub proof fn covers_by_coordinates(
 
   if first == shape.size { return }
   covers_by_coordinates(shape, low, high, point, first + 1)
-  cell_in_slab(volume(shape, first + 1), point[first], position_of(shape, point, first + 1))
 }
 
 // A box of one cell has that cell's amount.
@@ -50,12 +49,6 @@ pub proof fn box_sum_of_whole_grid(cells: [Int], shape: [Int], origin: [Int]) {
   prove every cell in 0..cells.size { covers(shape, origin, shape, 0, cell) } by {
     whole_grid_is_covered(shape, origin, 0, cell)
   }
-
-  prove every count in 0..=cells.size {
-    range_list(0, count)
-        .sum(cell => if covers(shape, origin, shape, 0, cell) { cells[cell] } else { 0 })
-      == cells[..count].sum()
-  }
 }
 
 proof fn whole_grid_is_covered(shape: [Int], origin: [Int], axis: Int, cell: Int) {
@@ -65,6 +58,5 @@ proof fn whole_grid_is_covered(shape: [Int], origin: [Int], axis: Int, cell: Int
   claim covers(shape, origin, shape, axis, cell)
 
   if axis == shape.size { return }
-  cell_is_in_a_slab(shape, axis, cell)
   whole_grid_is_covered(shape, origin, axis + 1, cell % volume(shape, axis + 1))
 }

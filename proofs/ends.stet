@@ -117,8 +117,6 @@ proof fn end_has_its_place(patches: [Patch], axis: Axis, slab: Int, index: Int) 
 
   earlier_slabs_come_first(patches, axis, slab + 1, axis.size)
   earlier_patches_come_first(patches, axis, slab, index + 1)
-  prove ends_at(patches[..index + 1], axis, slab)
-    == ends_at(patches[..index], axis, slab) + patches[index].ends_at(axis, slab)
 }
 
 proof fn one_more_has_ends(patches: [Patch], axis: Axis, index: Int) {

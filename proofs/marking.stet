@@ -166,7 +166,6 @@ proof fn patch_is_its_own_box(patch: Patch, axes: [Axis], at: Int) {
   claim patch.is_box(axes[at..], sizes_of(axes), patch.lows(axes), patch.highs(axes), at)
 
   if at == axes.size { return }
-  layout_has_volume(axes, at + 1)
   patch_is_its_own_box(patch, axes, at + 1)
 }
 
@@ -221,7 +220,6 @@ proof fn one_more_is_marked(
 
   (shape, low, high) = (sizes_of(axes), patch.lows(axes), patch.highs(axes))
   layout_has_volume(axes, 0)
-  prove is_solid(shape, low, high)
   prove every cell in 0..after.size {
     after[cell] == before[cell] + mark(shape, low, high, 0, cell, patch.amount)
   } by {

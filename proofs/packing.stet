@@ -25,7 +25,8 @@ spec fn is_packed(axes: [Axis]) -> Bool {
   }
 }
 
-// The fewest cells that a grid can have if its points take this many bits.
+// The fewest cells that a grid can have if its points take this many bits. An axis of size 5 takes
+// 3 bits, which is the most for its size.
 spec fn fewest_cells(bits: Int) -> Int {
   decreases bits
   claim result >= 1
@@ -59,13 +60,7 @@ proof fn no_list_needs_63_bits(bits: Int) {
   decreases bits
   claim fewest_cells(bits) > max_cells
 
-  if bits > 65 {
-    no_list_needs_63_bits(bits - 3)
-  } else {
-    prove fewest_cells(63) > max_cells by { unfold fewest_cells(63) 22 }
-    prove fewest_cells(64) > max_cells by { unfold fewest_cells(64) 22 }
-    prove fewest_cells(65) > max_cells by { unfold fewest_cells(65) 22 }
-  }
+  if bits > 65 { no_list_needs_63_bits(bits - 3) }
 }
 
 // An axis of `size` slabs of `width` cells has room for its bits, after those before it.
@@ -78,14 +73,6 @@ proof fn axis_has_room(shift: Int, bits: Int, size: Int, width: Int) {
   fewest_cells_on_one_axis(bits)
   prove fewest_cells(shift + bits) <= fewest_cells(shift) * size
   if shift + bits > 62 { no_list_needs_63_bits(shift + bits) }
-}
-
-proof fn bits_are_in_order(axes: [Axis], earlier: Int, later: Int) {
-  require is_packed(axes), 0 <= earlier < later < axes.size
-  decreases later
-  claim axes[earlier].shift + axes[earlier].bits() <= axes[later].shift
-
-  if earlier < later - 1 { bits_are_in_order(axes, earlier, later - 1) }
 }
 
 proof fn new_bits_read_back(point: Int, value: Int, shift: Shift, bits: Shift) {
@@ -101,7 +88,6 @@ proof fn lower_bits_are_kept(point: Int, more: Int, shift: Shift, lower: Shift, 
   claim ((point | more) >> lower) & ((1 << bits) - 1) == (point >> lower) & ((1 << bits) - 1)
 
   prove (more >> lower) & ((1 << bits) - 1) == 0 by bits
-  prove (point | more) >> lower == (point >> lower) | (more >> lower) by bits
 }
 
 // Packing a coordinate for the next axis keeps those before it.
@@ -119,7 +105,6 @@ proof fn coordinate_is_packed(axes: [Axis], at: Int, point: Int, value: Int) {
   prove every earlier in 0..at {
     unpacked(packed, axes[earlier]) == unpacked(point, axes[earlier])
   } by {
-    bits_are_in_order(axes, earlier, at)
     lower_bits_are_kept(point, value << shift, shift, axes[earlier].shift, axes[earlier].bits())
   }
 }

@@ -104,12 +104,6 @@ proof fn box_gives_gain(
   }
 
   is_crossed = low[axis] <= slab < high[axis]
-  prove every at in first..first + width {
-    covers(shape, low, high, axis, at - start)
-      == (is_crossed and covers(shape, low, high, axis + 1, at - first))
-  } by {
-    cell_in_slab(width, slab, at - first)
-  }
 
   if is_crossed {
     rest = if shape[axis] == 1 { axes } else { axes[1..] }

@@ -38,14 +38,6 @@ spec fn is_plane_accumulated(plane: [Int], cells: [Int], width: Int, done: Int) 
   }
 }
 
-proof fn first_row_is_a_line(cells: [Int], width: Int, at: Int) {
-  require 0 <= at < width <= cells.size
-  decreases at
-  claim along_row(cells, width, at) == cells[..at + 1].sum()
-
-  if at > 0 { first_row_is_a_line(cells, width, at - 1) }
-}
-
 // Going on from a finished row gives the whole plane's running totals.
 proof fn rows_continue_plane(rows: [Int], cells: [Int], width: Int, row: Int, at: Int) {
   spec start = row * width
@@ -62,7 +54,6 @@ proof fn rows_continue_plane(rows: [Int], cells: [Int], width: Int, row: Int, at
   claim at < width or along_row(rows, width, at) == along_row(cells, width, start + at)
 
   if at < width { return }
-  prove (start + at) % width == at % width
   rows_continue_plane(rows, cells, width, row, at - width)
   rows_continue_plane(rows, cells, width, row, at - 1)
 }
@@ -77,7 +68,6 @@ proof fn running_along_a_row(cells: [Int], shape: [Int], axis: Int, row: Int, co
   claim running(cells, shape, axis, row * width, column)
     == along_row(cells, width, row * width + column)
 
-  prove (row * width + column) % width == column
   running_at_first_cell(cells, shape, axis + 1, row * width + column)
   running_by_slab(cells, shape, axis, row * width, column, column)
   if column > 0 { running_along_a_row(cells, shape, axis, row, column - 1) }

@@ -36,7 +36,5 @@ proof fn growth_continues(later: [Int], change: [Int], rate: [Int], count: Int, 
 
   claim every at in start..start + size {
     steady_gain(change, rate, at) == steady_gain(later, rate, at - start)
-  } by {
-    cell_in_slab(rate.size, count + (at - start) / rate.size, (at - start) % rate.size)
   }
 }

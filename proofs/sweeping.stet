@@ -80,7 +80,6 @@ proof fn change_grows_by_rate(axes: [Axis], patches: [Patch], slab: Int, cell: I
   claim change_at(axes, patches, slab, cell)
     == change_at(axes, patches, slab - 1, cell) + rate_at(axes, patches, slab, cell)
 
-  cell_in_slab(axes[0].width, slab, cell)
   if patches.size > 0 {
     change_grows_by_rate(axes, patches[..patches.size - 1], slab, cell)
   }
@@ -132,7 +131,6 @@ proof fn run_is_steady(
   claim every at in first * width..next * width {
     total_gain(axes, patches, at) == steady_gain(change, rate, at - first * width)
   } by {
-    cell_in_slab(width, at / width - first, at % width)
     rate_is_steady(axes, patches, first, at / width, at % width)
   }
 }
