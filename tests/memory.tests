@@ -1,8 +1,9 @@
 // Holds `add` to the memory that README.md allows it, at its peak.
 
+import sim
 import summedarea { Addition, Summable, Table }
 import tasks
-import ./model { cell_count }
+import ./model { Corners, cell_count, random_box }
 
 // A value this small lets a batch outweigh a grid that's too large for the cache.
 data Byte { bits: u8 }
@@ -29,4 +30,26 @@ fn add_in_limited_memory(shape: [Int], batch: [Addition<Byte>]) {
 test "a large batch for one slab needs no more than three copies of itself" {
   entry = Addition { low: [1, 1, 1], high: [2, 300, 400], value: Byte { bits: 1 } }
   add_in_limited_memory([4, 365, 500], List.filled(100_000, entry))
+}
+
+// Draws a box that stops short of each far edge, so that it has an end to keep on every axis.
+fn inner_box(shape: [Int]) -> Corners { random_box(shape.map(size => size - 1)) }
+
+// These grids' slabs outgrow the cache, and so do the slabs within some. The fewer different boxes
+// a batch has, the more of it falls on one slab.
+test "no batch needs more than three copies of itself and a few slabs" (_run: u16) {
+  set_time_limit(120s)
+  shapes: List<List<Int>> = [[9, 365, 400], [4, 4, 33_000], [5, 4, 2100, 64], [4, 4, 4, 33_000]]
+
+  shape = shapes[Sim.below(shapes.size)]
+  boxes = List.filled_by(sim.one_of([1, 2, 5, 40]), _ => {
+    if Sim.below(2) == 0 { random_box(shape) } else { inner_box(shape) }
+  })
+
+  batch = List.filled_by(sim.one_of([100_000, 10_000, 3]), at => {
+    box = boxes[at % boxes.size]
+    Addition { low: box.low, high: box.high, value: Byte { bits: 1 } }
+  })
+
+  add_in_limited_memory(shape, batch)
 }
