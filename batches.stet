@@ -89,9 +89,11 @@ fn add_boxes<T: Summable>(edit sums: [T], shape: [Int], batch: [Addition<T>]) {
 
   var marks = List<T>()
   if is_safe and is_worth_sweeping(axes, faces.size) {
-    // Taking the faces frees them before the sweep needs its slabs.
+    // Taking the faces frees them, and the sweeps within each slab may keep as many again. They get
+    // a few more, in proportion to a slab, so that a batch of a few boxes isn't short of room.
+    room = faces.size + axes[0].width / min_slab_cells
     ends = ends_by_slab(axes[0], faces.take())
-    _ = sweep(edit sums, axes, ends, edit marks)
+    _ = sweep(edit sums, axes, ends, room, edit marks)
   } else {
     add_by_marking(edit sums, axes, faces, edit marks)
   }
@@ -104,11 +106,12 @@ inline fn is_safe_in_any_order<T: Summable>(value: T, cells: Int, entries: Size)
 }
 
 // Adds faces to a block's running totals, and returns a position before which none has changed.
-// `marks` is scratch space.
+// `room` is how many more faces it may keep at once, and `marks` is scratch space.
 fn add_faces<T: Summable>(
   edit sums: [T],
   axes: [Axis],
   faces: [Face<T>],
+  room: Size,
   edit marks: List<T>,
 ) -> Size {
   proved require is_layout(axes), sums.size == block_size(axes)
@@ -117,17 +120,25 @@ fn add_faces<T: Summable>(
   claim has_gained(amounts_of(sums), amounts_of(old sums), axes, patches_of(faces))
   claim is_unchanged_before(amounts_of(sums), amounts_of(old sums), result)
 
-  if not is_worth_sweeping(axes, faces.size) {
+  // A sweep keeps both ends of each face, while marking keeps neither.
+  most_ends = 2 * faces.size
+  if most_ends > room or not is_worth_sweeping(axes, faces.size) {
     add_by_marking(edit sums, axes, faces, edit marks)
     return 0
   }
 
   // allow(deep-input): each level at least halves the block.
-  sweep(edit sums, axes, ends_by_slab(axes[0], faces), edit marks)
+  sweep(edit sums, axes, ends_by_slab(axes[0], faces), room - most_ends, edit marks)
 }
 
 // Does the same, one slab after another.
-fn sweep<T: Summable>(edit sums: [T], axes: [Axis], ends: Ends<T>, edit marks: List<T>) -> Size {
+fn sweep<T: Summable>(
+  edit sums: [T],
+  axes: [Axis],
+  ends: Ends<T>,
+  room: Size,
+  edit marks: List<T>,
+) -> Size {
   spec before = amounts_of(old sums)
   spec patches = ends.patches
 
@@ -171,7 +182,7 @@ fn sweep<T: Summable>(edit sums: [T], axes: [Axis], ends: Ends<T>, edit marks: L
       proof ends_are_within(axes, patches, slab)
 
       // allow(deep-input): each level at least halves the block.
-      unchanged = min(unchanged, add_faces(edit rate, axes[1..], here, edit marks))
+      unchanged = min(unchanged, add_faces(edit rate, axes[1..], here, room, edit marks))
       first_changed = min(first_changed, slab * width + unchanged)
       proof run_is_steady(amounts_of(change), amounts_of(rate), axes, patches, slab, next)
       add_steadily(edit sums[slab * width..next * width], edit change, rate, unchanged)

@@ -93,6 +93,13 @@ test "a swept batch of a few boxes costs two sweeps, and the slabs where they st
   expect cells <= Meter.ticks <= count * (2 << shape.size) + 2 * cells + marking
 }
 
+// Marking the one slab where this box starts would take several sweeps of that slab.
+test "a single box is swept within its slab too" {
+  var table = Table<Metered>.zeros([4, 40, 64])
+  table.add([Addition { low: [3, 39, 1], high: [4, 40, 9], value: Metered {} }])
+  expect Meter.ticks < 40 * 64
+}
+
 // A grid that outgrows the cache is swept however many boxes there are. So are the last one's
 // slabs.
 test "a swept batch with ends at every slab costs its corners and 2d + 1 sweeps" {
