@@ -113,8 +113,8 @@ along with `Summable`'s claims about your `amount`. These hold for any type:
 - A shape is refused exactly when it has a negative size, more than a list's 2^48 cells, or a
   different number of cells than were given.
 - A refusal gives a true reason, and names the first entry and the first axis that are at fault.
-- No index, shift or count of the package's own can panic, whatever you pass it. That leaves out
-  your values' own arithmetic, and running out of stack or memory.
+- Every call ends, and no index, shift or count of the package's own can panic, whatever you pass
+  it. That leaves out your values' own arithmetic, and running out of stack or memory.
 
 The claims are on the calls in [summedarea.stet](summedarea.stet) and in [proved.stet](proved.stet).
 [meaning.stet](meaning.stet) defines their terms, and the lemmas are in [proofs/](proofs).
@@ -129,5 +129,4 @@ The claims are on the calls in [summedarea.stet](summedarea.stet) and in [proved
   for `Int` on one small grid, and for a record of Ints on each path.
 - The costs are tested, by counting additions, negations and allocated bytes. That covers queries in
   up to 11 dimensions, and each way of adding a batch.
-- That no shape runs out of stack is tested, on one with 400,001 axes. That every call ends is only
-  tested too.
+- That no shape runs out of stack is tested, on one with 400,001 axes.

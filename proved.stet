@@ -103,29 +103,33 @@ pub fn grand_total<T: Summable>(shape: [Int], cells: [T]) -> T {
   Table<T>.new(shape, cells).total(origin, shape)
 }
 
-// No index, shift or count of the package's own can panic, whatever a caller passes. These are
-// proved for a type whose own arithmetic always returns, so they leave out a value's overflow. They
-// also leave out running out of stack.
+// Every call ends, and no index, shift or count of the package's own can panic, whatever a caller
+// passes. These are proved for a type whose own arithmetic always returns, so they leave out a
+// value's overflow. They also leave out running out of stack.
 pub fn read_any_box<T: Summable>(table: Table<T>, low: [Int], high: [Int]) -> T {
   claim never panics except ["deep recursion"]
+  claim terminates
 
   table.total(low, high)
 }
 
 pub fn make_any_table<T: Summable>(shape: [Int], cells: [T]) -> Table<T> {
   claim never panics except ["deep recursion"]
+  claim terminates
 
   Table.new(shape, cells)
 }
 
 pub fn make_any_zeros<T: Summable>(shape: [Int]) -> Table<T> {
   claim never panics
+  claim terminates
 
   Table<T>.zeros(shape)
 }
 
 pub fn add_any_batch<T: Summable>(edit table: Table<T>, batch: [Addition<T>]) {
   claim never panics except ["deep recursion"]
+  claim terminates
 
   table.add(batch)
 }
