@@ -1,4 +1,4 @@
-import summedarea { Table }
+import summedarea { BoxError, ShapeError, Table }
 import ./model { Grid, SmallShape, expect_same_totals, random_box, random_int }
 
 test "cells are in row-major order, and a box leaves out its high corner" {
@@ -57,6 +57,16 @@ test "a box that doesn't fit is refused, even if it's empty" {
   expect table.total([0, 0], [2, 4]) fails :out_of_range(1)
   expect table.total([0, 4], [0, 4]) fails :out_of_range(1)
   expect table.total([Int.min_value(), 0], [Int.max_value(), 1]) fails :out_of_range(0)
+}
+
+test "each reason for a refusal is put in the right words" {
+  expect "{ShapeError.negative_size(1)}" == "the size of axis 1 is negative"
+  expect "{ShapeError.too_many_cells}" == "the grid has more cells than a list can hold"
+  expect "{ShapeError.wrong_cell_count(6)}" == "the number of cells has to be 6 for this shape"
+  expect "{BoxError.reversed(1)}" == "the box ends before it starts on axis 1"
+  expect "{BoxError.out_of_range(1)}" == "the box reaches outside the grid on axis 1"
+  expect "{BoxError.wrong_dimensions}"
+    == "each corner of the box needs one coordinate for each axis of the grid"
 }
 
 test "a box with several faults is refused for the first" {
