@@ -36,10 +36,15 @@ reaches outside the grid is refused, and so is the whole of a batch that has one
 | `table.add(batch)` | Adds each entry's value to every cell of its box | up to 2^d corners per entry, and up to 2d + 1 sweeps | `BatchError` |
 
 Even a batch of one entry can sweep the grid, so gather your updates. A table keeps one value per
-cell. While `add` runs, it needs room for up to three compact copies of the batch, and for a few
-slabs, where a slab is the cells that share their first coordinate. It needs a whole second grid
-instead if there are fewer than 4 slabs, a slab has fewer than 64 cells, or the batch's values come
-near an overflow. So put a long axis first if you can.
+cell, and a shape that's too large for memory isn't refused, so limit any that comes from outside.
+
+A slab is the cells that share their first coordinate. While `add` runs, it needs room for up to
+three compact copies of the batch, a few slabs, and an `Int` for each slab. It may need a whole
+second grid in these cases, so put a long axis first if you can:
+
+- There are fewer than 4 slabs, or a slab has fewer than 64 cells.
+- The grid has at most 131,072 cells.
+- An entry's value, times its box's cells, times the number of entries, comes near an overflow.
 
 [bench/jobs.stet](bench/jobs.stet) times three jobs on one core. These figures include making the
 input, and varied by a third on the shared machine that gave them.
@@ -54,8 +59,9 @@ input, and varied by a third on the shared machine that gave them.
 ## Values
 
 `Int`, `i128` and `big.Integer` work as they are. The first two panic if a running total overflows,
-even one that you never ask for. That can't happen while the magnitudes of everything that has been
-put in the cells add up to a number that fits. `big.Integer` has no limit.
+even one that you never ask for, or if a step on the way to one does. That can't happen while the
+magnitudes of everything that has been put in the cells add up to a number that fits. Past that
+bound, a batch may panic in one order and not in another. `big.Integer` has no limit.
 
 For a type of your own, give a zero, a negation and an associative, commutative addition. Give it an
 `amount` too, which is the whole number that a value stands for. It never runs, but the package's
@@ -124,9 +130,10 @@ The claims are on the calls in [summedarea.stet](summedarea.stet) and in [proved
 - The totals of a type with no `amount` are only tested. Some types can't have a useful one, such as
   hours on a clock, whose sums wrap around. [tests/](tests) compares two such types, on each path,
   with a grid that adds up its cells one by one.
-- Nothing checks that such a type obeys the laws of addition.
+- Nothing checks that such a type obeys the laws of addition. One that doesn't, such as a record
+  that holds a float, gives wrong totals with no warning.
 - A value's overflow is checked at run time. That none happens within the bound above is tested,
   for `Int` on one small grid, and for a record of Ints on each path.
-- The costs are tested, by counting additions, negations and allocated bytes. That covers queries in
-  up to 11 dimensions, and each way of adding a batch.
+- The costs are tested, by counting additions and negations. That covers queries in up to 11
+  dimensions, and each way of adding a batch. The memory that a batch needs is tested too.
 - That no shape runs out of stack is tested, on one with 400,001 axes.
