@@ -82,6 +82,12 @@ fn is_empty_box(low: [Int], high: [Int]) -> Bool {
   any axis in 0..low.size { low[axis] == high[axis] }
 }
 
+fn box_shape(low: [Int], high: [Int]) -> List<Int> {
+  require low.size == high.size
+
+  List.filled_by(low.size, axis => high[axis] - low[axis])
+}
+
 inline fn is_one_cell(low: [Int], high: [Int]) -> Bool {
   require low.size == high.size
 

@@ -7,7 +7,7 @@ pub module
 
 import big
 
-part summable, grid, running_totals, corners, batches, faces, marks, meaning
+part summable, grid, running_totals, corners, batches, faces, marks, cuts, meaning
 part proofs/shapes, proofs/coordinates, proofs/accumulating, proofs/planes
 part proofs/reading, proofs/drops
 part proofs/axes, proofs/patches, proofs/packing, proofs/marking
@@ -101,6 +101,17 @@ pub inline fn Table.total(self, low: [Int], high: [Int]) -> T fails BoxError {
   if low.size == 2 and high.size == 2 { return @plane_total(low[0], low[1], high[0], high[1]) }
   if low.size == 3 and high.size == 3 { return @solid_total(low, high) }
   @any_total(low, high)
+}
+
+// Lists a box's cells, with the last axis varying fastest. It sweeps just the box and the cells
+// that border it, once per dimension.
+pub fn Table.read(self, low: [Int], high: [Int]) -> List<T> fails BoxError {
+  check_box(@shape, low, high)
+  if is_empty_box(low, high) { return [] }
+
+  var cells = List.filled(box_volume(low, high, proof_only(@shape)), T.zero())
+  read_cells(edit cells, @sums, spans_of(@shape, low, box_shape(low, high)), 0)
+  cells
 }
 
 // Adds each entry's value to every cell of its box. If any box doesn't fit, nothing is changed.

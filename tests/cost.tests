@@ -131,6 +131,7 @@ test "axes of size 1 cost no corners, memory or stack" {
   var table = Table<Int>.new(flat + [3] + flat, [1, 2, 4])
   table.add([Addition { low: origin + [0] + origin, high: flat + [2] + flat, value: 10 }])
   expect table.total(origin + [1] + origin, flat + [3] + flat) == 16
+  expect table.read(origin + [1] + origin, table.shape) == [12, 4]
 }
 
 test "a batch needs room for a few slabs, and not for a second grid" {
@@ -138,4 +139,10 @@ test "a batch needs room for a few slabs, and not for a second grid" {
   batch = List.filled(10, Addition { low: [1, 1], high: [399, 399], value: 1 })
   slab_bytes = 400 * 8
   expect sim.bytes_allocated(() => table.add(batch)) <= 6 * slab_bytes
+}
+
+// A subtraction is two ticks, and this box has 4 x 5 x 6 cells with those that border it.
+test "reading costs one sweep per dimension of the box and its border" {
+  _ = Table<Metered>.zeros([40, 40, 40]).read([20, 20, 20], [23, 24, 25])
+  expect Meter.ticks <= 2 * 3 * 120
 }

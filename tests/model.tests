@@ -40,6 +40,10 @@ pub fn Grid.total(self, low: [Int], high: [Int]) -> T {
   total
 }
 
+pub fn Grid.read(self, low: [Int], high: [Int]) -> List<T> {
+  @cells.filter(cell => is_inside(cell.point, low, high)).map(cell => cell.value)
+}
+
 pub fn Grid.add(edit self, batch: [Addition<T>]) {
   for entry in batch {
     for edit cell in @cells {
