@@ -56,6 +56,45 @@ fn read_cells<T: Summable>(edit cells: [T], sums: [T], spans: [Span], from: Size
   }
 }
 
+// Writes a box's own running totals at `to`, from those of the block that begins at `from`. No cell
+// moves to a later position, so each is read before it's overwritten.
+fn crop_block<T: Summable>(edit sums: [T], spans: [Span], from: Size, to: Size) {
+  if spans.is_empty() {
+    sums[to] = sums[from]
+    return
+  }
+
+  Span { first, count, width, kept } = spans[0]
+  if spans.size == 1 { return crop_line(edit sums, from, first, count, to) }
+
+  var border = List<T>()
+  if first > 0 {
+    // allow(deep-input): each level at least halves the block.
+    crop_block(edit sums, spans[1..], from + (first - 1) * width, to)
+    border.extend(sums[to..to + kept])
+  }
+
+  for slab in 0..count {
+    at = to + slab * kept
+
+    // allow(deep-input): each level at least halves the block.
+    crop_block(edit sums, spans[1..], from + (first + slab) * width, at)
+    if first > 0 { subtract_each(edit sums[at..at + kept], border) }
+  }
+}
+
+fn crop_line<T: Summable>(edit sums: [T], from: Size, first: Size, count: Size, to: Size) {
+  if first == 0 {
+    for at in 0..count { sums[to + at] = sums[from + at] }
+    return
+  }
+
+  border = sums[from + first - 1]
+  for at in 0..count {
+    sums[to + at] = T.total_without(sums[from + first + at], border)
+  }
+}
+
 fn subtract_each<T: Summable>(edit values: [T], less: [T]) {
   require values.size == less.size
 

@@ -169,6 +169,26 @@ pub fn Table.add(edit self, batch: [Addition<T>]) fails BatchError {
   @cells = proof_only(Cells { amounts })
 }
 
+// Keeps only a box, whose low corner becomes the origin. If it doesn't fit, nothing is changed.
+// It sweeps just the box and the cells that border it, once per dimension, and works in place.
+pub fn Table.crop(edit self, low: [Int], high: [Int]) fails BoxError {
+  check_box(@shape, low, high)
+
+  shape = box_shape(low, high)
+  var count = 0
+  if not is_empty_box(low, high) {
+    count = box_volume(low, high, proof_only(@shape))
+    crop_block(edit @sums, spans_of(@shape, low, shape), 0, 0)
+  }
+
+  // Freeing the spare room copies what's kept, so after a smaller cut it's left to grow into.
+  is_mostly_spare = 2 * count < @sums.size
+  (@rows, @columns) = plane_size(shape)
+  @shape = shape
+  @sums.truncate(count)
+  if is_mostly_spare { @sums.shrink_to_fit() }
+}
+
 // Returns the entry that undoes this one.
 pub fn Addition.negated(self) -> Addition<T> {
   claim result.low == @low and result.high == @high and result.value.amount() == -@value.amount()

@@ -132,6 +132,9 @@ test "axes of size 1 cost no corners, memory or stack" {
   table.add([Addition { low: origin + [0] + origin, high: flat + [2] + flat, value: 10 }])
   expect table.total(origin + [1] + origin, flat + [3] + flat) == 16
   expect table.read(origin + [1] + origin, table.shape) == [12, 4]
+
+  table.crop(origin + [1] + origin, flat + [3] + flat)
+  expect table.total(origin + [0] + origin, table.shape) == 16
 }
 
 test "a batch needs room for a few slabs, and not for a second grid" {
@@ -144,5 +147,11 @@ test "a batch needs room for a few slabs, and not for a second grid" {
 // A subtraction is two ticks, and this box has 4 x 5 x 6 cells with those that border it.
 test "reading costs one sweep per dimension of the box and its border" {
   _ = Table<Metered>.zeros([40, 40, 40]).read([20, 20, 20], [23, 24, 25])
+  expect Meter.ticks <= 2 * 3 * 120
+}
+
+test "cropping costs one sweep per dimension of the box and its border" {
+  var table = Table<Metered>.zeros([40, 40, 40])
+  table.crop([20, 20, 20], [23, 24, 25])
   expect Meter.ticks <= 2 * 3 * 120
 }

@@ -53,3 +53,16 @@ test "no batch needs more than three copies of itself and a few slabs" (_run: u1
 
   add_in_limited_memory(shape, batch)
 }
+
+test "cropping most of a table away frees its memory" {
+  tasks.isolated(limits: tasks.Limits { memory: 150_000 }, () => {
+    var tables = List<Table<Byte>>()
+    for _ in 0..5 {
+      var table = Table<Byte>.zeros([100, 1000])
+      table.crop([50, 0], [52, 1000])
+      tables.push(table)
+    }
+
+    expect tables.all(table => table.shape == [2, 1000])
+  })
+}

@@ -52,6 +52,14 @@ pub fn Grid.add(edit self, batch: [Addition<T>]) {
   }
 }
 
+pub fn Grid.crop(edit self, low: [Int], high: [Int]) {
+  @cells.retain(cell => is_inside(cell.point, low, high))
+  for axis, start in low {
+    @shape[axis] = high[axis] - start
+    for edit cell in @cells { cell.point[axis] -= start }
+  }
+}
+
 fn is_inside(point: [Int], low: [Int], high: [Int]) -> Bool {
   every axis in 0..point.size { low[axis] <= point[axis] < high[axis] }
 }
@@ -86,6 +94,15 @@ pub fn boxes(shape: [Int]) -> List<Corners> {
   }
 
   all
+}
+
+pub fn expect_same_cells<T: Summable + Equal>(table: Table<T>, grid: Grid<T>) {
+  expect table.shape == grid.shape
+  expect all_cells(table) == grid.cells.map(cell => cell.value)
+}
+
+pub fn all_cells<T: Summable>(table: Table<T>) -> List<T> {
+  table.read(table.shape.map(_ => 0), table.shape)
 }
 
 pub fn expect_same_totals<T: Summable + Equal>(table: Table<T>, grid: Grid<T>) {
