@@ -32,6 +32,20 @@ BoxError is Shown {
   }
 }
 
+// `:wrong_cell_count` has the number of new cells that were needed.
+pub type GrowError = no_such_axis | negative_count | too_large | wrong_cell_count(Int)
+
+GrowError is Shown {
+  fn text(self) -> LogLine {
+    match self {
+      :no_such_axis => "the grid has no such axis"
+      :negative_count => "the count to grow by is negative"
+      :too_large => "the new shape is too large"
+      :wrong_cell_count(expected) => "the number of new cells has to be {expected}"
+    }
+  }
+}
+
 fn cell_count(shape: [Int]) -> Size fails ShapeError {
   claim succeeds == (is_shape(shape) and volume(shape, 0) <= max_cells)
   claim if fails reason {
@@ -58,6 +72,28 @@ fn cell_count(shape: [Int]) -> Size fails ShapeError {
     count *= size
   }
 
+  count
+}
+
+// The number of cells that a grid would have, if an axis were longer by `count`.
+fn grown_count(shape: [Int], axis: Int, count: Int) -> Size fails GrowError {
+  size = shape.get(axis) else fail :no_such_axis
+  if count < 0 { fail :negative_count }
+
+  longer = size.checked_add(count) else fail :too_large
+  cell_count(with_size(shape, axis, longer)) catch _ { fail :too_large }
+}
+
+fn with_size(shape: [Int], axis: Int, size: Int) -> List<Int> {
+  var changed = copy shape
+  changed[axis] = size
+  changed
+}
+
+// The number of cells in each slab along an axis, in a grid that has some.
+fn slab_size(shape: [Int], axis: Int) -> Size {
+  var count = 1
+  for later in reverse axis + 1..shape.size { count *= shape[later] }
   count
 }
 

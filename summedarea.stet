@@ -7,7 +7,7 @@ pub module
 
 import big
 
-part summable, grid, running_totals, corners, batches, faces, marks, cuts, meaning
+part summable, grid, running_totals, corners, batches, faces, marks, cuts, growth, meaning
 part proofs/shapes, proofs/coordinates, proofs/accumulating, proofs/planes
 part proofs/reading, proofs/drops
 part proofs/axes, proofs/patches, proofs/packing, proofs/marking
@@ -187,6 +187,43 @@ pub fn Table.crop(edit self, low: [Int], high: [Int]) fails BoxError {
   @shape = shape
   @sums.truncate(count)
   if is_mostly_spare { @sums.shrink_to_fit() }
+}
+
+// Makes an axis longer by `count`, at its high end. The new cells are listed as for a grid of the
+// table's shape with `count` as that axis's size. If it's refused, nothing is changed.
+//
+// It sweeps the new cells once per dimension, and twice more. Along any axis but the first, it
+// also moves the old ones.
+pub fn Table.grow(edit self, axis: Int, count: Int, take cells: List<T>) fails GrowError {
+  expected = grown_count(@shape, axis, count) - @sums.size
+  if cells.size != expected { fail :wrong_cell_count(expected) }
+
+  @lengthen(axis, count, expected, cells)
+}
+
+// Does the same, with new cells that are all zero.
+pub fn Table.grow_zeros(edit self, axis: Int, count: Int) fails GrowError {
+  @lengthen(axis, count, grown_count(@shape, axis, count) - @sums.size, [])
+}
+
+// Gives the grid `gained` new cells. `cells` has them, or is empty if they're all zero.
+fn Table.lengthen(edit self, axis: Int, count: Int, gained: Size, take cells: List<T>) {
+  var more = cells
+  if not more.is_empty() {
+    accumulate(edit more, with_size(@shape, axis, count), 0)
+    @is_blank = false
+  }
+
+  if @sums.is_empty() {
+    @sums = more
+    @sums.grow_to(gained, T.zero())
+  } else if count > 0 {
+    width = slab_size(@shape, axis)
+    lengthen_blocks(edit @sums, more, @shape[axis] * width, count * width, width)
+  }
+
+  @shape[axis] += count
+  (@rows, @columns) = plane_size(@shape)
 }
 
 // Returns the entry that undoes this one.

@@ -135,6 +135,9 @@ test "axes of size 1 cost no corners, memory or stack" {
 
   table.crop(origin + [1] + origin, flat + [3] + flat)
   expect table.total(origin + [0] + origin, table.shape) == 16
+
+  table.grow(0, 1, [5, 6])
+  expect table.read(origin + [0] + origin, table.shape) == [12, 4, 5, 6]
 }
 
 test "a batch needs room for a few slabs, and not for a second grid" {
@@ -154,4 +157,10 @@ test "cropping costs one sweep per dimension of the box and its border" {
   var table = Table<Metered>.zeros([40, 40, 40])
   table.crop([20, 20, 20], [23, 24, 25])
   expect Meter.ticks <= 2 * 3 * 120
+}
+
+test "growing does the arithmetic of d + 1 sweeps of the new cells, along any axis" {
+  var table = Table<Metered>.zeros([40, 40, 40])
+  table.grow(each(0..3), 2, List.filled(3200, Metered {}))
+  expect Meter.ticks <= 4 * 3200
 }

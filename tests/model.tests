@@ -60,6 +60,19 @@ pub fn Grid.crop(edit self, low: [Int], high: [Int]) {
   }
 }
 
+// Returns the new cells, as a table is to be given them.
+pub fn Grid.grow(edit self, axis: Int, count: Int, next_value: fn() -> T) -> List<T> {
+  var shape = copy @shape
+  shape[axis] = count
+  var more = Grid<T>.new(shape, next_value).cells
+  for edit cell in more { cell.point[axis] += @shape[axis] }
+
+  @shape[axis] += count
+  @cells.extend(more)
+  @cells.sort_with((a, b) => a.point < b.point)
+  more.map(cell => cell.value)
+}
+
 fn is_inside(point: [Int], low: [Int], high: [Int]) -> Bool {
   every axis in 0..point.size { low[axis] <= point[axis] < high[axis] }
 }
