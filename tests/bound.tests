@@ -3,7 +3,11 @@
 
 import sim
 import summedarea { Addition, Summable, Table }
-import ./model { Corners, Grid, cell_count, expect_some_totals, random_box, shapes_for_each_path }
+import tasks
+import ./model {
+  Corners, Grid, cell_count, expect_same_cells, expect_some_totals, random_box,
+  shapes_for_each_path,
+}
 
 // The first two fields never cancel, so their grand totals are the largest that the bound allows.
 data Flows { gained: Int, lost: Int, mixed: Int }
@@ -80,4 +84,62 @@ test "one cell can take the whole bound, in a batch that's swept" {
   table.add([Addition { low, high: low.map(start => start + 1), value }])
   expect table.total([0, 0, 0], shape) == value
   expect table.total(low, shape) == value
+}
+
+test "a cell that was cropped away doesn't count toward the bound" {
+  huge = 4_000_000_000_000_000_000
+  var table = Table<Int>.new([1], [huge])
+  for _ in 0..10 {
+    table.grow(0, 1, [huge])
+    table.crop([1], [2])
+  }
+
+  expect table.total([0], [1]) == huge
+}
+
+// Draws cells that have all that a grid leaves of the bound. It's in one or two of them.
+fn rest_of_the_bound(grid: Grid<Flows>, count: Size) -> List<Flows> {
+  left = Int.max_value() - grid.cells.sum(cell => cell.value.gained)
+  share = left / 8 * sim.one_of([0, 1, 4])
+  var cells = List.filled(count, Flows.zero())
+  for magnitude in [share, left - share] {
+    at = Sim.below(count)
+    cells[at] = cells[at].plus(flows(magnitude))
+  }
+
+  cells
+}
+
+test "growing, reading and cropping don't overflow at the bound" (pick: u8) {
+  set_time_limit(120s)
+  var grid = Grid<Flows>.new(shapes_for_each_path[Int(pick) % 5], () => Flows.zero())
+  var table = grid.table()
+  for _ in 0..4 {
+    (axis, count) = (Sim.below(grid.shape.size), 1 + Sim.below(2))
+    var rest = rest_of_the_bound(grid, grid.cells.size / grid.shape[axis] * count)
+    table.grow(axis, count, grid.grow(axis, count, () => rest.remove(0)))
+
+    box = random_box(grid.shape)
+    expect table.read(box.low, box.high) == grid.read(box.low, box.high)
+    table.crop(box.low, box.high)
+    grid.crop(box.low, box.high)
+    expect_same_cells(table, grid)
+  }
+}
+
+test "past the bound, growing, reading and cropping panic if an answer doesn't fit" {
+  sim.allow_panics(1)
+  (huge, call) = (Int.max_value(), each(0..3))
+  expect tasks.isolated(() => {
+    var table = Table<Int>.new([3], [-huge, huge, huge])
+    match call {
+      0 => table.grow(0, 1, [1])
+      1 => table.crop([1], [3])
+      else => {
+        table.crop([0], [2])
+        table.add([Addition { low: [1], high: [2], value: 1 }])
+        _ = table.read([0], [2])
+      }
+    }
+  }) fails tasks.StopReport { .. }
 }

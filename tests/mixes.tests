@@ -1,0 +1,88 @@
+// Grows, crops and adds to one table in any order.
+
+import big
+import sim
+import summedarea { Addition, Summable, Table }
+import ./model { Grid, SmallShape, expect_same_cells, random_batch, random_box, random_int }
+
+type Step = grow | grow_zeros | crop | crop_to_nothing | add_boxes | add_cells
+type Steps = List<Step> where it.size <= 8
+
+fn take_step<T: Summable>(
+  step: Step,
+  edit table: Table<T>,
+  edit grid: Grid<T>,
+  next_value: fn() -> T,
+) {
+  match step {
+    :grow | :grow_zeros => {
+      if grid.shape.is_empty() { return }
+      (axis, count) = (Sim.below(grid.shape.size), Sim.below(3))
+      cells = grid.grow(axis, count, () => if step is :grow { next_value() } else { T.zero() })
+      if step is :grow { table.grow(axis, count, cells) } else { table.grow_zeros(axis, count) }
+    }
+    :crop | :crop_to_nothing => {
+      high = grid.shape.map(size => size - Sim.below(max(size, 1)))
+      var low = high.map(end => Int(Sim.below(max(end, 1))))
+      if step is :crop_to_nothing and low.size > 0 {
+        axis = Sim.below(low.size)
+        low[axis] = high[axis]
+      }
+
+      table.crop(low, high)
+      grid.crop(low, high)
+    }
+    :add_boxes | :add_cells => {
+      if grid.cells.is_empty() { return }
+      var batch = random_batch(grid.shape, next_value)
+      if step is :add_cells {
+        for edit entry in batch { entry.low = entry.high.map(end => end - 1) }
+      }
+
+      table.add(batch)
+      grid.add(batch)
+    }
+  }
+}
+
+fn answer<T: Summable + Shown>(table: Table<T>, low: [Int], high: [Int]) -> Text {
+  total = table.total(low, high) catch reason { return "{reason}" }
+  "{total}"
+}
+
+fn expect_as_new<T: Summable + Equal + Shown>(
+  shape: [Int],
+  from_zeros: Bool,
+  steps: [Step],
+  next_value: fn() -> T,
+) {
+  var grid = Grid<T>.new(shape, () => if from_zeros { T.zero() } else { next_value() })
+  var table = if from_zeros { Table<T>.zeros(shape) } else { grid.table() }
+  for step in steps {
+    take_step(step, edit table, edit grid, next_value)
+    expect_same_cells(table, grid)
+
+    // Some of these boxes are empty, and some reach just outside the grid.
+    fresh = grid.table()
+    for _ in 0..6 {
+      high = grid.shape.map(size => size + sim.one_of([0, 0, 0, -1, -1, 1]))
+      low = high.map(end => Int(Sim.below(max(end, 1))))
+      expect answer(table, low, high) == answer(fresh, low, high)
+    }
+  }
+}
+
+test "after any mix of calls, a table is as a new one of its cells" (
+  sizes: SmallShape,
+  from_zeros: Bool,
+  steps: Steps,
+) {
+  set_time_limit(120s)
+  expect_as_new(sizes.map(size => Int(size)), from_zeros, steps, random_int)
+}
+
+test "so is a table of values that own memory" (sizes: SmallShape, steps: Steps, scale: Int) {
+  set_time_limit(120s)
+  shape = sizes.map(size => Int(size))
+  expect_as_new(shape, false, steps, () => big.Integer.from_int(scale).mul_int(random_int()))
+}
