@@ -34,6 +34,10 @@ reaches outside the grid is refused, and so is the whole of a batch that has one
 | `Table<T>.zeros(shape)` | Makes a table of zeros | 1 sweep | `ShapeError` |
 | `table.total(low, high)` | Returns the sum of a box's cells | up to 2^d corners | `BoxError` |
 | `table.add(batch)` | Adds each entry's value to every cell of its box | up to 2^d corners per entry, and up to 2d + 1 sweeps | `BatchError` |
+| `table.read(low, high)` | Lists a box's cells | d + 1 sweeps of the box and the cells that border it | `BoxError` |
+| `table.crop(low, high)` | Keeps only a box | d sweeps of the box and the cells that border it | `BoxError` |
+| `table.grow(axis, count, cells)` | Makes an axis longer | d + 3 sweeps of the new cells on average, and 1 of the grid unless it's the first axis | `GrowError` |
+| `table.grow_zeros(axis, count)` | Does that with zeros | 2 sweeps of the new cells on average, and 1 of the grid unless it's the first axis | `GrowError` |
 
 Even a batch of one entry can sweep the grid, so gather your updates. A table keeps one value per
 cell, and a shape that's too large for memory isn't refused, so limit any that comes from outside.
@@ -46,7 +50,7 @@ second grid in these cases, so put a long axis first if you can:
 - The grid has at most 131,072 cells.
 - An entry's value, times its box's cells, times the number of entries, comes near an overflow.
 
-[bench/jobs.stet](bench/jobs.stet) times three jobs on one core. These figures include making the
+[bench/jobs.stet](bench/jobs.stet) times four jobs on one core. These figures include making the
 input, and varied by a third on the shared machine that gave them.
 [bench/main.stet](bench/main.stet) times other shapes.
 
@@ -54,7 +58,55 @@ input, and varied by a third on the shared machine that gave them.
 |-|-|-|
 | Ten 4,000 × 6,000 photos, with a window's total for every pixel | 1.4 s | 183 MiB |
 | 730 × 100 × 200 sales records, with 31 batches and 3.1 million totals | 2.5 s | 347 MiB |
+| 100 nightly moves of 730 × 100 × 200 Ints, reading the last week after each | 2.7 s | 115 MiB |
 | A six-axis cube of 5 million Ints, with a million boxes added and 3 million totals | 2.3 s | 63 MiB |
+
+## Moving a table on
+
+This table always has the last 730 days. Each night it drops the oldest, and takes the new one.
+
+```stet
+import grids/summedarea { Table }
+
+const days = 730
+const ages = 100
+const prices = 200
+
+fn move_on(edit sales: Table<Int>, take today: List<Int>) {
+  // Grow first, so that if today's cells are refused, no day has been dropped.
+  sales.grow(0, 1, today)
+  sales.crop([1, 0, 0], [days + 1, ages, prices])
+}
+
+fn main() {
+  var sales = Table<Int>.zeros([days, ages, prices])
+  move_on(edit sales, List.filled(ages * prices, 1))
+  move_on(edit sales, List.filled(ages * prices, 2))
+
+  // The last three days, at one age and one price.
+  Console.print("{sales.read([days - 3, 40, 99], [days, 41, 100])}")  // [0, 1, 2]
+}
+```
+
+That move takes about 25 ms. It needs no second grid, and its memory doesn't creep up.
+
+After a crop, the box's low corner is the origin and its sizes are the shape, so day 1 above becomes
+day 0. Growing adds to an axis's high end, and leaves the old cells where they were. The new cells
+are listed as for a grid of the table's shape with the count as that axis's size. Earlier batches
+don't reach them. An empty box, a count of 0 and a table with no cells are all allowed.
+
+Growing is refused for the first of these that applies, and then changes nothing:
+
+| `GrowError` | When |
+|-|-|
+| `:no_such_axis` | The table has no such axis. They count from 0 |
+| `:negative_count` | The count is negative |
+| `:too_large` | The grid would have more than 2^48 cells, or the axis's size wouldn't fit an `Int` |
+| `:wrong_cell_count(n)` | It needed `n` cells, and was given another number |
+
+Reading and cropping need room for up to two of the box's slabs. A crop that keeps less than half of
+the cells copies them, and frees the rest. Any other leaves the spare room for the table to grow
+into.
 
 ## Values
 

@@ -192,8 +192,8 @@ pub fn Table.crop(edit self, low: [Int], high: [Int]) fails BoxError {
 // Makes an axis longer by `count`, at its high end. The new cells are listed as for a grid of the
 // table's shape with `count` as that axis's size. If it's refused, nothing is changed.
 //
-// It sweeps the new cells once per dimension, and twice more. Along any axis but the first, it
-// also moves the old ones.
+// In d dimensions it sweeps the new cells d + 3 times. Along any axis but the first, it also moves
+// the old ones.
 pub fn Table.grow(edit self, axis: Int, count: Int, take cells: List<T>) fails GrowError {
   expected = grown_count(@shape, axis, count) - @sums.size
   if cells.size != expected { fail :wrong_cell_count(expected) }

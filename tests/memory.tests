@@ -1,4 +1,4 @@
-// Holds `add` to the memory that README.md allows it, at its peak.
+// Holds each call to the memory that README.md allows it, at its peak.
 
 import sim
 import summedarea { Addition, Summable, Table }
@@ -64,5 +64,21 @@ test "cropping most of a table away frees its memory" {
     }
 
     expect tables.all(table => table.shape == [2, 1000])
+  })
+}
+
+test "a thousand nightly moves need no second grid, whichever half comes first" {
+  set_time_limit(120s)
+  is_crop_first = each(true, false)
+  (days, day_cells) = (50, 200)
+  tasks.isolated(limits: tasks.Limits { memory: days * day_cells * 8 * 5 / 4 }, () => {
+    var table = Table<Int>.zeros([days, 4, 50])
+    for night in 1..=1000 {
+      if is_crop_first { table.crop([1, 0, 0], [days, 4, 50]) }
+      table.grow(0, 1, List.filled(day_cells, night))
+      if not is_crop_first { table.crop([1, 0, 0], [days + 1, 4, 50]) }
+    }
+
+    expect table.read([0, 3, 49], [days, 4, 50]) == List.filled_by(days, day => 951 + day)
   })
 }
