@@ -42,5 +42,5 @@ None.
   than 2^48 cells, or a size that doesn't fit an `Int`.
 - A caller's type whose addition can overflow, such as a record of Ints, doesn't panic within
   README.md's bound. Past it, a batch whose huge values cancel may panic although every running
-  total fits. Defining `multiple_fits` has such a batch added as a batch of Ints would be, which
-  avoids some of those panics.
+  total fits. On a grid of two axes, it doesn't panic just because two rows' running totals differ
+  by more than fits. With more axes it may, and defining `multiple_fits` avoids that.

@@ -112,8 +112,9 @@ into.
 
 `Int`, `i128` and `big.Integer` work as they are. The first two panic if a running total overflows,
 even one that you never ask for, or if a step on the way to one does. That can't happen while the
-magnitudes of everything that has been put in the cells add up to a number that fits. Past that
-bound, a batch may panic in one order and not in another. `big.Integer` has no limit.
+magnitudes of everything that has been put in the cells add up to a number that fits. Cells that
+were cropped away don't count. Past that bound a call may panic, and a batch may do so in one order
+and not in another, but no call gives a wrong answer. `big.Integer` has no limit.
 
 For a type of your own, give a zero, a negation and an associative, commutative addition. Give it an
 `amount` too, which is the whole number that a value stands for. It never runs, but the package's
@@ -145,7 +146,10 @@ The claims tell two values apart only if their amounts differ. For a record, giv
 digits, as the demo's `@orders * (1 << 64) + @dollars` does.
 
 [summable.stet](summable.stet) also has two members that you can leave out: a quicker subtraction,
-and a test for values that come near an overflow.
+and `multiple_fits`, a test for values that come near an overflow. That only matters past the bound.
+Without it, a batch whose huge values cancel, such as -3 × 10^18 in two cells of one slab and
+5 × 10^18 in the next, works on a grid of two axes but can panic on one of three or more. To avoid
+that, define `multiple_fits` as `Int` does, or keep your record's numbers as `i128`.
 
 Floats aren't `Summable`, since rounding breaks those laws: one huge cell would spoil the totals of
 boxes that don't contain it. Use a Decimal, or scale to integers.

@@ -151,6 +151,14 @@ fn sweep<T: Summable>(
   Axis { size, width, .. } = axes[0]
   var rate = List.filled(width, T.zero()), change = List.filled(width, T.zero())
   var slab: Size = 0, unchanged: Size = width, first_changed: Size = sums.size
+
+  // A plane's slabs are lines, which need no scratch space, so `marks` can keep the rate's cells.
+  is_plane = axes.size == 2
+  if is_plane {
+    marks.clear()
+    marks.grow_to(width, T.zero())
+  }
+
   proof no_rate_before_the_grid(axes, patches)
   while slab < size {
     invariant slab <= size and is_swept(amounts_of(sums), before, axes, patches, slab * width)
@@ -180,9 +188,14 @@ fn sweep<T: Summable>(
 
     if not here.is_empty() {
       proof ends_are_within(axes, patches, slab)
+      if is_plane {
+        add_to_line(edit rate, edit marks, axes[1..], here)
+        unchanged = 0
+      } else {
+        // allow(deep-input): each level at least halves the block.
+        unchanged = min(unchanged, add_faces(edit rate, axes[1..], here, room, edit marks))
+      }
 
-      // allow(deep-input): each level at least halves the block.
-      unchanged = min(unchanged, add_faces(edit rate, axes[1..], here, room, edit marks))
       first_changed = min(first_changed, slab * width + unchanged)
       proof run_is_steady(amounts_of(change), amounts_of(rate), axes, patches, slab, next)
       add_steadily(edit sums[slab * width..next * width], edit change, rate, unchanged)

@@ -16,12 +16,46 @@ fn add_by_marking<T: Summable>(
 
   marks.clear()
   marks.grow_to(sums.size, T.zero())
+  mark_faces(edit marks, axes, faces)
+
+  shape = axes.map(axis => Int(axis.size))
+  proof layout_has_volume(axes, 0)
+  spec gains = table_of(amounts_of(marks), shape)
+  accumulate(edit marks, shape, 0)
+  prove amounts_of(marks) == gains
+  accumulate(edit marks, shape, 0)
+  add_each(edit sums, marks)
+}
+
+// Does the same to a line whose `cells` are kept too, and works its running totals out afresh from
+// them. What a running total gains can overflow where its old and new values both fit.
+fn add_to_line<T: Summable>(edit sums: [T], edit cells: [T], axes: [Axis], faces: [Face<T>]) {
+  require cells.size == sums.size
+
+  sums.fill(T.zero())
+  mark_faces(edit sums, axes, faces)
+
+  var gained = T.zero(), total = T.zero()
+  for at in 0..sums.size {
+    gained = gained.plus(sums[at])
+    cells[at] = cells[at].plus(gained)
+    total = total.plus(cells[at])
+    sums[at] = total
+  }
+}
+
+// Marks each face's corners in a block of zeros.
+inline fn mark_faces<T: Summable>(edit marks: [T], axes: [Axis], faces: [Face<T>]) {
+  proved require is_layout(axes), marks.size == block_size(axes)
+  proved require are_within(patches_of(faces), axes)
+  proved require every value in marks { value.amount() == 0 }
+  claim are_marks_of(amounts_of(marks), axes, patches_of(faces))
+
   proof zeros_mark_nothing(amounts_of(marks), axes)
 
   proof layout_is_shallow(axes)
   var steps: [Size; max_drops] = [0; max_drops]
   for done, face in faces {
-    invariant marks.size == sums.size
     invariant are_marks_of(amounts_of(marks), axes, patches_of(faces)[..done])
 
     spec patch = patch_of(face)
@@ -35,7 +69,7 @@ fn add_by_marking<T: Summable>(
       proof corners_are_in_block(patch, axes, at + 1)
       proof inner_block_is_smaller(axes, at)
       (low, high) = face.span(axis)
-      prove 0 <= low < high <= axis.size and axis.size * axis.width <= sums.size
+      prove 0 <= low < high <= axis.size and axis.size * axis.width <= marks.size
 
       // A corner past the grid's edge needs no mark, so its step is overwritten.
       steps[count] = (high - low) * axis.width
@@ -49,14 +83,6 @@ fn add_by_marking<T: Summable>(
     mark_corners(edit marks, steps[..count], first, face.value, opposite)
     proof one_more_is_marked(amounts_of(marks), unmarked, axes, patches_of(faces)[..done], patch)
   }
-
-  shape = axes.map(axis => Int(axis.size))
-  proof layout_has_volume(axes, 0)
-  spec gains = table_of(amounts_of(marks), shape)
-  accumulate(edit marks, shape, 0)
-  prove amounts_of(marks) == gains
-  accumulate(edit marks, shape, 0)
-  add_each(edit sums, marks)
 }
 
 // Marks the corner at `at`, and each that some of the steps lead to. Each step flips the sign.

@@ -5,7 +5,7 @@ import random
 import sim
 import summedarea { Addition, Summable, Table }
 import tasks
-import ./model { Corners, Grid, random_box, random_int }
+import ./model { Corners, Grid, Tally, random_box, random_int }
 import ./plain { PlainTable }
 
 // Draws a shape of up to ten axes, some of which may have size 1.
@@ -148,4 +148,27 @@ test "near an Int's limit, each answer of the plain table is kept" (from_zeros: 
   var table = if from_zeros { Table<Int>.zeros(shape) } else { Table<Int>.new(shape, cells) }
   table.add(batch)
   expect table.total(box.low, box.high) == expected
+}
+
+test "a swept plane of records takes each batch that the plain table does" (_run: u16) {
+  sim.allow_panics(1)
+  shape = [8, 64]
+  batch = List.filled_by(2 + Sim.below(3), _ => {
+    box = random_box([3, 3])
+    value = Tally { count: sim.one_of([-5, -3, -2, 2, 3, 5]) * 1_000_000_000_000_000_000 }
+    Addition { low: box.low, high: box.high, value }
+  })
+
+  zeros = List.filled(8 * 64, Tally.zero())
+  expected = tasks.isolated(() => {
+    var plain = PlainTable<Tally>.new(shape, zeros)
+    plain.add(batch)
+    plain.total([0, 0], shape)
+  }) catch _ {
+    return
+  }
+
+  var table = Table<Tally>.new(shape, zeros)
+  table.add(batch)
+  expect table.total([0, 0], shape) == expected
 }

@@ -7,6 +7,15 @@ pub data Cell<T: Summable> { point: List<Int>, value: T }
 pub data Grid<T: Summable> { shape: List<Int>, cells: List<Cell<T>> }
 pub data Corners { low: List<Int>, high: List<Int> }
 
+// A caller's record of one integer, with only the members that it has to have.
+pub data Tally { count: Int }
+
+pub Tally is Summable {
+  fn zero() -> Tally { Tally { count: 0 } }
+  fn plus(self, other: Tally) -> Tally { Tally { count: @count + other.count } }
+  fn negated(self) -> Tally { Tally { count: -@count } }
+}
+
 // It's small enough for a test to try every box.
 pub type SmallShape = List<SmallSize> where it.size <= 4
 pub type SmallSize = Int where 1 <= it <= 3

@@ -5,7 +5,7 @@ import sim
 import summedarea { Addition, Summable, Table }
 import tasks
 import ./model {
-  Grid, expect_same_totals, expect_some_totals, random_batch, random_box, random_int,
+  Grid, Tally, expect_same_totals, expect_some_totals, random_batch, random_box, random_int,
   shapes_for_each_path,
 }
 
@@ -145,6 +145,40 @@ fn expect_to_cancel<T: Summable + Equal>(huge: T) {
 test "a batch's huge values can cancel" {
   expect_to_cancel(Int.max_value())
   expect_to_cancel(i128.max_value())
+}
+
+test "a record's huge values can cancel in a plane, with no help from its type" {
+  (rows, quintillion) = (each(4, 9, 2100), 1_000_000_000_000_000_000)
+  var table = Table<Tally>.zeros([rows, 64])
+  table.add([
+    Addition { low: [0, 0], high: [1, 2], value: Tally { count: -3 * quintillion } },
+    Addition { low: [1, 0], high: [2, 1], value: Tally { count: 5 * quintillion } },
+  ])
+
+  expect table.total([0, 0], [rows, 64]) == Tally { count: -quintillion }
+}
+
+// A record that tells the package when it's near an overflow, as README.md suggests.
+data Gauge { level: Int }
+
+Gauge is Summable {
+  fn zero() -> Gauge { Gauge { level: 0 } }
+  fn plus(self, other: Gauge) -> Gauge { Gauge { level: @level + other.level } }
+  fn negated(self) -> Gauge { Gauge { level: -@level } }
+  fn multiple_fits(value: Gauge, count: i128) -> Bool {
+    value.level.abs() <= Int.max_value() / max(count, 1)
+  }
+}
+
+test "with `multiple_fits`, they can cancel in three dimensions too" {
+  quintillion = 1_000_000_000_000_000_000
+  var table = Table<Gauge>.zeros([4, 8, 8])
+  table.add([
+    Addition { low: [0, 0, 0], high: [1, 1, 2], value: Gauge { level: -3 * quintillion } },
+    Addition { low: [1, 0, 0], high: [2, 1, 1], value: Gauge { level: 5 * quintillion } },
+  ])
+
+  expect table.total([0, 0, 0], [4, 8, 8]) == Gauge { level: -quintillion }
 }
 
 test "a small batch that takes a running total past the limit is a panic" {
