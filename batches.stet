@@ -167,6 +167,7 @@ fn sweep<T: Summable>(
     invariant are_zero_before(amounts_of(change), amounts_of(rate), unchanged)
     invariant is_unchanged_before(amounts_of(sums), before, first_changed)
     invariant if slab == 0 { unchanged == width }
+    invariant if is_plane { is_line_table(amounts_of(rate), amounts_of(marks)) }
     invariant if 0 < slab < size { ends_at(patches, axes[0], slab).size > 0 }
 
     here = ends.at(slab)

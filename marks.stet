@@ -30,13 +30,33 @@ fn add_by_marking<T: Summable>(
 // Does the same to a line whose `cells` are kept too, and works its running totals out afresh from
 // them. What a running total gains can overflow where its old and new values both fit.
 fn add_to_line<T: Summable>(edit sums: [T], edit cells: [T], axes: [Axis], faces: [Face<T>]) {
+  spec before = amounts_of(old sums)
+  spec patches = patches_of(faces)
+
   require cells.size == sums.size
+  proved require is_layout(axes), axes.size == 1, sums.size == block_size(axes)
+  proved require are_within(patches, axes), is_line_table(before, amounts_of(cells))
+  claim has_gained(amounts_of(sums), before, axes, patches)
+  claim is_line_table(amounts_of(sums), amounts_of(cells))
 
   sums.fill(T.zero())
   mark_faces(edit sums, axes, faces)
 
+  spec marks = amounts_of(sums)
   var gained = T.zero(), total = T.zero()
   for at in 0..sums.size {
+    invariant gained.amount() == marks[..at].sum()
+    invariant total.amount() == item(amounts_of(sums), at - 1)
+    invariant every done in 0..at {
+      sums[done].amount() == before[done] + total_gain(axes, patches, done)
+        and sums[done].amount() == item(amounts_of(sums), done - 1) + cells[done].amount()
+    }
+
+    invariant every later in at..sums.size {
+      sums[later].amount() == marks[later] and cells[later].amount() == (old cells)[later].amount()
+    }
+
+    proof gain_along_a_line(marks, axes, patches, at)
     gained = gained.plus(sums[at])
     cells[at] = cells[at].plus(gained)
     total = total.plus(cells[at])

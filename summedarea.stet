@@ -11,7 +11,7 @@ part summable, grid, running_totals, corners, batches, faces, marks, cuts, growt
 part proofs/shapes, proofs/coordinates, proofs/accumulating, proofs/planes
 part proofs/reading, proofs/drops
 part proofs/axes, proofs/patches, proofs/packing, proofs/marking
-part proofs/ends, proofs/steady, proofs/sweeping, proofs/adding
+part proofs/ends, proofs/steady, proofs/lines, proofs/sweeping, proofs/adding
 
 // A grid of values, kept as running totals.
 pub type Table<T: Summable> {
