@@ -10,23 +10,44 @@ part of summedarea
 // `kept` of those are in the box.
 data Span { first: Size, count: Size, width: Size, kept: Size }
 
-// Lists the spans of a box that fits and has cells, and leaves out the grid's axes of size 1.
-fn spans_of(shape: [Int], low: [Int], sizes: [Int]) -> List<Span> {
+// Lists the spans of a box that has cells, leaving out the grid's axes of size 1, and counts those
+// cells.
+fn spans_of(shape: [Int], low: [Int], sizes: [Int]) -> (List<Span>, Size) {
+  proved require is_placed(shape, low, sizes), volume(shape, 0) <= max_cells
+  claim are_spans(result.0, shape, low, sizes, 0) and are_nested(result.0)
+  claim result.1 == volume(sizes, 0) == box_size(result.0)
+  claim 1 <= result.1 <= reach(result.0) <= volume(shape, 0)
+
   var spans = List<Span>(), width = 1, kept = 1
   for axis, size in reverse shape {
+    invariant width == volume(shape, axis) and kept == volume(sizes, axis)
+    invariant 1 <= kept <= width <= max_cells and are_spans(spans, shape, low, sizes, axis)
+    invariant spans.size <= shape.size - axis
+
+    proof box_is_within_block(shape, low, sizes, axis)
+    proof block_is_within_grid(shape, axis)
+    spec inner = spans
     if size > 1 {
       spans.insert(0, Span { first: low[axis], count: sizes[axis], width, kept })
+      prove spans[1..] == inner
     }
 
     width *= size
     kept *= sizes[axis]
   }
 
-  spans
+  proof spans_are_nested(spans, shape, low, sizes, 0)
+  (spans, kept)
 }
 
 // Fills `cells` with a box's cells, from the block of running totals that begins at `from`.
 fn read_cells<T: Summable>(edit cells: [T], sums: [T], spans: [Span], from: Size) {
+  spec given = amounts_of(sums)
+
+  proved require are_nested(spans), cells.size == box_size(spans), from + reach(spans) <= sums.size
+  decreases spans.size
+  claim every cell in 0..cells.size { cells[cell].amount() == cut(given, spans, false, from, cell) }
+
   if spans.is_empty() {
     cells[0] = sums[from]
     return
@@ -34,18 +55,41 @@ fn read_cells<T: Summable>(edit cells: [T], sums: [T], spans: [Span], from: Size
 
   Span { first, count, width, kept } = spans[0]
   if spans.size == 1 {
-    for at in 0..count { cells[at] = read_row(sums, from, first + at, first + at + 1) }
+    prove width == 1 and kept == 1
+    for at in 0..count {
+      invariant every cell in 0..at { cells[cell].amount() == cut(given, spans, false, from, cell) }
+
+      cells[at] = read_row(sums, from, first + at, first + at + 1)
+    }
+
     return
   }
 
   for slab in 0..count {
+    invariant every cell in 0..slab * kept {
+      cells[cell].amount() == read_in_slab(given, spans, from, cell)
+    }
+
     at = slab * kept
+    proof slab_is_in_reach(spans, slab)
 
     // allow(deep-input): each level at least halves the block.
     read_cells(edit cells[at..at + kept], sums, spans[1..], from + (first + slab) * width)
   }
 
-  for at in reverse kept..cells.size { cells[at] = T.total_without(cells[at], cells[at - kept]) }
+  for at in reverse kept..cells.size {
+    invariant every cell in 0..cells.size {
+      cells[cell].amount()
+        == if cell < at {
+          read_in_slab(given, spans, from, cell)
+        } else {
+          cut(given, spans, false, from, cell)
+        }
+    }
+
+    proof read_by_slab(given, spans, from, at)
+    cells[at] = T.total_without(cells[at], cells[at - kept])
+  }
 
   if first > 0 {
     var border = List.filled(kept, T.zero())
@@ -97,6 +141,9 @@ fn crop_line<T: Summable>(edit sums: [T], from: Size, first: Size, count: Size, 
 
 fn subtract_each<T: Summable>(edit values: [T], less: [T]) {
   require values.size == less.size
+  claim every at in 0..values.size {
+    values[at].amount() == (old values)[at].amount() - less[at].amount()
+  }
 
   for at in 0..values.size { values[at] = T.total_without(values[at], less[at]) }
 }

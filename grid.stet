@@ -120,6 +120,8 @@ fn is_empty_box(low: [Int], high: [Int]) -> Bool {
 
 fn box_shape(low: [Int], high: [Int]) -> List<Int> {
   require low.size == high.size
+  proved require every axis in 0..low.size { 0 <= low[axis] <= high[axis] }
+  claim result == sizes_between(low, high)
 
   List.filled_by(low.size, axis => high[axis] - low[axis])
 }

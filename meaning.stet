@@ -96,5 +96,30 @@ pub spec fn added_to<T: Summable>(cell: Int, shape: [Int], batch: [Addition<T>])
   })
 }
 
+// A box's size along each axis.
+pub spec fn sizes_between(low: [Int], high: [Int]) -> [Int] {
+  claim result.size == min(low.size, high.size)
+  claim every axis in 0..result.size { result[axis] == high[axis] - low[axis] }
+
+  range_list(0, min(low.size, high.size)).map(axis => high[axis] - low[axis])
+}
+
+// Turns a row-major position in a box into one in the grid, for the axes from `axis` on.
+pub spec fn place_in_grid(shape: [Int], low: [Int], sizes: [Int], axis: Int, cell: Int) -> Int {
+  decreases low.size - axis
+
+  kept = volume(sizes, axis + 1)
+  if not (0 <= axis < low.size) or kept <= 0 { return 0 }
+  (low[axis] + cell / kept) * volume(shape, axis + 1)
+    + place_in_grid(shape, low, sizes, axis + 1, cell % kept)
+}
+
+// A box's cells, in row-major order.
+pub spec fn box_cells(cells: [Int], shape: [Int], low: [Int], high: [Int]) -> [Int] {
+  sizes = sizes_between(low, high)
+  range_list(0, volume(sizes, 0))
+    .map(cell => cells.get(place_in_grid(shape, low, sizes, 0, cell)) else 0)
+}
+
 // The amount in each of a grid's cells, in row-major order.
 pub spec data Cells { amounts: List<Int> }

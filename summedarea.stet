@@ -12,6 +12,7 @@ part proofs/shapes, proofs/coordinates, proofs/accumulating, proofs/planes
 part proofs/reading, proofs/drops
 part proofs/axes, proofs/patches, proofs/packing, proofs/marking
 part proofs/ends, proofs/steady, proofs/lines, proofs/sweeping, proofs/adding
+part proofs/spans, proofs/cutting
 
 // A grid of values, kept as running totals.
 pub type Table<T: Summable> {
@@ -106,11 +107,26 @@ pub inline fn Table.total(self, low: [Int], high: [Int]) -> T fails BoxError {
 // Lists a box's cells, with the last axis varying fastest. It sweeps just the box and the cells
 // that border it, once per dimension.
 pub fn Table.read(self, low: [Int], high: [Int]) -> List<T> fails BoxError {
-  check_box(@shape, low, high)
-  if is_empty_box(low, high) { return [] }
+  claim succeeds == fits(@shape, low, high)
+  claim if fails reason { is_box_fault(reason, @shape, low, high) }
+  claim if succeeds {
+    amounts_of(result) == box_cells(@cells.amounts, @shape, low, high)
+  }
 
-  var cells = List.filled(box_volume(low, high, proof_only(@shape)), T.zero())
-  read_cells(edit cells, @sums, spans_of(@shape, low, box_shape(low, high)), 0)
+  check_box(@shape, low, high)
+  sizes = box_shape(low, high)
+  proof volume_is_zero(sizes, 0)
+  if sizes.has(0) { return [] }
+
+  (spans, count) = spans_of(@shape, low, sizes)
+  var cells = List.filled(count, T.zero())
+  read_cells(edit cells, @sums, spans, 0)
+  prove every cell in 0..count {
+    cells[cell].amount() == item(@cells.amounts, place_in_grid(@shape, low, sizes, 0, cell))
+  } by {
+    read_gives_cell(amounts_of(@sums), @cells.amounts, @shape, low, sizes, spans, 0, 0, cell)
+  }
+
   cells
 }
 
@@ -176,9 +192,10 @@ pub fn Table.crop(edit self, low: [Int], high: [Int]) fails BoxError {
 
   shape = box_shape(low, high)
   var count = 0
-  if not is_empty_box(low, high) {
-    count = box_volume(low, high, proof_only(@shape))
-    crop_block(edit @sums, spans_of(@shape, low, shape), 0, 0)
+  if not shape.has(0) {
+    (spans, kept) = spans_of(@shape, low, shape)
+    crop_block(edit @sums, spans, 0, 0)
+    count = kept
   }
 
   // Freeing the spare room copies what's kept, so after a smaller cut it's left to grow into.
