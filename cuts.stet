@@ -101,40 +101,88 @@ fn read_cells<T: Summable>(edit cells: [T], sums: [T], spans: [Span], from: Size
 }
 
 // Writes a box's own running totals at `to`, from those of the block that begins at `from`. No cell
-// moves to a later position, so each is read before it's overwritten.
-fn crop_block<T: Summable>(edit sums: [T], spans: [Span], from: Size, to: Size) {
+// moves to a later position, so each is read before it's overwritten. `given` has the running
+// totals as they were before the crop began.
+fn crop_block<T: Summable>(
+  edit sums: [T],
+  spans: [Span],
+  from: Size,
+  to: Size,
+  given: ProofOnly<Cells>,
+) {
+  spec before = amounts_of(old sums)
+
+  proved require are_nested(spans), to <= from, from + reach(spans) <= sums.size
+  proved require is_intact(before, given.amounts, from)
+  decreases spans.size
+  claim is_cropped(amounts_of(sums), before, given.amounts, spans, from, to)
+
   if spans.is_empty() {
     sums[to] = sums[from]
     return
   }
 
   Span { first, count, width, kept } = spans[0]
-  if spans.size == 1 { return crop_line(edit sums, from, first, count, to) }
+  if spans.size == 1 {
+    prove width == 1 and kept == 1
+    return crop_line(edit sums, from, first, count, to)
+  }
 
+  proof slab_is_in_reach(spans, 0)
   var border = List<T>()
   if first > 0 {
     // allow(deep-input): each level at least halves the block.
-    crop_block(edit sums, spans[1..], from + (first - 1) * width, to)
+    crop_block(edit sums, spans[1..], from + (first - 1) * width, to, given)
     border.extend(sums[to..to + kept])
   }
 
+  prove if first > 0 {
+    border.size == kept and every cell in 0..kept {
+      border[cell].amount()
+        == cut(given.amounts, spans[1..], true, from + (first - 1) * width, cell)
+    }
+  }
+
   for slab in 0..count {
+    invariant is_intact(amounts_of(sums), given.amounts, from + (first + slab) * width)
+    invariant every cell in 0..sums.size {
+      if to <= cell < to + slab * kept {
+        sums[cell].amount() == cut(given.amounts, spans, true, from, cell - to)
+      } else {
+        to <= cell < to + kept or sums[cell].amount() == before[cell]
+      }
+    }
+
     at = to + slab * kept
+    proof slab_is_in_reach(spans, slab)
 
     // allow(deep-input): each level at least halves the block.
-    crop_block(edit sums, spans[1..], from + (first + slab) * width, at)
+    crop_block(edit sums, spans[1..], from + (first + slab) * width, at, given)
     if first > 0 { subtract_each(edit sums[at..at + kept], border) }
   }
 }
 
 fn crop_line<T: Summable>(edit sums: [T], from: Size, first: Size, count: Size, to: Size) {
+  spec before = amounts_of(old sums)
+  spec less = if first > 0 { item(before, from + first - 1) } else { 0 }
+
+  proved require to <= from, from + first + count <= sums.size
+  claim is_shifted(amounts_of(sums), before, from + first, to, count, less)
+
   if first == 0 {
-    for at in 0..count { sums[to + at] = sums[from + at] }
+    for at in 0..count {
+      invariant is_shifted(amounts_of(sums), before, from, to, at, 0)
+
+      sums[to + at] = sums[from + at]
+    }
+
     return
   }
 
   border = sums[from + first - 1]
   for at in 0..count {
+    invariant is_shifted(amounts_of(sums), before, from + first, to, at, less)
+
     sums[to + at] = T.total_without(sums[from + first + at], border)
   }
 }

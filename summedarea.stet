@@ -188,22 +188,36 @@ pub fn Table.add(edit self, batch: [Addition<T>]) fails BatchError {
 // Keeps only a box, whose low corner becomes the origin. If it doesn't fit, nothing is changed.
 // It sweeps just the box and the cells that border it, once per dimension, and works in place.
 pub fn Table.crop(edit self, low: [Int], high: [Int]) fails BoxError {
+  claim succeeds == fits(old @shape, low, high)
+  claim if fails reason {
+    is_box_fault(reason, @shape, low, high) and identical(self, old self)
+  }
+
+  claim if succeeds {
+    @shape == sizes_between(low, high)
+      and @cells.amounts == box_cells(old @cells.amounts, old @shape, low, high)
+  }
+
   check_box(@shape, low, high)
 
-  shape = box_shape(low, high)
+  spec amounts = box_cells(@cells.amounts, @shape, low, high)
+  sizes = box_shape(low, high)
+  proof volume_is_zero(sizes, 0)
   var count = 0
-  if not shape.has(0) {
-    (spans, kept) = spans_of(@shape, low, shape)
-    crop_block(edit @sums, spans, 0, 0)
+  if not sizes.has(0) {
+    (spans, kept) = spans_of(@shape, low, sizes)
+    proof crop_gives_table(amounts_of(@sums), @cells.amounts, @shape, low, high, spans)
+    crop_block(edit @sums, spans, 0, 0, proof_only(Cells { amounts: amounts_of(@sums) }))
     count = kept
   }
 
   // Freeing the spare room copies what's kept, so after a smaller cut it's left to grow into.
   is_mostly_spare = 2 * count < @sums.size
-  (@rows, @columns) = plane_size(shape)
-  @shape = shape
+  (@rows, @columns) = plane_size(sizes)
+  @shape = sizes
   @sums.truncate(count)
   if is_mostly_spare { @sums.shrink_to_fit() }
+  @cells = proof_only(Cells { amounts })
 }
 
 // Makes an axis longer by `count`, at its high end. The new cells are listed as for a grid of the

@@ -92,6 +92,38 @@ spec fn cut(sums: [Int], spans: [Span], is_crop: Bool, from: Int, cell: Int) -> 
   if earlier >= 0 { upper - lower } else { upper }
 }
 
+// Whether a crop's values have been written at `to`, and nothing else has changed.
+spec fn is_cropped(
+  after: [Int],
+  before: [Int],
+  given: [Int],
+  spans: [Span],
+  from: Int,
+  to: Int,
+) -> Bool {
+  after.size == before.size and every at in 0..after.size {
+    after[at]
+      == if to <= at < to + box_size(spans) {
+        cut(given, spans, true, from, at - to)
+      } else {
+        before[at]
+      }
+  }
+}
+
+// Whether the running totals from `from` on are still those that were given.
+spec fn is_intact(sums: [Int], given: [Int], from: Int) -> Bool {
+  sums.size == given.size and every at in max(from, 0)..sums.size { sums[at] == given[at] }
+}
+
+// Whether `count` values have moved from `from` to `to`, each reduced by `less`.
+spec fn is_shifted(after: [Int], before: [Int], from: Int, to: Int, count: Int, less: Int) -> Bool {
+  after.size == before.size and every at in 0..after.size {
+    after[at]
+      == if to <= at < to + count { item(before, at - to + from) - less } else { before[at] }
+  }
+}
+
 // What's read from just the slab of running totals that one of the box's cells is in.
 spec fn read_in_slab(sums: [Int], spans: [Span], from: Int, cell: Int) -> Int {
   if spans.is_empty() or spans[0].kept <= 0 { return 0 }
