@@ -14,21 +14,70 @@ fn lengthen_blocks<T: Summable>(
   added: Size,
   width: Size,
 ) {
+  spec before = amounts_of(old sums)
+
+  proved require 0 < width <= kept, sums.size % kept == 0
+  proved require sums.size + sums.size / kept * added <= max_cells
+  proved require more.is_empty() or more.size == sums.size / kept * added
+  claim sums.size == before.size + before.size / kept * added
+  claim every cell in 0..sums.size {
+    sums[cell].amount() == lengthened(before, amounts_of(more), kept, added, width, cell)
+  }
+
   blocks = sums.size / kept
   sums.grow_by(blocks * added, T.zero())
 
   // The last block moves first, to make room for the others. The first stays where it is, and along
   // the first axis it's the only one.
   for block in reverse 0..blocks {
-    to = block * (kept + added)
-    if block > 0 {
-      for at in reverse 0..kept { sums[to + at] = sums[block * kept + at] }
+    invariant sums.size == blocks * (kept + added)
+    invariant every cell in 0..block * kept { sums[cell].amount() == before[cell] }
+    invariant every cell in block * (kept + added)..sums.size {
+      sums[cell].amount() == lengthened(before, amounts_of(more), kept, added, width, cell)
     }
 
-    (start, end) = (to + kept, to + kept + added)
-    for at in start..end { sums[at] = sums[at - width] }
-    if not more.is_empty() {
-      add_each(edit sums[start..end], more[block * added..block * added + added])
+    (from, to) = (block * kept, block * (kept + added))
+    end = to + kept + added
+    prove from <= to and end <= sums.size and from + kept <= before.size
+    proof block_is_lengthened(before, amounts_of(more), kept, added, width, block)
+    if block > 0 { move_to_end(edit sums[from..to + kept], kept) }
+    prove every cell in to..to + kept { sums[cell].amount() == before[from + cell - to] }
+    repeat_last_slab(edit sums[to..end], kept, width)
+    prove every cell in to..end {
+      sums[cell].amount() == before[from + last_old(kept, width, cell - to)]
     }
+
+    if not more.is_empty() {
+      add_each(edit sums[to + kept..end], more[block * added..block * added + added])
+    }
+  }
+}
+
+// Copies the first `count` values over the last `count`, which they may overlap.
+fn move_to_end<T: Summable>(edit values: [T], count: Size) {
+  spec before = amounts_of(old values)
+
+  require count <= values.size
+  claim is_shifted(amounts_of(values), before, 0, values.size - count, count, 0)
+
+  gap = values.size - count
+  for at in reverse 0..count {
+    invariant is_shifted(amounts_of(values), before, at, gap + at, count - at, 0)
+
+    values[gap + at] = values[at]
+  }
+}
+
+// Fills the rest of a block with copies of the slab that ends at `kept`.
+fn repeat_last_slab<T: Summable>(edit block: [T], kept: Size, width: Size) {
+  spec before = amounts_of(old block)
+
+  require 0 < width <= kept <= block.size
+  claim every cell in 0..block.size { block[cell].amount() == before[last_old(kept, width, cell)] }
+
+  for at in kept..block.size {
+    invariant every cell in 0..at { block[cell].amount() == before[last_old(kept, width, cell)] }
+
+    block[at] = block[at - width]
   }
 }

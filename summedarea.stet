@@ -12,7 +12,7 @@ part proofs/shapes, proofs/coordinates, proofs/accumulating, proofs/planes
 part proofs/reading, proofs/drops
 part proofs/axes, proofs/patches, proofs/packing, proofs/marking
 part proofs/ends, proofs/steady, proofs/lines, proofs/sweeping, proofs/adding
-part proofs/spans, proofs/cutting
+part proofs/spans, proofs/cutting, proofs/lengthening
 
 // A grid of values, kept as running totals.
 pub type Table<T: Summable> {
