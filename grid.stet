@@ -77,14 +77,28 @@ fn cell_count(shape: [Int]) -> Size fails ShapeError {
 
 // The number of cells that a grid would have, if an axis were longer by `count`.
 fn grown_count(shape: [Int], axis: Int, count: Int) -> Size fails GrowError {
+  proved require is_shape(shape)
+  claim succeeds == can_grow(shape, axis, count)
+  claim if fails reason {
+    is_grow_fault(reason, shape, axis, count) and reason is not :wrong_cell_count(_)
+  }
+
+  claim if succeeds {
+    result - volume(shape, 0) == volume(resized(shape, axis, count), 0) >= 0
+  }
+
   size = shape.get(axis) else fail :no_such_axis
   if count < 0 { fail :negative_count }
 
   longer = size.checked_add(count) else fail :too_large
+  proof volumes_add(shape, axis, count)
   cell_count(with_size(shape, axis, longer)) catch _ { fail :too_large }
 }
 
 fn with_size(shape: [Int], axis: Int, size: Int) -> List<Int> {
+  require 0 <= axis < shape.size
+  claim result == resized(shape, axis, size)
+
   var changed = copy shape
   changed[axis] = size
   changed
@@ -92,8 +106,17 @@ fn with_size(shape: [Int], axis: Int, size: Int) -> List<Int> {
 
 // The number of cells in each slab along an axis, in a grid that has some.
 fn slab_size(shape: [Int], axis: Int) -> Size {
+  proved require has_cells(shape), 0 <= axis < shape.size, volume(shape, 0) <= max_cells
+  claim result == volume(shape, axis + 1)
+
   var count = 1
-  for later in reverse axis + 1..shape.size { count *= shape[later] }
+  for later in reverse axis + 1..shape.size {
+    invariant count == volume(shape, later) and 1 <= count <= max_cells
+
+    proof block_is_within_grid(shape, later)
+    count *= shape[later]
+  }
+
   count
 }
 

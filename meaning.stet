@@ -121,5 +121,56 @@ pub spec fn box_cells(cells: [Int], shape: [Int], low: [Int], high: [Int]) -> [I
     .map(cell => cells.get(place_in_grid(shape, low, sizes, 0, cell)) else 0)
 }
 
+// A shape with another size for one axis.
+pub spec fn resized(shape: [Int], axis: Int, size: Int) -> [Int] {
+  claim result.size == shape.size
+  claim every at in 0..shape.size {
+    result[at] == if at == axis { size } else { shape[at] }
+  }
+
+  range_list(0, shape.size).map(at => if at == axis { size } else { shape[at] })
+}
+
+pub spec fn grown_shape(shape: [Int], axis: Int, count: Int) -> [Int] {
+  resized(shape, axis, (shape.get(axis) else 0) + count)
+}
+
+// One of the cells that come of taking `kept` from `cells` and `added` from `more`, in turn. Any
+// that `more` lacks are zero.
+pub spec fn joined(cells: [Int], more: [Int], kept: Int, added: Int, cell: Int) -> Int {
+  if kept + added <= 0 { return 0 }
+  (turn, inner) = (cell / (kept + added), cell % (kept + added))
+  if inner < kept {
+    cells.get(turn * kept + inner) else 0
+  } else {
+    more.get(turn * added + inner - kept) else 0
+  }
+}
+
+// A grid's cells once an axis has grown by `count`, with `more` as the new ones.
+pub spec fn grown_cells(cells: [Int], shape: [Int], axis: Int, count: Int, more: [Int]) -> [Int] {
+  range_list(0, volume(grown_shape(shape, axis, count), 0))
+    .map(cell => joined(cells, more, volume(shape, axis), count * volume(shape, axis + 1), cell))
+}
+
+pub spec fn can_grow(shape: [Int], axis: Int, count: Int) -> Bool {
+  0 <= axis < shape.size
+    and count >= 0
+    and shape[axis] + count <= Int.max_value()
+    and volume(grown_shape(shape, axis, count), 0) <= 1 << 48
+}
+
+// Whether this is the first reason that a grid can't grow.
+pub spec fn is_grow_fault(reason: GrowError, shape: [Int], axis: Int, count: Int) -> Bool {
+  has_axis = 0 <= axis < shape.size
+  match reason {
+    :no_such_axis => not has_axis
+    :negative_count => has_axis and count < 0
+    :too_large => has_axis and count >= 0 and not can_grow(shape, axis, count)
+    :wrong_cell_count(expected) =>
+      can_grow(shape, axis, count) and expected == volume(resized(shape, axis, count), 0)
+  }
+}
+
 // The amount in each of a grid's cells, in row-major order.
 pub spec data Cells { amounts: List<Int> }

@@ -12,7 +12,7 @@ part proofs/shapes, proofs/coordinates, proofs/accumulating, proofs/planes
 part proofs/reading, proofs/drops
 part proofs/axes, proofs/patches, proofs/packing, proofs/marking
 part proofs/ends, proofs/steady, proofs/lines, proofs/sweeping, proofs/adding
-part proofs/spans, proofs/cutting, proofs/lengthening
+part proofs/spans, proofs/cutting, proofs/lengthening, proofs/growing
 
 // A grid of values, kept as running totals.
 pub type Table<T: Summable> {
@@ -28,6 +28,7 @@ pub type Table<T: Summable> {
   // The grid that the table stands for. Only claims can read it, and it takes no memory.
   pub readonly cells: ProofOnly<Cells>,
 } where rows * columns <= sums.size
+  claim is_shape(@shape)
   claim @cells.amounts.size == @sums.size
   claim @sums.size == volume(@shape, 0) and (@sums.size > 0) == has_cells(@shape)
   claim if @shape.size == 2 and @sums.size > 0 { [@rows, @columns] == @shape } else { @rows == 0 }
@@ -226,6 +227,19 @@ pub fn Table.crop(edit self, low: [Int], high: [Int]) fails BoxError {
 // In d dimensions it sweeps the new cells d + 3 times. Along any axis but the first, it also moves
 // the old ones.
 pub fn Table.grow(edit self, axis: Int, count: Int, take cells: List<T>) fails GrowError {
+  claim succeeds
+    == (can_grow(old @shape, axis, count)
+      and cells.size == volume(resized(old @shape, axis, count), 0))
+  claim if fails reason {
+    is_grow_fault(reason, @shape, axis, count) and identical(self, old self)
+  }
+
+  claim if succeeds {
+    @shape == grown_shape(old @shape, axis, count)
+      and @cells.amounts
+        == grown_cells(old @cells.amounts, old @shape, axis, count, amounts_of(cells))
+  }
+
   expected = grown_count(@shape, axis, count) - @sums.size
   if cells.size != expected { fail :wrong_cell_count(expected) }
 
@@ -234,11 +248,33 @@ pub fn Table.grow(edit self, axis: Int, count: Int, take cells: List<T>) fails G
 
 // Does the same, with new cells that are all zero.
 pub fn Table.grow_zeros(edit self, axis: Int, count: Int) fails GrowError {
+  claim succeeds == can_grow(old @shape, axis, count)
+  claim if fails reason {
+    is_grow_fault(reason, @shape, axis, count) and identical(self, old self)
+  }
+
+  claim if succeeds {
+    @shape == grown_shape(old @shape, axis, count)
+      and @cells.amounts == grown_cells(old @cells.amounts, old @shape, axis, count, [])
+  }
+
   @lengthen(axis, count, grown_count(@shape, axis, count) - @sums.size, [])
 }
 
 // Gives the grid `gained` new cells. `cells` has them, or is empty if they're all zero.
 fn Table.lengthen(edit self, axis: Int, count: Int, gained: Size, take cells: List<T>) {
+  spec given = amounts_of(old cells)
+  spec longer = grown_shape(old @shape, axis, count)
+  spec amounts = grown_cells(old @cells.amounts, old @shape, axis, count, given)
+
+  proved require can_grow(@shape, axis, count), gained == volume(resized(@shape, axis, count), 0)
+  proved require cells.is_empty() or cells.size == gained
+  claim @shape == longer and @cells.amounts == amounts
+
+  proof volumes_add(@shape, axis, count)
+  proof shape_has_cells(longer)
+  proof shape_has_cells(resized(@shape, axis, count))
+  proof nothing_is_joined(@cells.amounts, given, @shape, axis, count)
   var more = cells
   if not more.is_empty() {
     accumulate(edit more, with_size(@shape, axis, count), 0)
@@ -248,13 +284,27 @@ fn Table.lengthen(edit self, axis: Int, count: Int, gained: Size, take cells: Li
   if @sums.is_empty() {
     @sums = more
     @sums.grow_to(gained, T.zero())
+    proof if given.is_empty() { zeros_are_their_own_table(amounts, longer) }
+    prove given.is_empty() or amounts == given
   } else if count > 0 {
     width = slab_size(@shape, axis)
+    proof lengthened_is_table(
+      amounts_of(@sums),
+      amounts_of(more),
+      @cells.amounts,
+      given,
+      @shape,
+      axis,
+      count,
+    )
     lengthen_blocks(edit @sums, more, @shape[axis] * width, count * width, width)
   }
 
+  prove is_table(amounts_of(@sums), amounts, longer, 0, 0)
   @shape[axis] += count
+  prove @shape == longer
   (@rows, @columns) = plane_size(@shape)
+  @cells = proof_only(Cells { amounts })
 }
 
 // Returns the entry that undoes this one.

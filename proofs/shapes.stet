@@ -22,6 +22,13 @@ proof fn volume_is_positive(shape: [Int], axis: Int) {
   if axis < shape.size { volume_is_positive(shape, axis + 1) }
 }
 
+proof fn shape_has_cells(shape: [Int]) {
+  require is_shape(shape)
+  claim volume(shape, 0) >= 0 and (volume(shape, 0) > 0) == has_cells(shape)
+
+  if has_cells(shape) { volume_is_positive(shape, 0) } else { volume_is_zero(shape, 0) }
+}
+
 proof fn block_is_within_grid(shape: [Int], axis: Int) {
   require has_cells(shape), 0 <= axis <= shape.size
   decreases axis
