@@ -2,9 +2,10 @@
 
 import big
 import ./summedarea {
-  Addition, Summable, Table, added_to, all_fit, amounts_of, box_sum_of_one_cell,
-  box_sum_of_whole_grid, covers, covers_by_coordinates, fits, is_point, is_shape, position_of,
-  volume,
+  Addition, Summable, Table, added_to, all_fit, amounts_of, box_cells_of_whole_grid,
+  box_sum_of_one_cell, box_sum_of_whole_grid, can_grow, covers, covers_by_coordinates, fits,
+  grown_by_coordinates, grown_shape, is_point, is_shape, place_by_coordinates, position_of, resized,
+  sizes_between, volume,
 }
 
 // The claims about amounts are about these three types' own values.
@@ -103,6 +104,93 @@ pub fn grand_total<T: Summable>(shape: [Int], cells: [T]) -> T {
   Table<T>.new(shape, cells).total(origin, shape)
 }
 
+// Reading a box lists each of its cells by its offset from the low corner, and cropping moves it
+// there. This returns what each gives for the cell at `point`.
+pub fn cell_of_box<T: Summable>(
+  shape: [Int],
+  cells: [T],
+  low: [Int],
+  high: [Int],
+  point: [Int],
+) -> (T, T) {
+  proved require cells.size == volume(shape, 0), fits(shape, low, high), is_point(shape, point)
+  proved require every axis in 0..shape.size { low[axis] <= point[axis] < high[axis] }
+  claim succeeds
+    and cells.get(position_of(shape, point, 0)) is some(given)
+    and result.0.amount() == given.amount()
+    and result.1.amount() == given.amount()
+
+  var table = Table<T>.new(shape, cells)
+  listed = table.read(low, high)
+  table.crop(low, high)
+
+  offset = List.filled_by(point.size, axis => point[axis] - low[axis])
+  next = offset.map(coordinate => coordinate + 1)
+  proof place_by_coordinates(shape, low, sizes_between(low, high), offset, point, 0)
+  proof box_sum_of_one_cell(table.cells.amounts, table.shape, offset, next)
+  (Table<T>.new(table.shape, listed).total(offset, next), table.total(offset, next))
+}
+
+// After growing, an old cell has its old coordinates. A new one has those that it was listed with,
+// moved along the axis by the old size.
+pub fn cell_after_growing<T: Summable>(
+  shape: [Int],
+  cells: [T],
+  axis: Int,
+  count: Int,
+  more: [T],
+  point: [Int],
+) -> T {
+  spec slabs = resized(shape, axis, count)
+
+  proved require is_shape(shape), cells.size == volume(shape, 0), can_grow(shape, axis, count)
+  proved require more.size == volume(slabs, 0), is_point(grown_shape(shape, axis, count), point)
+  claim succeeds
+    and result.amount()
+      == if point[axis] < shape[axis] {
+        amounts_of(cells).get(position_of(shape, point, 0))
+      } else {
+        amounts_of(more).get(position_of(slabs, resized(point, axis, point[axis] - shape[axis]), 0))
+      }
+
+  var table = Table<T>.new(shape, cells)
+  table.grow(axis, count, more)
+  next = point.map(coordinate => coordinate + 1)
+  proof grown_by_coordinates(amounts_of(cells), shape, axis, count, amounts_of(more), point)
+  proof box_sum_of_one_cell(table.cells.amounts, table.shape, point, next)
+  table.total(point, next)
+}
+
+// Asking for zeros is the same as giving them.
+pub fn grown_both_ways<T: Summable>(
+  table: Table<T>,
+  axis: Int,
+  count: Int,
+  zeros: [T],
+) -> (Table<T>, Table<T>) {
+  proved require every value in zeros { value.amount() == 0 }
+  proved require can_grow(table.shape, axis, count),
+    zeros.size == volume(resized(table.shape, axis, count), 0)
+  claim succeeds
+    and result.0.shape == result.1.shape
+    and result.0.cells.amounts == result.1.cells.amounts
+
+  var asked = copy table, given = copy table
+  asked.grow_zeros(axis, count)
+  given.grow(axis, count, zeros)
+  (asked, given)
+}
+
+// Whatever has been done to a table, a new one made from its cells has the same shape and amounts.
+// Each call's claims give its answer or its refusal in terms of just those.
+pub fn made_anew<T: Summable>(table: Table<T>) -> Table<T> {
+  claim succeeds and result.shape == table.shape and result.cells.amounts == table.cells.amounts
+
+  origin = table.shape.map(_ => 0)
+  proof box_cells_of_whole_grid(table.cells.amounts, table.shape, origin)
+  Table<T>.new(table.shape, table.read(origin, table.shape))
+}
+
 // Every call ends, and no index, shift or count of the package's own can panic, whatever a caller
 // passes. These are proved for a type whose own arithmetic always returns, so they leave out a
 // value's overflow. They also leave out running out of stack.
@@ -132,4 +220,32 @@ pub fn add_any_batch<T: Summable>(edit table: Table<T>, batch: [Addition<T>]) {
   claim terminates
 
   table.add(batch)
+}
+
+pub fn list_any_box<T: Summable>(table: Table<T>, low: [Int], high: [Int]) -> List<T> {
+  claim never panics except ["deep recursion"]
+  claim terminates
+
+  table.read(low, high)
+}
+
+pub fn crop_to_any_box<T: Summable>(edit table: Table<T>, low: [Int], high: [Int]) {
+  claim never panics except ["deep recursion"]
+  claim terminates
+
+  table.crop(low, high)
+}
+
+pub fn grow_by_any_cells<T: Summable>(edit table: Table<T>, axis: Int, count: Int, cells: [T]) {
+  claim never panics except ["deep recursion"]
+  claim terminates
+
+  table.grow(axis, count, cells)
+}
+
+pub fn grow_by_any_zeros<T: Summable>(edit table: Table<T>, axis: Int, count: Int) {
+  claim never panics except ["deep recursion"]
+  claim terminates
+
+  table.grow_zeros(axis, count)
 }

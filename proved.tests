@@ -1,6 +1,8 @@
 import random
 import sim
-import ./tests/model { Grid, SmallShape, random_batch, random_box, random_int }
+import ./tests/model {
+  Grid, SmallShape, all_cells, expect_same_cells, random_batch, random_box, random_int,
+}
 
 test "the laws hold on generated tables" (sizes: SmallShape, seed: u32) {
   grid = Grid<Int>.new(sizes.map(size => Int(size)), random_int)
@@ -21,4 +23,24 @@ test "the laws hold on generated tables" (sizes: SmallShape, seed: u32) {
   changed.add(batch)
   cell = changed.cells[Sim.below(cells.size)]
   expect cell_after_batch(grid.shape, cells, batch, cell.point) == cell.value
+}
+
+test "the laws of reading, cropping and growing hold on generated tables" (sizes: SmallShape) {
+  grid = Grid<Int>.new(sizes.map(size => Int(size)), random_int)
+  cells = grid.cells.map(cell => cell.value)
+  expect_same_cells(made_anew(grid.table()), grid)
+
+  kept = grid.cells[Sim.below(cells.size)]
+  low = kept.point.map(at => Int(Sim.below(at + 1)))
+  expect cell_of_box(grid.shape, cells, low, grid.shape, kept.point) == (kept.value, kept.value)
+
+  for axis in 0..sizes.size {
+    var grown = copy grid
+    more = grown.grow(axis, 2, random_int)
+    cell = grown.cells[Sim.below(grown.cells.size)]
+    expect cell_after_growing(grid.shape, cells, axis, 2, more, cell.point) == cell.value
+
+    (asked, given) = grown_both_ways(grid.table(), axis, 2, more.map(_ => 0))
+    expect all_cells(asked) == all_cells(given)
+  }
 }
