@@ -56,22 +56,18 @@ fn read_cells<T: Summable>(edit cells: [T], sums: [T], spans: [Span], from: Size
   Span { first, count, width, kept } = spans[0]
   if spans.size == 1 {
     prove width == 1 and kept == 1
-    for at in 0..count {
-      invariant every cell in 0..at { cells[cell].amount() == cut(given, spans, false, from, cell) }
-
-      cells[at] = read_row(sums, from, first + at, first + at + 1)
-    }
+    for at in 0..count { cells[at] = read_row(sums, from, first + at, first + at + 1) }
 
     return
   }
 
   for slab in 0..count {
+    // Each slab that's done has the sum of its own cells and those of every slab before it.
     invariant every cell in 0..slab * kept {
       cells[cell].amount() == read_in_slab(given, spans, from, cell)
     }
 
     at = slab * kept
-    proof slab_is_in_reach(spans, slab)
 
     // allow(deep-input): each level at least halves the block.
     read_cells(edit cells[at..at + kept], sums, spans[1..], from + (first + slab) * width)
@@ -123,24 +119,13 @@ fn crop_block<T: Summable>(
   }
 
   Span { first, count, width, kept } = spans[0]
-  if spans.size == 1 {
-    prove width == 1 and kept == 1
-    return crop_line(edit sums, from, first, count, to)
-  }
+  if spans.size == 1 { return crop_line(edit sums, from, first, count, to) }
 
-  proof slab_is_in_reach(spans, 0)
   var border = List<T>()
   if first > 0 {
     // allow(deep-input): each level at least halves the block.
     crop_block(edit sums, spans[1..], from + (first - 1) * width, to, given)
     border.extend(sums[to..to + kept])
-  }
-
-  prove if first > 0 {
-    border.size == kept and every cell in 0..kept {
-      border[cell].amount()
-        == cut(given.amounts, spans[1..], true, from + (first - 1) * width, cell)
-    }
   }
 
   for slab in 0..count {
@@ -170,19 +155,13 @@ fn crop_line<T: Summable>(edit sums: [T], from: Size, first: Size, count: Size, 
   claim is_shifted(amounts_of(sums), before, from + first, to, count, less)
 
   if first == 0 {
-    for at in 0..count {
-      invariant is_shifted(amounts_of(sums), before, from, to, at, 0)
-
-      sums[to + at] = sums[from + at]
-    }
+    for at in 0..count { sums[to + at] = sums[from + at] }
 
     return
   }
 
   border = sums[from + first - 1]
   for at in 0..count {
-    invariant is_shifted(amounts_of(sums), before, from + first, to, at, less)
-
     sums[to + at] = T.total_without(sums[from + first + at], border)
   }
 }

@@ -111,8 +111,6 @@ fn slab_size(shape: [Int], axis: Int) -> Size {
 
   var count = 1
   for later in reverse axis + 1..shape.size {
-    invariant count == volume(shape, later) and 1 <= count <= max_cells
-
     proof block_is_within_grid(shape, later)
     count *= shape[later]
   }

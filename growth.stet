@@ -30,7 +30,6 @@ fn lengthen_blocks<T: Summable>(
   // The last block moves first, to make room for the others. The first stays where it is, and along
   // the first axis it's the only one.
   for block in reverse 0..blocks {
-    invariant sums.size == blocks * (kept + added)
     invariant every cell in 0..block * kept { sums[cell].amount() == before[cell] }
     invariant every cell in block * (kept + added)..sums.size {
       sums[cell].amount() == lengthened(before, amounts_of(more), kept, added, width, cell)
@@ -41,11 +40,7 @@ fn lengthen_blocks<T: Summable>(
     prove from <= to and end <= sums.size and from + kept <= before.size
     proof block_is_lengthened(before, amounts_of(more), kept, added, width, block)
     if block > 0 { move_to_end(edit sums[from..to + kept], kept) }
-    prove every cell in to..to + kept { sums[cell].amount() == before[from + cell - to] }
     repeat_last_slab(edit sums[to..end], kept, width)
-    prove every cell in to..end {
-      sums[cell].amount() == before[from + last_old(kept, width, cell - to)]
-    }
 
     if not more.is_empty() {
       add_each(edit sums[to + kept..end], more[block * added..block * added + added])
@@ -61,11 +56,7 @@ fn move_to_end<T: Summable>(edit values: [T], count: Size) {
   claim is_shifted(amounts_of(values), before, 0, values.size - count, count, 0)
 
   gap = values.size - count
-  for at in reverse 0..count {
-    invariant is_shifted(amounts_of(values), before, at, gap + at, count - at, 0)
-
-    values[gap + at] = values[at]
-  }
+  for at in reverse 0..count { values[gap + at] = values[at] }
 }
 
 // Fills the rest of a block with copies of the slab that ends at `kept`.
@@ -75,9 +66,5 @@ fn repeat_last_slab<T: Summable>(edit block: [T], kept: Size, width: Size) {
   require 0 < width <= kept <= block.size
   claim every cell in 0..block.size { block[cell].amount() == before[last_old(kept, width, cell)] }
 
-  for at in kept..block.size {
-    invariant every cell in 0..at { block[cell].amount() == before[last_old(kept, width, cell)] }
-
-    block[at] = block[at - width]
-  }
+  for at in kept..block.size { block[at] = block[at - width] }
 }

@@ -52,10 +52,6 @@ fn add_to_line<T: Summable>(edit sums: [T], edit cells: [T], axes: [Axis], faces
         and sums[done].amount() == item(amounts_of(sums), done - 1) + cells[done].amount()
     }
 
-    invariant every later in at..sums.size {
-      sums[later].amount() == marks[later] and cells[later].amount() == (old cells)[later].amount()
-    }
-
     proof gain_along_a_line(marks, axes, patches, at)
     gained = gained.plus(sums[at])
     cells[at] = cells[at].plus(gained)

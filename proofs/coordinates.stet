@@ -81,7 +81,6 @@ pub proof fn place_by_coordinates(
 
   if axis == shape.size { return }
   place_by_coordinates(shape, low, sizes, offset, point, axis + 1)
-  cell_in_slab(volume(sizes, axis + 1), offset[axis], position_of(sizes, offset, axis + 1))
 }
 
 // The box of the whole grid has its cells, in the same order.
@@ -90,7 +89,6 @@ pub proof fn box_cells_of_whole_grid(cells: [Int], shape: [Int], origin: [Int]) 
   claim box_cells(cells, shape, origin, shape) == cells
 
   shape_has_cells(shape)
-  prove sizes_between(origin, shape) == shape
   prove every cell in 0..cells.size { place_in_grid(shape, origin, shape, 0, cell) == cell } by {
     whole_grid_is_in_place(shape, origin, 0, cell)
   }
@@ -129,7 +127,6 @@ pub proof fn grown_by_coordinates(
     }
 
   (size, width) = (shape[axis], volume(shape, axis + 1))
-  prove resized(point, axis, point[axis]) == point and resized(shape, axis, size) == shape
   position_by_block(shape, point, axis, size + count, point[axis], 0)
   position_by_block(shape, point, axis, size + count, point[axis], axis + 1)
   position_by_block(shape, point, axis, size, point[axis], 0)

@@ -64,7 +64,6 @@ proof fn read_gives_cell(
 
   if axis == shape.size { return }
   if shape[axis] == 1 {
-    flat_axis_keeps_table(sums, cells, shape, axis, start)
     read_gives_cell(sums, cells, shape, low, sizes, spans, axis + 1, start, cell)
     return
   }
@@ -108,8 +107,6 @@ proof fn crop_gives_running(
   (first, next) = (start + (low[axis] + slab) * volume(shape, axis + 1), boxed_at + slab * kept)
   prove every at in next..next + kept {
     item(boxed, at) == item(cells, first + place_in_grid(shape, low, sizes, axis + 1, at - next))
-  } by {
-    cell_in_slab(kept, slab, at - next)
   }
 
   running_by_slab(boxed, sizes, axis, boxed_at, slab, cell)
@@ -154,10 +151,4 @@ proof fn crop_gives_table(
 proof fn flat_axis_keeps_table(sums: [Int], cells: [Int], shape: [Int], axis: Int, start: Int) {
   require 0 <= axis < shape.size, shape[axis] == 1, is_table(sums, cells, shape, axis, start)
   claim is_table(sums, cells, shape, axis + 1, start)
-
-  prove every cell in 0..sums.size {
-    sums[cell] == running(cells, shape, axis + 1, start, cell)
-  } by {
-    running_by_slab(cells, shape, axis, start, 0, cell)
-  }
 }

@@ -58,8 +58,6 @@ proof fn running_ignores_size(
   resized_has_volume(shape, axis, size, first + 1)
   width = volume(shape, first + 1)
   slab = cell / width
-  running_by_slab(cells, shape, first, start, slab, cell)
-  running_by_slab(cells, resized(shape, axis, size), first, start, slab, cell)
   running_ignores_size(
     cells,
     shape,
@@ -132,8 +130,6 @@ proof fn slab_is_joined(growth: Growth, base: Int, slab: Int, cell: Int) {
   claim running(growth.all, shape, axis + 1, to, cell)
     == running(source, shape, axis + 1, from, cell)
 
-  prove if is_old { start + growth.width() <= growth.kept() } else { start >= growth.kept() }
-  prove start + growth.width() <= growth.kept() + growth.added()
   prove every at in to..to + growth.width() {
     item(growth.all, at) == item(source, at - to + from)
   } by {
@@ -206,9 +202,6 @@ proof fn running_by_block(
         0
       }
 
-  prove block * size == block / blocks * (blocks * size) + block % blocks * size
-  prove 0 <= block % blocks * size + inner < blocks * size
-
   running_by_slab(cells, shape, axis, base * size, block / blocks, block * size + inner)
 }
 
@@ -231,7 +224,6 @@ proof fn growth_holds(growth: Growth, first: Int, base: Int, block: Int, inner: 
   (kept, added, blocks) = (growth.kept(), growth.added(), block_count(shape, first + 1, axis))
   resized_has_volume(shape, axis, count, first + 1)
   resized_has_volume(shape, axis, shape[axis] + count, first + 1)
-  prove blocks >= 1 and 0 <= block / blocks < shape[first]
   next = base + block / blocks * blocks
   prove next + blocks <= base + within
   growth_holds(growth, first + 1, next, block % blocks, inner)

@@ -37,7 +37,5 @@ proof fn block_is_lengthened(
     lengthened(sums, more, kept, added, width, cell)
       == item(sums, block * kept + last_old(kept, width, cell - to))
         + if cell < to + kept { 0 } else { item(more, block * added + cell - to - kept) }
-  } by {
-    cell_in_slab(kept + added, block, cell - to)
   }
 }

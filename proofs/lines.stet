@@ -16,7 +16,6 @@ proof fn gain_along_a_line(marks: [Int], axes: [Axis], patches: [Patch], at: Int
     == marks[..at + 1].sum() + if at > 0 { total_gain(axes, patches, at - 1) } else { 0 }
 
   shape = sizes_of(axes)
-  running_along_a_line(marks, shape, 0, at)
   running_along_a_line(table_of(marks, shape), shape, 0, at)
   if at > 0 {
     running_along_a_line(table_of(marks, shape), shape, 0, at - 1)

@@ -163,13 +163,10 @@ proof fn cut_is_linear(
   span = spans.first() else return
   (slab, inner) = (span.first + cell / span.kept, cell % span.kept)
   upper = slab * span.width
-  prove span.first <= slab < span.first + span.count
-  prove 0 <= upper and upper + span.width <= reach(spans)
   cut_is_linear(z, z_at + upper, x, x_at + upper, y, y_at + upper, spans[1..], is_crop, inner)
 
   earlier = if is_crop { span.first - 1 } else { slab - 1 }
   if earlier < 0 { return }
   lower = earlier * span.width
-  prove 0 <= lower <= upper
   cut_is_linear(z, z_at + lower, x, x_at + lower, y, y_at + lower, spans[1..], is_crop, inner)
 }
