@@ -1,7 +1,8 @@
 # summedarea
 
 Summed-area tables in any dimension, for Stet programs. A table gives the exact total of any box in
-a grid from that box's corners alone, and adds values to whole boxes in batches.
+a grid from that box's corners alone, and adds values to whole boxes in batches. It can also grow,
+be cropped, and give its cells back.
 
 Add it to your project with `stet add PATH/TO/THIS/FOLDER grids/summedarea`.
 
@@ -40,7 +41,8 @@ reaches outside the grid is refused, and so is the whole of a batch that has one
 | `table.grow_zeros(axis, count)` | Does that with zeros | 2 sweeps of the new cells on average, and 1 of the grid unless it's the first axis | `GrowError` |
 
 Even a batch of one entry can sweep the grid, so gather your updates. A table keeps one value per
-cell, and a shape that's too large for memory isn't refused, so limit any that comes from outside.
+cell. A shape that's too large for memory isn't refused, and nor is growing to one, so limit any
+shape or count that comes from outside.
 
 A slab is the cells that share their first coordinate. While `add` runs, it needs room for up to
 three compact copies of the batch, a few slabs, and an `Int` for each slab. It may need a whole
@@ -104,9 +106,9 @@ Growing is refused for the first of these that applies, and then changes nothing
 | `:too_large` | The grid would have more than 2^48 cells, or the axis's size wouldn't fit an `Int` |
 | `:wrong_cell_count(n)` | It needed `n` cells, and was given another number |
 
-Reading and cropping need room for up to two of the box's slabs. A crop that keeps less than half of
-the cells copies them, and frees the rest. Any other leaves the spare room for the table to grow
-into.
+Reading and cropping need room for up to one of the box's slabs per dimension. A crop that keeps
+less than half of the cells copies them, and frees the rest. Any other leaves the spare room for the
+table to grow into.
 
 ## Values
 
@@ -165,13 +167,20 @@ that doesn't panic:
   coordinates. A new table's whole total is the plain sum of the list that it was made from.
 - The order within a batch changes no total, and a batch followed by its negation restores every
   total.
+- Reading a box lists just its cells, with the last axis varying fastest. Cropping keeps just those,
+  with the box's low corner as the origin.
+- Growing keeps each old cell's coordinates and value. Each new cell has the value that was given
+  for it, or zero.
+- After any mix of calls, a table has the same shape and cells as a new one made from what it reads
+  back, and so gives the same totals and refusals.
 
-Those four are about the values' amounts. An `Int`, an `i128` or a `big.Integer` is proved to be its
+Those are about the values' amounts. An `Int`, an `i128` or a `big.Integer` is proved to be its
 own amount. For a type of yours, a claim in your program that relies on them has them proved again,
 along with `Summable`'s claims about your `amount`. These hold for any type:
 
-- A box or a batch is refused exactly when it doesn't fit the grid, and a refused batch changes
-  nothing.
+- A box or a batch is refused exactly when it doesn't fit the grid.
+- Growing is refused exactly when one of its four reasons applies, and gives the first.
+- A refused call changes nothing.
 - A shape is refused exactly when it has a negative size, more than a list's 2^48 cells, or a
   different number of cells than were given.
 - A refusal gives a true reason, and names the first entry and the first axis that are at fault.
@@ -183,13 +192,15 @@ The claims are on the calls in [summedarea.stet](summedarea.stet) and in [proved
 
 ## What's only tested, or checked at run time
 
-- The totals of a type with no `amount` are only tested. Some types can't have a useful one, such as
-  hours on a clock, whose sums wrap around. [tests/](tests) compares two such types, on each path,
-  with a grid that adds up its cells one by one.
+- The totals and cells of a type with no `amount` are only tested. Some types can't have a useful
+  one, such as hours on a clock, whose sums wrap around. [tests/](tests) compares two such types'
+  batches and totals, on each path, with a grid that adds up its cells one by one. It does the same
+  for a record that's grown, read and cropped.
 - Nothing checks that such a type obeys the laws of addition. One that doesn't, such as a record
   that holds a float, gives wrong totals with no warning.
 - A value's overflow is checked at run time. That none happens within the bound above is tested,
   for `Int` on one small grid, and for a record of Ints on each path.
 - The costs are tested, by counting additions and negations. That covers queries in up to 11
-  dimensions, and each way of adding a batch. The memory that a batch needs is tested too.
+  dimensions, each way of adding a batch, reading, cropping and growing. The memory that a batch
+  needs is tested too, and so is that of a thousand nightly moves.
 - That no shape runs out of stack is tested, on one with 400,001 axes.
