@@ -52,7 +52,7 @@ second grid in these cases, so put a long axis first if you can:
 - The grid has at most 131,072 cells.
 - An entry's value, times its box's cells, times the number of entries, comes near an overflow.
 
-[bench/jobs.stet](bench/jobs.stet) times four jobs on one core. These figures include making the
+[bench/jobs.stet](bench/jobs.stet) times three jobs on one core. These figures include making the
 input, and varied by a third on the shared machine that gave them.
 [bench/main.stet](bench/main.stet) times other shapes.
 
@@ -60,7 +60,6 @@ input, and varied by a third on the shared machine that gave them.
 |-|-|-|
 | Ten 4,000 × 6,000 photos, with a window's total for every pixel | 1.4 s | 183 MiB |
 | 730 × 100 × 200 sales records, with 31 batches and 3.1 million totals | 2.5 s | 347 MiB |
-| 100 nightly moves of 730 × 100 × 200 Ints, reading the last week after each | 2.7 s | 115 MiB |
 | A six-axis cube of 5 million Ints, with a million boxes added and 3 million totals | 2.3 s | 63 MiB |
 
 ## Moving a table on
@@ -90,7 +89,8 @@ fn main() {
 }
 ```
 
-That move takes about 25 ms. It needs no second grid, and its memory doesn't creep up.
+[bench/nightly.stet](bench/nightly.stet) times that move at about 25 ms, with a peak of 115 MiB. It
+needs no second grid, and its memory doesn't creep up.
 
 After a crop, the box's low corner is the origin and its sizes are the shape, so day 1 above becomes
 day 0. Growing adds to an axis's high end, and leaves the old cells where they were. The new cells

@@ -1,6 +1,6 @@
-// Times four jobs, written as a caller would: an image filter, a sales report, its nightly move and
-// a six-axis cube. Name the ones to run, as in `jobs image sales nights cube`. Checksums go to
-// standard output, so that two builds can be compared, and times go to the log.
+// Times three jobs, written as a caller would: an image filter, a sales report and a six-axis cube.
+// Name the ones to run, as in `jobs image sales cube`. Checksums go to standard output, so that two
+// builds can be compared, and times go to the log.
 
 import random
 import summedarea { Addition, Summable, Table }
@@ -118,27 +118,6 @@ fn report_sales(edit watch: Stopwatch) -> Int {
   checksum
 }
 
-// Each night drops the oldest day, and takes a new one.
-fn move_nightly(edit watch: Stopwatch) -> Int {
-  var rng = random.new(4), checksum = 0
-  cells = List.filled_by(days * ages * prices, _ => Int(rng.below(100)))
-  var table = Table<Int>.new([days, ages, prices], cells)
-  for _ in 0..100 {
-    today = List.filled_by(ages * prices, _ => Int(rng.below(100)))
-    watch.input += watch.lap()
-
-    table.crop([1, 0, 0], [days, ages, prices])
-    table.grow(0, 1, today)
-    watch.write += watch.lap()
-
-    checksum += table.total([0, 18, 50], [days, 30, prices])
-    checksum += table.read([days - 7, 0, 0], [days, ages, prices]).sum()
-    watch.read += watch.lap()
-  }
-
-  checksum
-}
-
 const cube_shape = [52, 20, 12, 10, 8, 5]
 
 fn random_cube_box(edit rng: random.Rng) -> ([Int; 6], [Int; 6]) {
@@ -182,7 +161,6 @@ fn main() {
     checksum = match name {
       "image" => filter_images(edit watch)
       "sales" => report_sales(edit watch)
-      "nights" => move_nightly(edit watch)
       "cube" => fill_cube(edit watch)
       else => fail UnknownJob { name: copy Str(name) }
     }
