@@ -1,15 +1,20 @@
 # Notes
 
 ## Open questions
-None.
+- **Should a batch of corrections be allowed to have boxes that overlap?** The ticket doesn't say.
+  For now it's refused whole, even if the values are equal, as when two blacked-out parts of a photo
+  overlap. A cell can't have two values, so letting the last entry win would break rule 13. Telling
+  equal values from others would need `==`, which a value's type doesn't have to have. A caller can
+  put such boxes in separate batches. If the last entry should win, rule 13 has to be reworded, and
+  a batch could cost more than rule 14 allows.
 
 ## Rules that must always hold
 1. A box's total is what I'd get by adding up its cells one by one, in any number of dimensions.
-2. A batch adds each entry's value to every cell of that entry's box, and to no other cell.
+2. A batch of additions adds each entry's value to every cell of its box, and to no other cell.
 3. The order of a batch's entries doesn't change any total.
-4. A batch followed by its negation restores every total.
-5. A box that fits the grid is never refused, and one that doesn't always is. Totals, reading and
-   cropping give the same reason.
+4. A batch of additions followed by its negation restores every total.
+5. A box that fits the grid is never refused, and one that doesn't always is. Totals, reading,
+   cropping and both kinds of batch give the same reason. Rule 13 can still refuse a pair of boxes.
 6. A refused call changes nothing.
 7. After any mix of growing, cropping and batches, a table gives the same cells, totals and refusals
    as a new table made from its cells. Cropping keeps just the box, with its low corner as the
@@ -19,7 +24,7 @@ None.
    out of memory.
 9. Within README.md's bound on magnitudes no call panics, and cells that were cropped away no longer
    count toward it. Past it a call may panic, but never gives a wrong answer. No memory is spent on
-   wider totals.
+   wider totals. A value that's set counts toward the bound as an added one does.
 10. A query costs only its corners, however large the box is. A batch costs its corners and a few
     sweeps of the grid per dimension.
 11. Reading and cropping cost a few sweeps per dimension of just the box and the cells that border
@@ -27,16 +32,23 @@ None.
     cells, and along another, at most a few sweeps of the grid per dimension.
 12. Dropping a table's first slab and taking a new last one needs no second grid, and its memory
     doesn't creep up however often that's done.
+13. After a batch of corrections, the cells of each box have its value, and every other cell is as
+    it was. So a batch in which two boxes share a cell is refused.
+14. A batch of corrections costs its entries and a few sweeps of the grid per dimension in all. It
+    asks nothing more of a value's type than additions do.
 
 ## Other rules
 - A value's `amount` is optional.
 - Limiting a shape to the memory at hand is the caller's job, in making a table and in growing one.
 - A box whose `low` equals its `high` on some axis is empty: its total is zero, it has no cells to
-  read, and adding to it does nothing. Cropping to it leaves a table with its sizes and no cells. It
-  still has to lie within the grid. A box whose `low` is above its `high` is refused.
+  read, and adding to it or correcting it does nothing. It overlaps no other box. Cropping to it
+  leaves a table with its sizes and no cells. It still has to lie within the grid. A box whose `low`
+  is above its `high` is refused.
 - A grid with no axes has one cell, and can't grow. A grid with an axis of size 0 has none, and is
   allowed. It can grow, and any grid can grow by 0.
 - A refusal names the first entry and the first axis that are at fault.
+- In a batch of corrections, a box that doesn't fit is reported before any overlap. An overlap names
+  the first entry that shares a cell with an earlier one, and the first of those earlier ones.
 - Growing is refused for the first of these that applies: there's no such axis, the count is
   negative, the new shape is too large, or the number of cells given is wrong. Too large means more
   than 2^48 cells, or a size that doesn't fit an `Int`.
