@@ -7,7 +7,8 @@ pub module
 
 import big
 
-part summable, grid, running_totals, corners, batches, faces, marks, cuts, growth, meaning
+part summable, grid, running_totals, corners, batches, faces, marks, cuts, growth, corrections
+part meaning
 part proofs/shapes, proofs/coordinates, proofs/accumulating, proofs/planes
 part proofs/reading, proofs/drops
 part proofs/axes, proofs/patches, proofs/packing, proofs/marking
@@ -39,6 +40,9 @@ pub type Table<T: Summable> {
 
 // One entry of a batch. It adds `value` to every cell of a box.
 pub data Addition<T: Summable> { low: List<Int>, high: List<Int>, value: T }
+
+// One entry of a batch of corrections. It sets every cell of a box to `value`.
+pub data Correction<T: Summable> { low: List<Int>, high: List<Int>, value: T }
 
 // `entry` is the position in the batch of the first box that doesn't fit.
 pub data BatchError { entry: Int, reason: BoxError }
@@ -184,6 +188,23 @@ pub fn Table.add(edit self, batch: [Addition<T>]) fails BatchError {
 
   @is_blank = false
   @cells = proof_only(Cells { amounts })
+}
+
+// Sets every cell of each entry's box to its value. If any box doesn't fit, nothing is changed.
+//
+// In d dimensions it does the arithmetic of 2d sweeps of the grid, in place, however many entries
+// there are. So one large batch is far cheaper than many small ones.
+pub fn Table.correct(edit self, batch: [Correction<T>]) fails BatchError {
+  for entry, correction in batch {
+    check_box(@shape, correction.low, correction.high) catch reason {
+      fail BatchError { entry, reason }
+    }
+  }
+
+  if batch.all(entry => is_empty_box(entry.low, entry.high)) { return }
+
+  set_boxes(edit @sums, @shape, batch)
+  @is_blank = false
 }
 
 // Keeps only a box, whose low corner becomes the origin. If it doesn't fit, nothing is changed.

@@ -1,7 +1,7 @@
 // A plain grid that visits its cells one by one, and ways to draw inputs for it.
 
 import sim
-import summedarea { Addition, Summable, Table }
+import summedarea { Addition, Correction, Summable, Table }
 
 pub data Cell<T: Summable> { point: List<Int>, value: T }
 pub data Grid<T: Summable> { shape: List<Int>, cells: List<Cell<T>> }
@@ -59,6 +59,20 @@ pub fn Grid.add(edit self, batch: [Addition<T>]) {
       if is_inside(cell.point, entry.low, entry.high) { cell.value = cell.value.plus(entry.value) }
     }
   }
+}
+
+pub fn Grid.correct(edit self, batch: [Correction<T>]) {
+  for entry in batch {
+    for edit cell in @cells {
+      if is_inside(cell.point, entry.low, entry.high) { cell.value = entry.value }
+    }
+  }
+}
+
+pub fn Grid.has_cell_in_both(self, one: Correction<T>, other: Correction<T>) -> Bool {
+  @cells.any(cell => {
+    is_inside(cell.point, one.low, one.high) and is_inside(cell.point, other.low, other.high)
+  })
 }
 
 pub fn Grid.crop(edit self, low: [Int], high: [Int]) {
@@ -166,4 +180,18 @@ pub fn random_batch<T: Summable>(shape: [Int], next_value: fn() -> T) -> List<Ad
 
     Addition { low: box.low, high: box.high, value: next_value() }
   })
+}
+
+pub fn as_corrections<T: Summable>(batch: [Addition<T>]) -> List<Correction<T>> {
+  batch.map(entry => Correction { low: entry.low, high: entry.high, value: entry.value })
+}
+
+// Makes corrections of a batch's entries, leaving out each that overlaps one that's been kept.
+pub fn Grid.disjoint_corrections(self, batch: [Addition<T>]) -> List<Correction<T>> {
+  var kept = List<Correction<T>>()
+  for entry in as_corrections(batch) {
+    if not kept.any(earlier => @has_cell_in_both(earlier, entry)) { kept.push(entry) }
+  }
+
+  kept
 }

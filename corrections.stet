@@ -1,0 +1,54 @@
+// Sets boxes of cells in a list of running totals.
+//
+// The totals are turned back into cells where they lie, and accumulated again once the boxes are
+// filled. Each value on the way is the total of some of the old cells or some of the new ones, each
+// counted once, so none overflows within the bound on magnitudes.
+
+part of summedarea
+
+fn set_boxes<T: Summable>(edit sums: [T], shape: [Int], batch: [Correction<T>]) {
+  (whole, _) = spans_of(shape, shape.map(_ => 0), shape)
+  restore_cells(edit sums, whole)
+  for entry in batch {
+    if is_empty_box(entry.low, entry.high) { continue }
+    fill_box(edit sums, entry.spans(shape), entry.value)
+  }
+
+  accumulate(edit sums, shape, 0)
+}
+
+fn Correction.spans(self, shape: [Int]) -> List<Span> {
+  spans_of(shape, @low, box_shape(@low, @high)).0
+}
+
+// Replaces a block's running totals with its cells. `whole` has the spans of the whole block.
+fn restore_cells<T: Summable>(edit block: [T], whole: [Span]) {
+  if whole.size <= 1 {
+    for at in reverse 1..block.size { block[at] = T.total_without(block[at], block[at - 1]) }
+
+    return
+  }
+
+  Span { count, width, .. } = whole[0]
+  for slab in reverse 0..count {
+    start = slab * width
+    if slab > 0 {
+      subtract_each(edit block[start..start + width], block[start - width..start])
+    }
+
+    // allow(deep-input): each level at least halves the block.
+    restore_cells(edit block[start..start + width], whole[1..])
+  }
+}
+
+fn fill_box<V: Owned + Copy>(edit block: [V], spans: [Span], value: V) {
+  if spans.is_empty() { return block.fill(value) }
+
+  Span { first, count, width, .. } = spans[0]
+  if spans.size == 1 { return block[first..first + count].fill(value) }
+
+  for slab in first..first + count {
+    // allow(deep-input): each level at least halves the block.
+    fill_box(edit block[slab * width..slab * width + width], spans[1..], value)
+  }
+}
