@@ -6,6 +6,45 @@
 
 part of summedarea
 
+// Refuses a batch if two of its boxes share one of a grid's `count` cells. It flags each box's
+// cells, since comparing every pair of boxes would be slow for a large batch.
+fn check_disjoint<T: Summable>(shape: [Int], count: Size, batch: [Correction<T>])
+    fails OverlapError {
+  var flags = List.filled(count, false)
+  for entry, correction in batch {
+    if is_empty_box(correction.low, correction.high) { continue }
+
+    spans = correction.spans(shape)
+    if has_flag(flags, spans) {
+      for earlier in 0..entry {
+        if batch[earlier].overlaps(correction) { fail OverlapError { entry, earlier } }
+      }
+    }
+
+    fill_box(edit flags, spans, true)
+  }
+}
+
+fn has_flag(block: [Bool], spans: [Span]) -> Bool {
+  if spans.is_empty() { return block[0] }
+
+  Span { first, count, width, .. } = spans[0]
+  if spans.size == 1 { return block[first..first + count].has(true) }
+
+  for slab in first..first + count {
+    // allow(deep-input): each level at least halves the block.
+    if has_flag(block[slab * width..slab * width + width], spans[1..]) { return true }
+  }
+
+  false
+}
+
+fn Correction.overlaps(self, other: Correction<T>) -> Bool {
+  every axis in 0..@low.size {
+    max(@low[axis], other.low[axis]) < min(@high[axis], other.high[axis])
+  }
+}
+
 fn set_boxes<T: Summable>(edit sums: [T], shape: [Int], batch: [Correction<T>]) {
   (whole, _) = spans_of(shape, shape.map(_ => 0), shape)
   restore_cells(edit sums, whole)

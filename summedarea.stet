@@ -51,6 +51,16 @@ BatchError is Shown {
   fn text(self) -> LogLine { "entry {@entry} of the batch: {@reason}" }
 }
 
+// `entry` is the position in a batch of the first correction that shares a cell with an earlier
+// one, and `earlier` is that of the first of those.
+pub data OverlapError { entry: Int, earlier: Int }
+
+OverlapError is Shown {
+  fn text(self) -> LogLine {
+    "entry {@entry} of the batch: the box overlaps that of entry {@earlier}"
+  }
+}
+
 // Makes a table from a grid's cells, which are in row-major order: the last axis varies fastest.
 // It sweeps the grid once per dimension, in the memory that `cells` already has.
 pub fn Table.new(shape: [Int], take cells: List<T>) -> Table<T> fails ShapeError {
@@ -190,11 +200,12 @@ pub fn Table.add(edit self, batch: [Addition<T>]) fails BatchError {
   @cells = proof_only(Cells { amounts })
 }
 
-// Sets every cell of each entry's box to its value. If any box doesn't fit, nothing is changed.
+// Sets every cell of each entry's box to its value. If any box doesn't fit, nothing is changed. Nor
+// is it if two boxes share a cell, since that cell couldn't have both values.
 //
 // In d dimensions it does the arithmetic of 2d sweeps of the grid, in place, however many entries
 // there are. So one large batch is far cheaper than many small ones.
-pub fn Table.correct(edit self, batch: [Correction<T>]) fails BatchError {
+pub fn Table.correct(edit self, batch: [Correction<T>]) fails BatchError | OverlapError {
   for entry, correction in batch {
     check_box(@shape, correction.low, correction.high) catch reason {
       fail BatchError { entry, reason }
@@ -203,6 +214,7 @@ pub fn Table.correct(edit self, batch: [Correction<T>]) fails BatchError {
 
   if batch.all(entry => is_empty_box(entry.low, entry.high)) { return }
 
+  check_disjoint(@shape, @sums.size, batch)
   set_boxes(edit @sums, @shape, batch)
   @is_blank = false
 }
