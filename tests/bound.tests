@@ -2,7 +2,7 @@
 // paths. The record has no `multiple_fits`, so nothing steers its batches away from a sweep.
 
 import sim
-import summedarea { Addition, Summable, Table }
+import summedarea { Addition, Correction, Summable, Table }
 import tasks
 import ./model {
   Corners, Grid, cell_count, expect_same_cells, expect_some_totals, random_box,
@@ -141,5 +141,27 @@ test "past the bound, growing, reading and cropping panic if an answer doesn't f
         _ = table.read([0], [2])
       }
     }
+  }) fails tasks.StopReport { .. }
+}
+
+test "corrections don't overflow at the bound" (pick: u8) {
+  set_time_limit(120s)
+  shape = shapes_for_each_path[Int(pick) % shapes_for_each_path.size]
+  var budget = Budget {}, grid = Grid<Flows>.new(shape, () => Flows.zero())
+  grid.add(budget.batch(shape, false))
+  var table = grid.table()
+
+  lesser = budget.batch(shape, false)
+  batch = grid.disjoint_corrections([budget.spend(random_box(shape), 8)] + lesser)
+  table.correct(batch)
+  grid.correct(batch)
+  expect_same_cells(table, grid)
+}
+
+test "past the bound, a correction panics if a running total doesn't fit" {
+  sim.allow_panics(1)
+  expect tasks.isolated(() => {
+    var table = Table<Int>.zeros([4])
+    table.correct([Correction { low: [1], high: [3], value: 1 << 62 }])
   }) fails tasks.StopReport { .. }
 }

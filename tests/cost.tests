@@ -1,7 +1,7 @@
 // Counts the arithmetic that each call does.
 
 import sim
-import summedarea { Addition, Summable, Table }
+import summedarea { Addition, Correction, Summable, Table }
 import ./model { SmallShape, cell_count, random_batch }
 
 port Meter {
@@ -138,6 +138,9 @@ test "axes of size 1 cost no corners, memory or stack" {
 
   table.grow(0, 1, [5, 6])
   expect table.read(origin + [0] + origin, table.shape) == [12, 4, 5, 6]
+
+  table.correct([Correction { low: origin + [1] + origin, high: table.shape, value: 9 }])
+  expect table.read(origin + [0] + origin, table.shape) == [12, 9, 5, 9]
 }
 
 test "a batch needs room for a few slabs, and not for a second grid" {
@@ -163,4 +166,26 @@ test "growing does the arithmetic of d + 1 sweeps of the new cells, along any ax
   var table = Table<Metered>.zeros([40, 40, 40])
   table.grow(each(0..3), 2, List.filled(3200, Metered {}))
   expect Meter.ticks <= 4 * 3200
+}
+
+// One subtraction and one addition are three ticks.
+test "corrections cost 2d sweeps, however many there are" {
+  var table = Table<Metered>.zeros([10, 20, 30])
+  table.correct(List.filled_by(each(1, 600), at => {
+    (age, price) = (at / 30, at % 30)
+    Correction { low: [4, age, price], high: [5, age + 1, price + 1], value: Metered {} }
+  }))
+
+  expect Meter.ticks <= 3 * 3 * 6000
+}
+
+test "corrections that have no cells cost no sweep" {
+  var table = Table<Metered>.zeros([10, 20])
+  table.correct(List.filled(each(0, 3), Correction {
+    low: [1, 5],
+    high: [9, 5],
+    value: Metered {},
+  }))
+
+  expect Meter.ticks == 0
 }

@@ -1,7 +1,7 @@
 // Holds each call to the memory that README.md allows it, at its peak.
 
 import sim
-import summedarea { Addition, Summable, Table }
+import summedarea { Addition, Correction, Summable, Table }
 import tasks
 import ./model { Corners, cell_count, random_box }
 
@@ -80,5 +80,20 @@ test "a thousand nightly moves need no second grid, whichever half comes first" 
     }
 
     expect table.read([0, 3, 49], [days, 4, 50]) == List.filled_by(days, day => 951 + day)
+  })
+}
+
+test "corrections need a byte for each cell, and no second grid or copy of the batch" {
+  side = 256
+  batch = List.filled_by(side * side / 2, at => {
+    (row, column) = (at / side, at % side)
+    Correction<Int> { low: [row, column], high: [row + 1, column + 1], value: 1 }
+  })
+
+  // Each of the two large lists is rounded up by a page, and a third page holds the small ones.
+  tasks.isolated(limits: tasks.Limits { memory: side * side * (8 + 1) + 3 * 4096 }, () => {
+    var table = Table<Int>.zeros([side, side])
+    table.correct(batch)
+    expect table.total([0, 0], table.shape) == batch.size
   })
 }

@@ -1,11 +1,11 @@
-// Grows, crops and adds to one table in any order.
+// Grows, crops, corrects and adds to one table in any order.
 
 import big
 import sim
 import summedarea { Addition, Summable, Table }
 import ./model { Grid, SmallShape, expect_same_cells, random_batch, random_box, random_int }
 
-type Step = grow | grow_zeros | crop | crop_to_nothing | add_boxes | add_cells
+type Step = grow | grow_zeros | crop | crop_to_nothing | add_boxes | add_cells | correct
 type Steps = List<Step> where it.size <= 8
 
 fn take_step<T: Summable>(
@@ -41,6 +41,12 @@ fn take_step<T: Summable>(
 
       table.add(batch)
       grid.add(batch)
+    }
+    :correct => {
+      if grid.cells.is_empty() { return }
+      batch = grid.disjoint_corrections(random_batch(grid.shape, next_value))
+      table.correct(batch)
+      grid.correct(batch)
     }
   }
 }

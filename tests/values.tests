@@ -65,6 +65,12 @@ fn expect_the_laws_on_each_path<T: Summable + Equal>(next_value: fn() -> T) {
 
     table.add(batch.map(entry => entry.negated()))
     expect_some_totals(table, before)
+
+    corrections = before.disjoint_corrections(batch)
+    var corrected = copy before
+    table.correct(corrections)
+    corrected.correct(corrections)
+    expect_some_totals(table, corrected)
   }
 }
 
