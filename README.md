@@ -2,7 +2,7 @@
 
 Summed-area tables in any dimension, for Stet programs. A table gives the exact total of any box in
 a grid from that box's corners alone, and adds values to whole boxes in batches. It can also grow,
-be cropped, and give its cells back.
+be cropped, give its cells back, and have them corrected.
 
 Add it to your project with `stet add PATH/TO/THIS/FOLDER grids/summedarea`.
 
@@ -35,6 +35,7 @@ reaches outside the grid is refused, and so is the whole of a batch that has one
 | `Table<T>.zeros(shape)` | Makes a table of zeros | 1 sweep | `ShapeError` |
 | `table.total(low, high)` | Returns the sum of a box's cells | up to 2^d corners | `BoxError` |
 | `table.add(batch)` | Adds each entry's value to every cell of its box | up to 2^d corners per entry, and up to 2d + 1 sweeps | `BatchError` |
+| `table.correct(batch)` | Sets every cell of each entry's box to its value | 2d + 1 sweeps of the grid, and 3 of each box | `BatchError` or `OverlapError` |
 | `table.read(low, high)` | Lists a box's cells | d + 1 sweeps of the box and the cells that border it | `BoxError` |
 | `table.crop(low, high)` | Keeps only a box | d sweeps of the box and the cells that border it | `BoxError` |
 | `table.grow(axis, count, cells)` | Makes an axis longer | d + 3 sweeps of the new cells on average, and 1 of the grid unless it's the first axis | `GrowError` |
@@ -110,13 +111,50 @@ Reading and cropping need room for up to one of the box's slabs per dimension. A
 less than half of the cells copies them, and frees the rest. Any other leaves the spare room for the
 table to grow into.
 
+## Correcting cells
+
+When you know what cells should hold, give a batch of corrections. Each sets every cell of its box
+to its value, whatever it held before. Later additions add to the corrected values.
+
+```stet
+import grids/summedarea { Correction, Table }
+
+fn main() {
+  var table = Table<Int>.new([2, 3], [1, 2, 3, 4, 5, 6])
+  table.correct([
+    Correction { low: [0, 0], high: [1, 2], value: 0 },
+    Correction { low: [1, 2], high: [2, 3], value: -7 },
+  ])
+
+  Console.print("{table.read([0, 0], [2, 3])}")  // [0, 0, 3, 4, 5, -7]
+}
+```
+
+A batch is refused for the first of these that applies, and then changes nothing:
+
+| Failure | When |
+|-|-|
+| `BatchError { entry, reason }` | A box doesn't fit, just as for a batch of additions |
+| `OverlapError { entry, earlier }` | Those two entries' boxes share a cell |
+
+A shared cell can't have two values, and a value's type needn't have `==`, so an overlap is refused
+even if the values are the same. Put such boxes in separate batches, and the later one wins. Boxes
+that only touch are allowed, and so are empty boxes and an empty batch.
+
+A batch turns the whole table back into cells, in place, fills its boxes and totals the cells again.
+So one entry costs about as much as thousands. It needs one byte for each of the grid's cells while
+it looks for overlaps, and no second grid or copy of the batch.
+[bench/restating.stet](bench/restating.stet) restates a day of the sales table above, with 20,000
+entries of one cell each. That takes about 60 ms, with a peak of 130 MiB, of which the table is 111.
+
 ## Values
 
 `Int`, `i128` and `big.Integer` work as they are. The first two panic if a running total overflows,
 even one that you never ask for, or if a step on the way to one does. That can't happen while the
-magnitudes of everything that has been put in the cells add up to a number that fits. Cells that
-were cropped away don't count. Past that bound a call may panic, and a batch may do so in one order
-and not in another, but no call gives a wrong answer. `big.Integer` has no limit.
+magnitudes of everything that has been put in the cells add up to a number that fits. A value that's
+set counts as an added one does, and cells that were cropped away don't count. Past that bound a
+call may panic, and a batch may do so in one order and not in another, but no call gives a wrong
+answer. `big.Integer` has no limit.
 
 For a type of your own, give a zero, a negation and an associative, commutative addition. Give it an
 `amount` too, which is the whole number that a value stands for. It never runs, but the package's

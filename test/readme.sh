@@ -1,5 +1,5 @@
 #!/bin/sh
-# Uses README.md's samples in a project of their own, as a caller would. The third has a claim that
+# Uses README.md's samples in a project of their own, as a caller would. The last has a claim that
 # only proves if the package's claims cover its type.
 set -e
 
@@ -23,6 +23,9 @@ sample 2 > src/main.stet
 test "$(stet run src/main.stet)" = "[0, 1, 2]"
 
 sample 3 > src/main.stet
+test "$(stet run src/main.stet)" = "[0, 0, 3, 4, 5, -7]"
+
+sample 4 > src/main.stet
 cat >> src/main.stet <<'END'
 
 fn main() {
