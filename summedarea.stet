@@ -13,7 +13,7 @@ part proofs/shapes, proofs/coordinates, proofs/accumulating, proofs/planes
 part proofs/reading, proofs/drops
 part proofs/axes, proofs/patches, proofs/packing, proofs/marking
 part proofs/ends, proofs/steady, proofs/lines, proofs/sweeping, proofs/adding
-part proofs/spans, proofs/cutting, proofs/lengthening, proofs/growing
+part proofs/spans, proofs/cutting, proofs/lengthening, proofs/growing, proofs/correcting
 
 // A grid of values, kept as running totals.
 pub type Table<T: Summable> {
