@@ -26,12 +26,20 @@ fn check_disjoint<T: Summable>(shape: [Int], count: Size, batch: [Correction<T>]
 }
 
 fn has_flag(block: [Bool], spans: [Span]) -> Bool {
+  proved require are_nested(spans), reach(spans) <= block.size, spans.size > 0 or block.size == 1
+  decreases spans.size
+  claim result == any cell in 0..block.size { block[cell] and is_spanned(spans, cell) }
+
   if spans.is_empty() { return block[0] }
 
   Span { first, count, width, .. } = spans[0]
   if spans.size == 1 { return block[first..first + count].has(true) }
 
   for slab in first..first + count {
+    invariant every cell in 0..slab * width { not (block[cell] and is_spanned(spans, cell)) }
+
+    proof slab_is_spanned(spans, slab)
+
     // allow(deep-input): each level at least halves the block.
     if has_flag(block[slab * width..slab * width + width], spans[1..]) { return true }
   }
@@ -57,7 +65,22 @@ fn set_boxes<T: Summable>(edit sums: [T], shape: [Int], batch: [Correction<T>]) 
 }
 
 fn Correction.spans(self, shape: [Int]) -> List<Span> {
-  spans_of(shape, @low, box_shape(@low, @high)).0
+  proved require is_solid(shape, @low, @high), volume(shape, 0) <= max_cells
+  claim are_nested(result) and reach(result) <= volume(shape, 0)
+  claim result.size > 0 or volume(shape, 0) == 1
+  claim every cell in 0..volume(shape, 0) {
+    is_spanned(result, cell) == covers(shape, @low, @high, 0, cell)
+  }
+
+  (spans, _) = spans_of(shape, @low, box_shape(@low, @high))
+  proof spans_are_nested(spans, shape, @low, sizes_between(@low, @high), 0)
+  prove every cell in 0..volume(shape, 0) {
+    is_spanned(spans, cell) == covers(shape, @low, @high, 0, cell)
+  } by {
+    spans_cover_box(spans, shape, @low, @high, 0, cell)
+  }
+
+  spans
 }
 
 // Replaces a block's running totals with its cells. `whole` has the spans of the whole block.
@@ -95,12 +118,25 @@ fn restore_cells<T: Summable>(edit block: [T], whole: [Span]) {
 }
 
 fn fill_box<V: Owned + Copy>(edit block: [V], spans: [Span], value: V) {
+  proved require are_nested(spans), reach(spans) <= block.size
+  decreases spans.size
+  claim every cell in 0..block.size {
+    identical(block[cell], if is_spanned(spans, cell) { value } else { (old block)[cell] })
+  }
+
   if spans.is_empty() { return block.fill(value) }
 
   Span { first, count, width, .. } = spans[0]
   if spans.size == 1 { return block[first..first + count].fill(value) }
 
   for slab in first..first + count {
+    invariant every cell in 0..block.size {
+      is_done = cell < slab * width and is_spanned(spans, cell)
+      identical(block[cell], if is_done { value } else { (old block)[cell] })
+    }
+
+    proof slab_is_spanned(spans, slab)
+
     // allow(deep-input): each level at least halves the block.
     fill_box(edit block[slab * width..slab * width + width], spans[1..], value)
   }

@@ -31,3 +31,43 @@ proof fn slab_is_restored(sums: [Int], own: [Int], whole: [Span], slab: Int) {
     cut_is_linear([], above, [], above, [], above, whole[1..], false, cell - start)
   }
 }
+
+// Whether the spans' box has this cell of a block.
+spec fn is_spanned(spans: [Span], cell: Int) -> Bool {
+  decreases spans.size
+
+  span = spans.first() else return true
+  span.width > 0
+    and span.first <= cell / span.width < span.first + span.count
+    and is_spanned(spans[1..], cell % span.width)
+}
+
+proof fn spans_cover_box(
+  spans: [Span],
+  shape: [Int],
+  low: [Int],
+  high: [Int],
+  axis: Int,
+  cell: Int,
+) {
+  require is_solid(shape, low, high), 0 <= axis <= shape.size, 0 <= cell < volume(shape, axis)
+  require are_spans(spans, shape, low, sizes_between(low, high), axis)
+  decreases shape.size - axis
+  claim is_spanned(spans, cell) == covers(shape, low, high, axis, cell)
+
+  if axis == shape.size { return }
+  cell_is_in_a_slab(shape, axis, cell)
+  inner = if shape[axis] == 1 { spans } else { spans[1..] }
+  spans_cover_box(inner, shape, low, high, axis + 1, cell % volume(shape, axis + 1))
+}
+
+proof fn slab_is_spanned(spans: [Span], slab: Int) {
+  require are_nested(spans), spans.size > 0, 0 <= slab - spans[0].first < spans[0].count
+
+  spec start = slab * spans[0].width
+
+  claim 0 <= start <= reach(spans) - spans[0].width
+  claim every cell in start..start + spans[0].width {
+    is_spanned(spans, cell) == is_spanned(spans[1..], cell - start)
+  }
+}
