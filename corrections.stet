@@ -10,13 +10,31 @@ part of summedarea
 // cells, since comparing every pair of boxes would be slow for a large batch.
 fn check_disjoint<T: Summable>(shape: [Int], count: Size, batch: [Correction<T>])
     fails OverlapError {
+  proved require has_cells(shape), count == volume(shape, 0) <= max_cells
+  proved require corrections_fit(shape, batch)
+  claim succeeds == are_disjoint(shape, batch)
+  claim if fails overlap { is_first_overlap(overlap, shape, batch) }
+
   var flags = List.filled(count, false)
   for entry, correction in batch {
-    if is_empty_box(correction.low, correction.high) { continue }
+    invariant flags.size == count and are_disjoint(shape, batch[..entry])
+    invariant every cell in 0..count {
+      flags[cell]
+        == any done in 0..entry { covers(shape, batch[done].low, batch[done].high, 0, cell) }
+    }
+
+    if is_empty_box(correction.low, correction.high) {
+      proof empty_box_has_no_cells(shape, correction.low, correction.high)
+      continue
+    }
 
     spans = correction.spans(shape)
     if has_flag(flags, spans) {
+      // Some earlier box set that flag, so this search always ends the call.
       for earlier in 0..entry {
+        invariant every other in 0..earlier { not share_a_cell(shape, batch[other], correction) }
+
+        proof meeting_is_sharing(shape, batch[earlier], correction)
         if batch[earlier].overlaps(correction) { fail OverlapError { entry, earlier } }
       }
     }
@@ -48,6 +66,9 @@ fn has_flag(block: [Bool], spans: [Span]) -> Bool {
 }
 
 fn Correction.overlaps(self, other: Correction<T>) -> Bool {
+  require @low.size == @high.size == other.low.size == other.high.size
+  claim result == meet(self, other, 0)
+
   every axis in 0..@low.size {
     max(@low[axis], other.low[axis]) < min(@high[axis], other.high[axis])
   }

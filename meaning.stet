@@ -96,6 +96,40 @@ pub spec fn added_to<T: Summable>(cell: Int, shape: [Int], batch: [Addition<T>])
   })
 }
 
+pub spec fn corrections_fit<T: Summable>(shape: [Int], batch: [Correction<T>]) -> Bool {
+  every entry in batch { fits(shape, entry.low, entry.high) }
+}
+
+pub spec fn share_a_cell<T: Summable>(
+  shape: [Int],
+  one: Correction<T>,
+  other: Correction<T>,
+) -> Bool {
+  any cell in 0..volume(shape, 0) {
+    covers(shape, one.low, one.high, 0, cell) and covers(shape, other.low, other.high, 0, cell)
+  }
+}
+
+pub spec fn are_disjoint<T: Summable>(shape: [Int], batch: [Correction<T>]) -> Bool {
+  every entry in 0..batch.size {
+    every earlier in 0..entry { not share_a_cell(shape, batch[earlier], batch[entry]) }
+  }
+}
+
+// Whether this names the first entry that shares a cell with an earlier one, and the first of
+// those.
+pub spec fn is_first_overlap<T: Summable>(
+  overlap: OverlapError,
+  shape: [Int],
+  batch: [Correction<T>],
+) -> Bool {
+  OverlapError { entry, earlier } = overlap
+  0 <= earlier < entry < batch.size
+    and share_a_cell(shape, batch[earlier], batch[entry])
+    and are_disjoint(shape, batch[..entry])
+    and every other in 0..earlier { not share_a_cell(shape, batch[other], batch[entry]) }
+}
+
 // A box's size along each axis.
 pub spec fn sizes_between(low: [Int], high: [Int]) -> [Int] {
   claim result.size == min(low.size, high.size)

@@ -71,3 +71,59 @@ proof fn slab_is_spanned(spans: [Span], slab: Int) {
     is_spanned(spans, cell) == is_spanned(spans[1..], cell - start)
   }
 }
+
+// Whether two boxes have a coordinate in common on each axis from `first` on.
+spec fn meet<T: Summable>(one: Correction<T>, other: Correction<T>, first: Int) -> Bool {
+  every axis in first..one.low.size {
+    max(item(one.low, axis), item(other.low, axis))
+      < min(item(one.high, axis), item(other.high, axis))
+  }
+}
+
+proof fn boxes_meet_at_cell<T: Summable>(
+  shape: [Int],
+  one: Correction<T>,
+  other: Correction<T>,
+  axis: Int,
+  cell: Int,
+) {
+  require fits(shape, one.low, one.high),
+    fits(shape, other.low, other.high),
+    0 <= axis <= shape.size
+  decreases shape.size - axis
+  claim if covers(shape, one.low, one.high, axis, cell)
+      and covers(shape, other.low, other.high, axis, cell) {
+    meet(one, other, axis)
+  }
+
+  width = volume(shape, axis + 1)
+  if axis < shape.size and width > 0 {
+    boxes_meet_at_cell(shape, one, other, axis + 1, cell % width)
+  }
+}
+
+proof fn meeting_is_sharing<T: Summable>(shape: [Int], one: Correction<T>, other: Correction<T>) {
+  require fits(shape, one.low, one.high), fits(shape, other.low, other.high)
+  claim meet(one, other, 0) == share_a_cell(shape, one, other)
+
+  if meet(one, other, 0) {
+    // They share the cell that has the greater of their low ends on each axis.
+    point = range_list(0, shape.size).map(axis => max(one.low[axis], other.low[axis]))
+    covers_by_coordinates(shape, one.low, one.high, point, 0)
+    covers_by_coordinates(shape, other.low, other.high, point, 0)
+  } else {
+    prove every cell in 0..volume(shape, 0) {
+      not (covers(shape, one.low, one.high, 0, cell)
+        and covers(shape, other.low, other.high, 0, cell))
+    } by {
+      boxes_meet_at_cell(shape, one, other, 0, cell)
+    }
+  }
+}
+
+proof fn empty_box_has_no_cells(shape: [Int], low: [Int], high: [Int]) {
+  require fits(shape, low, high), any axis in 0..shape.size { low[axis] == high[axis] }
+  claim every cell in 0..volume(shape, 0) { not covers(shape, low, high, 0, cell) } by {
+    empty_box_covers_nothing(shape, low, high, 0, cell)
+  }
+}
