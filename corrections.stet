@@ -74,15 +74,30 @@ fn Correction.overlaps(self, other: Correction<T>) -> Bool {
   }
 }
 
-fn set_boxes<T: Summable>(edit sums: [T], shape: [Int], batch: [Correction<T>]) {
-  (whole, _) = spans_of(shape, shape.map(_ => 0), shape)
-  restore_cells(edit sums, whole)
-  for entry in batch {
-    if is_empty_box(entry.low, entry.high) { continue }
-    fill_box(edit sums, entry.spans(shape), entry.value)
+fn Table.set_boxes(edit self, batch: [Correction<T>]) {
+  spec before = old @cells.amounts
+
+  proved require has_cells(@shape), corrections_fit(@shape, batch), are_disjoint(@shape, batch)
+  claim @shape == old @shape and is_corrected(@cells.amounts, before, @shape, batch)
+
+  origin = @shape.map(_ => 0)
+  (whole, _) = spans_of(@shape, origin, @shape)
+  proof whole_read_gives_cells(amounts_of(@sums), before, @shape, origin, whole)
+  restore_cells(edit @sums, whole)
+  for done, entry in batch {
+    invariant is_corrected(amounts_of(@sums), before, @shape, batch[..done])
+
+    if is_empty_box(entry.low, entry.high) {
+      proof empty_box_has_no_cells(@shape, entry.low, entry.high)
+      continue
+    }
+
+    fill_box(edit @sums, entry.spans(@shape), entry.value)
   }
 
-  accumulate(edit sums, shape, 0)
+  @cells = proof_only(Cells { amounts: amounts_of(@sums) })
+  accumulate(edit @sums, @shape, 0)
+  @is_blank = false
 }
 
 fn Correction.spans(self, shape: [Int]) -> List<Span> {

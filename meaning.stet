@@ -130,6 +130,22 @@ pub spec fn is_first_overlap<T: Summable>(
     and every other in 0..earlier { not share_a_cell(shape, batch[other], batch[entry]) }
 }
 
+// Whether the cells of each box have its value, and every other cell is as it was.
+pub spec fn is_corrected<T: Summable>(
+  after: [Int],
+  before: [Int],
+  shape: [Int],
+  batch: [Correction<T>],
+) -> Bool {
+  after.size == before.size and every cell in 0..after.size {
+    (every entry in batch {
+      if covers(shape, entry.low, entry.high, 0, cell) { after[cell] == entry.value.amount() }
+    })
+      and (after[cell] == before[cell]
+        or any entry in batch { covers(shape, entry.low, entry.high, 0, cell) })
+  }
+}
+
 // A box's size along each axis.
 pub spec fn sizes_between(low: [Int], high: [Int]) -> [Int] {
   claim result.size == min(low.size, high.size)

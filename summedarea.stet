@@ -206,17 +206,36 @@ pub fn Table.add(edit self, batch: [Addition<T>]) fails BatchError {
 // In d dimensions it does the arithmetic of 2d sweeps of the grid, in place, however many entries
 // there are. So one large batch is far cheaper than many small ones.
 pub fn Table.correct(edit self, batch: [Correction<T>]) fails BatchError | OverlapError {
+  claim succeeds == (corrections_fit(@shape, batch) and are_disjoint(@shape, batch))
+  claim if fails BatchError { entry, reason } {
+    0 <= entry < batch.size
+      and is_box_fault(reason, @shape, batch[entry].low, batch[entry].high)
+      and corrections_fit(@shape, batch[..entry])
+  }
+
+  claim if fails OverlapError(overlap) {
+    corrections_fit(@shape, batch) and is_first_overlap(overlap, @shape, batch)
+  }
+
+  claim if fails { identical(self, old self) }
+  claim @shape == old @shape
+  claim if succeeds {
+    is_corrected(@cells.amounts, old @cells.amounts, @shape, batch)
+  }
+
   for entry, correction in batch {
     check_box(@shape, correction.low, correction.high) catch reason {
       fail BatchError { entry, reason }
     }
   }
 
-  if batch.all(entry => is_empty_box(entry.low, entry.high)) { return }
+  if batch.all(entry => is_empty_box(entry.low, entry.high)) {
+    proof empty_boxes_correct_nothing(@cells.amounts, @shape, batch)
+    return
+  }
 
   check_disjoint(@shape, @sums.size, batch)
-  set_boxes(edit @sums, @shape, batch)
-  @is_blank = false
+  @set_boxes(batch)
 }
 
 // Keeps only a box, whose low corner becomes the origin. If it doesn't fit, nothing is changed.

@@ -32,6 +32,21 @@ proof fn slab_is_restored(sums: [Int], own: [Int], whole: [Span], slab: Int) {
   }
 }
 
+proof fn whole_read_gives_cells(
+  sums: [Int],
+  cells: [Int],
+  shape: [Int],
+  origin: [Int],
+  whole: [Span],
+) {
+  require has_cells(shape), origin == shape.map(_ => 0), is_table(sums, cells, shape, 0, 0)
+  require are_spans(whole, shape, origin, shape, 0)
+  claim every cell in 0..sums.size { cut(sums, whole, false, 0, cell) == item(cells, cell) } by {
+    read_gives_cell(sums, cells, shape, origin, shape, whole, 0, 0, cell)
+    whole_grid_is_in_place(shape, origin, 0, cell)
+  }
+}
+
 // Whether the spans' box has this cell of a block.
 spec fn is_spanned(spans: [Span], cell: Int) -> Bool {
   decreases spans.size
@@ -125,5 +140,21 @@ proof fn empty_box_has_no_cells(shape: [Int], low: [Int], high: [Int]) {
   require fits(shape, low, high), any axis in 0..shape.size { low[axis] == high[axis] }
   claim every cell in 0..volume(shape, 0) { not covers(shape, low, high, 0, cell) } by {
     empty_box_covers_nothing(shape, low, high, 0, cell)
+  }
+}
+
+proof fn empty_boxes_correct_nothing<T: Summable>(
+  cells: [Int],
+  shape: [Int],
+  batch: [Correction<T>],
+) {
+  require corrections_fit(shape, batch), cells.size == volume(shape, 0)
+  require every entry in batch { not is_solid(shape, entry.low, entry.high) }
+  claim are_disjoint(shape, batch) and is_corrected(cells, cells, shape, batch)
+
+  prove every entry in batch {
+    every cell in 0..cells.size { not covers(shape, entry.low, entry.high, 0, cell) }
+  } by {
+    empty_box_has_no_cells(shape, entry.low, entry.high)
   }
 }
