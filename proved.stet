@@ -2,10 +2,10 @@
 
 import big
 import ./summedarea {
-  Addition, Summable, Table, added_to, all_fit, amounts_of, box_cells_of_whole_grid,
-  box_sum_of_one_cell, box_sum_of_whole_grid, can_grow, covers, covers_by_coordinates, fits,
-  grown_by_coordinates, grown_shape, is_point, is_shape, place_by_coordinates, position_of, resized,
-  sizes_between, volume,
+  Addition, Correction, Summable, Table, added_to, all_fit, amounts_of, are_disjoint,
+  box_cells_of_whole_grid, box_sum_of_one_cell, box_sum_of_whole_grid, can_grow, corrections_fit,
+  covers, covers_by_coordinates, fits, grown_by_coordinates, grown_shape, is_point, is_shape,
+  meeting_is_sharing, place_by_coordinates, position_of, resized, sizes_between, volume,
 }
 
 // The claims about amounts are about these three types' own values.
@@ -89,9 +89,56 @@ pub fn cell_after_batch<T: Summable>(
 }
 
 spec fn has_point<T: Summable>(entry: Addition<T>, point: [Int]) -> Bool {
-  entry.low.size == point.size
-    and entry.high.size == point.size
-    and every axis in 0..point.size { entry.low[axis] <= point[axis] < entry.high[axis] }
+  is_inside(point, entry.low, entry.high)
+}
+
+spec fn is_inside(point: [Int], low: [Int], high: [Int]) -> Bool {
+  low.size == point.size
+    and high.size == point.size
+    and every axis in 0..point.size { low[axis] <= point[axis] < high[axis] }
+}
+
+// No correction is lost, and none lands in the wrong cell. A cell reads back as the value of any
+// entry that has its coordinates, or as it was if there's none.
+pub fn cell_after_corrections<T: Summable>(
+  shape: [Int],
+  cells: [T],
+  batch: [Correction<T>],
+  point: [Int],
+) -> T {
+  proved require is_point(shape, point), cells.size == volume(shape, 0)
+  proved require corrections_fit(shape, batch), are_disjoint(shape, batch)
+  claim succeeds and every entry in batch {
+    if is_inside(point, entry.low, entry.high) { result.amount() == entry.value.amount() }
+  }
+
+  claim if succeeds and every entry in batch { not is_inside(point, entry.low, entry.high) } {
+    result.amount() == amounts_of(cells).get(position_of(shape, point, 0))
+  }
+
+  var table = Table<T>.new(shape, cells)
+  table.correct(batch)
+  high = point.map(coordinate => coordinate + 1)
+  proof box_sum_of_one_cell(table.cells.amounts, shape, point, high)
+  prove every entry in batch {
+    covers(shape, entry.low, entry.high, 0, position_of(shape, point, 0))
+      == is_inside(point, entry.low, entry.high)
+  } by {
+    covers_by_coordinates(shape, entry.low, entry.high, point, 0)
+  }
+
+  table.total(point, high)
+}
+
+// Two boxes that fit are refused exactly when they have a coordinate in common on every axis.
+pub fn correct_two_boxes<T: Summable>(edit table: Table<T>, pair: [Correction<T>]) {
+  proved require pair.size == 2, corrections_fit(table.shape, pair)
+  claim fails == every axis in 0..table.shape.size {
+    max(pair[0].low[axis], pair[1].low[axis]) < min(pair[0].high[axis], pair[1].high[axis])
+  }
+
+  proof meeting_is_sharing(table.shape, pair[0], pair[1])
+  table.correct(pair)
 }
 
 // No cell is lost or counted twice in the whole grid's total.
@@ -220,6 +267,13 @@ pub fn add_any_batch<T: Summable>(edit table: Table<T>, batch: [Addition<T>]) {
   claim terminates
 
   table.add(batch)
+}
+
+pub fn correct_any_boxes<T: Summable>(edit table: Table<T>, batch: [Correction<T>]) {
+  claim never panics except ["deep recursion"]
+  claim terminates
+
+  table.correct(batch)
 }
 
 pub fn list_any_box<T: Summable>(table: Table<T>, low: [Int], high: [Int]) -> List<T> {

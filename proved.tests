@@ -44,3 +44,12 @@ test "the laws of reading, cropping and growing hold on generated tables" (sizes
     expect all_cells(asked) == all_cells(given)
   }
 }
+
+test "the law of corrections holds on generated tables" (sizes: SmallShape) {
+  var grid = Grid<Int>.new(sizes.map(size => Int(size)), random_int)
+  cells = grid.cells.map(cell => cell.value)
+  batch = grid.disjoint_corrections(random_batch(grid.shape, random_int))
+  grid.correct(batch)
+  cell = grid.cells[Sim.below(cells.size)]
+  expect cell_after_corrections(grid.shape, cells, batch, cell.point) == cell.value
+}

@@ -88,7 +88,7 @@ proof fn slab_is_spanned(spans: [Span], slab: Int) {
 }
 
 // Whether two boxes have a coordinate in common on each axis from `first` on.
-spec fn meet<T: Summable>(one: Correction<T>, other: Correction<T>, first: Int) -> Bool {
+pub spec fn meet<T: Summable>(one: Correction<T>, other: Correction<T>, first: Int) -> Bool {
   every axis in first..one.low.size {
     max(item(one.low, axis), item(other.low, axis))
       < min(item(one.high, axis), item(other.high, axis))
@@ -117,7 +117,11 @@ proof fn boxes_meet_at_cell<T: Summable>(
   }
 }
 
-proof fn meeting_is_sharing<T: Summable>(shape: [Int], one: Correction<T>, other: Correction<T>) {
+pub proof fn meeting_is_sharing<T: Summable>(
+  shape: [Int],
+  one: Correction<T>,
+  other: Correction<T>,
+) {
   require fits(shape, one.low, one.high), fits(shape, other.low, other.high)
   claim meet(one, other, 0) == share_a_cell(shape, one, other)
 
