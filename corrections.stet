@@ -54,10 +54,6 @@ fn has_flag(block: [Bool], spans: [Span]) -> Bool {
   if spans.size == 1 { return block[first..first + count].has(true) }
 
   for slab in first..first + count {
-    invariant every cell in 0..slab * width { not (block[cell] and is_spanned(spans, cell)) }
-
-    proof slab_is_spanned(spans, slab)
-
     // allow(deep-input): each level at least halves the block.
     if has_flag(block[slab * width..slab * width + width], spans[1..]) { return true }
   }

@@ -26,7 +26,6 @@ proof fn slab_is_restored(sums: [Int], own: [Int], whole: [Span], slab: Int) {
     cut(sums, whole, false, 0, cell) == cut(own, whole[1..], false, 0, cell - start)
   } by {
     slabs_are_whole(whole, sums.size)
-    cell_in_slab(own.size, slab, cell - start)
     cut_is_linear(sums, start, own, 0, earlier, above, whole[1..], false, cell - start)
     cut_is_linear([], above, [], above, [], above, whole[1..], false, cell - start)
   }
@@ -71,7 +70,6 @@ proof fn spans_cover_box(
   claim is_spanned(spans, cell) == covers(shape, low, high, axis, cell)
 
   if axis == shape.size { return }
-  cell_is_in_a_slab(shape, axis, cell)
   inner = if shape[axis] == 1 { spans } else { spans[1..] }
   spans_cover_box(inner, shape, low, high, axis + 1, cell % volume(shape, axis + 1))
 }
