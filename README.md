@@ -200,11 +200,13 @@ These hold for every shape and number of dimensions, on each of the code's paths
 that doesn't panic:
 
 - A box's total equals adding up its cells one by one.
-- A batch adds each entry's value to every cell of its box, and to no other cell.
+- A batch of additions adds each entry's value to every cell of its box, and to no other cell.
 - A cell reads back as the value that it was given, plus those of just the entries that have its
   coordinates. A new table's whole total is the plain sum of the list that it was made from.
-- The order within a batch changes no total, and a batch followed by its negation restores every
-  total.
+- The order within a batch of additions changes no total, and one followed by its negation restores
+  every total.
+- After a batch of corrections, the cells of each box have its value, and every other cell is as it
+  was.
 - Reading a box lists just its cells, with the last axis varying fastest. Cropping keeps just those,
   with the box's low corner as the origin.
 - Growing keeps each old cell's coordinates and value. Each new cell has the value that was given
@@ -216,7 +218,10 @@ Those are about the values' amounts. An `Int`, an `i128` or a `big.Integer` is p
 own amount. For a type of yours, a claim in your program that relies on them has them proved again,
 along with `Summable`'s claims about your `amount`. These hold for any type:
 
-- A box or a batch is refused exactly when it doesn't fit the grid.
+- A box or a batch of additions is refused exactly when it doesn't fit the grid.
+- A batch of corrections is refused exactly when a box doesn't fit or two boxes share a cell. A box
+  that doesn't fit is reported first. An overlap names the first entry that shares a cell with an
+  earlier one, and the first of those.
 - Growing is refused exactly when one of its four reasons applies, and gives the first.
 - A refused call changes nothing.
 - A shape is refused exactly when it has a negative size, more than a list's 2^48 cells, or a
@@ -233,12 +238,12 @@ The claims are on the calls in [summedarea.stet](summedarea.stet) and in [proved
 - The totals and cells of a type with no `amount` are only tested. Some types can't have a useful
   one, such as hours on a clock, whose sums wrap around. [tests/](tests) compares two such types'
   batches and totals, on each path, with a grid that adds up its cells one by one. It does the same
-  for a record that's grown, read and cropped.
+  for a record that's grown, read and cropped, and for corrections to all three types.
 - Nothing checks that such a type obeys the laws of addition. One that doesn't, such as a record
   that holds a float, gives wrong totals with no warning.
 - A value's overflow is checked at run time. That none happens within the bound above is tested,
   for `Int` on one small grid, and for a record of Ints on each path.
 - The costs are tested, by counting additions and negations. That covers queries in up to 11
-  dimensions, each way of adding a batch, reading, cropping and growing. The memory that a batch
-  needs is tested too, and so is that of a thousand nightly moves.
+  dimensions, each way of adding a batch, correcting, reading, cropping and growing. The memory that
+  either kind of batch needs is tested too, and so is that of a thousand nightly moves.
 - That no shape runs out of stack is tested, on one with 400,001 axes.
