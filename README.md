@@ -196,8 +196,8 @@ boxes that don't contain it. Use a Decimal, or scale to integers.
 
 ## What's proved
 
-These hold for every shape and number of dimensions, on each of the code's paths, and for every call
-that doesn't panic:
+These hold for tables of `Int`, `i128` and `big.Integer`, of any shape and number of dimensions, and
+for every call that doesn't panic:
 
 - A box's total equals adding up its cells one by one.
 - A batch of additions adds each entry's value to every cell of its box, and to no other cell.
@@ -214,14 +214,17 @@ that doesn't panic:
 - After any mix of calls, a table has the same shape and cells as a new one made from what it reads
   back, and so gives the same totals and refusals.
 
-Those are about the values' amounts. An `Int`, an `i128` or a `big.Integer` is proved to be its
-own amount. For a type of yours, a claim in your program that relies on them has them proved again,
-along with `Summable`'s claims about your `amount`. These hold for any type:
+For a type of your own, those rules cover only what its `amount` counts. They say nothing about a
+field that it leaves out, or about a type with no `amount`. Run `stet prove` on your program to
+check that your zero, negation and addition agree with your `amount`. That also proves again any
+rule that one of your claims relies on.
+
+These hold for any type:
 
 - A box or a batch of additions is refused exactly when it doesn't fit the grid.
 - A batch of corrections is refused exactly when a box doesn't fit or two boxes share a cell. A box
   that doesn't fit is reported first. An overlap names the first entry that shares a cell with an
-  earlier one, and the first of those.
+  earlier one, and the first of those earlier ones.
 - Growing is refused exactly when one of its four reasons applies, and gives the first.
 - A refused call changes nothing.
 - A shape is refused exactly when it has a negative size, more than a list's 2^48 cells, or a
@@ -239,8 +242,9 @@ The claims are on the calls in [summedarea.stet](summedarea.stet) and in [proved
   one, such as hours on a clock, whose sums wrap around. [tests/](tests) compares two such types'
   batches and totals, on each path, with a grid that adds up its cells one by one. It does the same
   for a record that's grown, read and cropped, and for corrections to all three types.
-- Nothing checks that such a type obeys the laws of addition. One that doesn't, such as a record
-  that holds a float, gives wrong totals with no warning.
+- Nothing checks the laws of addition for such a type, or for a field that an `amount` leaves out.
+  One that breaks them, as a float does, gives wrong totals with no warning, even if `stet prove`
+  passes.
 - A value's overflow is checked at run time. That none happens within the bound above is tested,
   for `Int` on one small grid, and for a record of Ints on each path.
 - The costs are tested, by counting additions and negations. That covers queries in up to 11
