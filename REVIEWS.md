@@ -57,3 +57,45 @@ All of it ran through callers in projects of their own.
 - A thousand nightly moves at full size, which peaked at 111 MiB, and fewer with a record and along
   the last axis. Five million growths by one row took 0.5 s, and an overlap at the end of two million
   corrections was found in 0.6 s.
+
+## 2027-01-06, at c7afa0e
+
+A second review, of what the one above didn't try. I found no new bug. The one above is still there:
+all three of its inputs panic, and README.md and NOTES.md still say that they work.
+
+### For the owner to decide
+
+The documents allow both of these, and the answers are right.
+
+- **With many axes, a second batch can take 1,600 times as long as the first.** Count a survey's 20
+  yes-or-no answers in a `Table<Int>` of zeros with 20 axes of size 2. Add 100,000 entries of one
+  cell each, whose coordinates are 1 one time in ten, and otherwise 0. That took 27 ms. Adding the
+  same batch again took 44 s, and 65 s in another run. Reading the cells, adding to them by hand and
+  making a new table gave the same cells in 48 ms. With 16 axes, the two batches took 9 ms and
+  2.8 s. SPEC.md lets a batch cost its corners, but a user who times a first load won't expect this.
+- **A table that's cropped in steps keeps all of its memory.** Make ten tables of 730 × 100 × 200
+  Ints in turn, and crop each to its last 365, 183, 92, 46, 23, 12 and then 7 days. They're left
+  with 11 MiB of cells in all, and the program peaked at 1,114 MiB. Cropping each straight to 7 days
+  peaked at 122 MiB. README.md says that a crop that keeps half or more leaves the spare room.
+
+### What I tried
+
+- **Past the bound on magnitudes.** About 690,000 random runs of up to 8 changes, with values out to
+  the least and greatest `Int`, 0 to 9 axes, and `Int` or a record. They ran from Python, against
+  its exact integers. All 6.8 million answers past the bound were right, and nothing panicked within
+  it. Each change that panicked closed its table, so Python couldn't read a half-changed one.
+- **A caller's proofs.** `stet prove` refused a record with a wrong zero, negation or subtraction,
+  or an addition that wraps, saturates or takes the larger. A caller's claims about totaling,
+  correcting and cropping a record of three fields were proved, and its release ran correctly.
+- **Other values.** Histograms of 256 to 4,096 Ints worked in 1 to 8 axes, inside tasks too, and so
+  did two Decimal types in one program. A table of a ranged `Int` doesn't compile, and nor does
+  changing a table's `shape` from outside.
+- **Sharing.** Copies of a table kept their cells through each kind of later change. Eight Python
+  threads added 40,000 batches to one table, and none was lost or seen half done.
+- **Memory.** It didn't creep up over 500 nights that each moved, added to and corrected a full-size
+  table, or over 1,000 on a smaller one of `big.Integer`, with refused calls among them. Under a
+  task's memory limit, a full-size move or correction needs 13% more than the table.
+- **The ticket's "is as fast".** The three jobs and the nightly move took the same time as before
+  corrections (e818107), within this machine's noise, and the same memory. README.md's figures hold.
+- **Other targets.** The package's own tests pass under `stet test --js` and `--wasm`, apart from a
+  few of panics and memory that can't run there. I didn't measure memory on either.
