@@ -119,6 +119,15 @@ test "a first batch of single cells costs one write each, and one sweep per dime
   expect Meter.ticks <= 500 + 3 * cell_count(table.shape)
 }
 
+test "a second batch of single cells doesn't cost their corners" {
+  var table = Table<Metered>.zeros(List.filled(10, 2))
+  origin = Addition { low: List.filled(10, 0), high: List.filled(10, 1), value: Metered {} }
+  table.add(List.filled(500, origin))
+  first = Meter.ticks
+  table.add(List.filled(500, origin))
+  expect Meter.ticks - first <= 500 + 3 * 10 * cell_count(table.shape)
+}
+
 test "a thousand large boxes share their sweeps" {
   var table = Table<Metered>.zeros([40, 40])
   table.add(List.filled(1000, Addition { low: [1, 1], high: [39, 39], value: Metered {} }))

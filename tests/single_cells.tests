@@ -1,0 +1,69 @@
+// Large batches of single cells, on grids where one cell has thousands of corners.
+
+import summedarea { Addition, BatchError, Summable, Table }
+import ./model { Tally }
+
+const questions = 20
+
+fn one_cell<T: Summable>(point: [Int], value: T) -> Addition<T> {
+  Addition { low: point, high: point.map(coordinate => coordinate + 1), value }
+}
+
+// The point that has a 1 on just these axes.
+fn yes_to(axes: [Int]) -> List<Int> { List.filled_by(questions, axis => Int(axes.has(axis))) }
+
+fn cell_at<T: Summable>(table: Table<T>, point: [Int]) -> T {
+  table.total(point, point.map(coordinate => coordinate + 1))
+}
+
+fn whole_total<T: Summable>(table: Table<T>) -> T {
+  table.total(table.shape.map(_ => 0), table.shape)
+}
+
+test "a survey's batch can be added twice" {
+  var table = Table<Int>.zeros(List.filled(questions, 2))
+  batch = List.filled_by(100_000, at => one_cell<Int>(yes_to([at % 20, at / 20 % 20]), 1))
+  table.add(batch)
+  table.add(batch)
+  expect whole_total(table) == 200_000
+  expect [yes_to([]), yes_to([0]), yes_to([0, 1])].map(point => cell_at(table, point))
+    == [0, 500, 1000]
+}
+
+fn expect_box_among_cells<T: Summable + Equal>(number: fn(Int) -> T) {
+  shape = List.filled(questions, 2)
+  var table = Table<T>.new(shape, List.filled(1 << questions, number(1)))
+  var batch: List<Addition<T>> = [Addition { low: yes_to([]), high: shape, value: number(3) }]
+  for bits in 0..1 << questions {
+    if u64(bits).count_ones() > 6 { continue }
+    batch.push(one_cell(List.filled_by(questions, axis => (bits >> axis) & 1), number(1)))
+  }
+
+  expect batch.size == 1 + 60_460
+  table.add(batch)
+  expect whole_total(table) == number(4_254_764) and cell_at(table, yes_to([])) == number(5)
+
+  table.add(batch.map(entry => entry.negated()))
+  expect whole_total(table) == number(1_048_576) and cell_at(table, yes_to([])) == number(1)
+}
+
+test "a batch of Ints can have a large box among its single cells" {
+  expect_box_among_cells<Int>(count => count)
+}
+
+test "so can a batch of records" { expect_box_among_cells(count => Tally { count }) }
+
+test "a large batch of single cells is added whole, or refused whole" {
+  (shape, origin) = (List.filled(10, 4), List.filled(10, 0))
+  var table = Table<Int>.new(shape, List.filled(1 << 20, 1))
+  batch = List.filled_by(59_049, at => {
+    one_cell<Int>(List.filled_by(10, axis => at / Int(3).pow(axis) % 3), 2)
+  })
+
+  outside = Addition<Int> { low: origin, high: List.filled(9, 1) + [5], value: 2 }
+  expect table.add(batch + [outside]) fails BatchError { entry: 59_049, reason: :out_of_range(9) }
+  expect whole_total(table) == 1_048_576
+
+  table.add(batch)
+  expect whole_total(table) == 1_166_674 and cell_at(table, origin) == 3
+}
