@@ -2,7 +2,7 @@
 
 import sim
 import summedarea { Addition, Correction, Summable, Table }
-import ./model { SmallShape, cell_count, random_batch }
+import ./model { SmallShape, cell_count, random_batch, random_box }
 
 port Meter {
   tick()
@@ -126,6 +126,92 @@ test "a second batch of single cells doesn't cost their corners" {
   first = Meter.ticks
   table.add(List.filled(500, origin))
   expect Meter.ticks - first <= 500 + 3 * 10 * cell_count(table.shape)
+}
+
+// This is metered too, and says that any sum of its values could overflow.
+data Huge {}
+
+Huge is Summable {
+  fn zero() -> Huge { Huge {} }
+  fn multiple_fits(_value: Huge, _count: i128) -> Bool { false }
+
+  fn plus(self, _other: Huge) -> Huge {
+    Meter.tick()
+    Huge {}
+  }
+
+  fn negated(self) -> Huge {
+    Meter.tick()
+    Huge {}
+  }
+}
+
+type History = blank | from_cells | added_to | corrected | cropped | grown
+
+fn table_after<T: Summable>(history: History, shape: [Int]) -> Table<T> {
+  (origin, value) = (shape.map(_ => 0), T.zero())
+  var table = Table<T>.zeros(shape)
+  match history {
+    :blank => {}
+    :from_cells => table = Table.new(shape, List.filled(cell_count(shape), value))
+    :added_to => table.add([Addition { low: origin, high: shape, value }])
+    :corrected => table.correct([Correction { low: origin, high: shape, value }])
+    :cropped | :grown => {
+      table.grow(0, 1, List.filled(cell_count(shape[1..]), value))
+      if history is :cropped { table.crop(origin, shape) }
+    }
+  }
+
+  table
+}
+
+// Draws a batch of single cells, with a few other boxes anywhere among them.
+fn expect_cells_to_be_cheap<T: Summable>(history: History) {
+  shapes: List<List<Int>> = [
+    [50],
+    [9, 64],
+    [4, 8, 8],
+    [4, 4, 4, 4, 4],
+    [3, 1, 3, 3, 1, 3, 3, 3],
+    [2, 2, 2, 2, 2, 2, 2, 2, 2, 2],
+  ]
+
+  var table = table_after<T>(history, shapes[Sim.below(shapes.size)])
+  (shape, value) = (copy table.shape, T.zero())
+
+  // The nearer a cell is to the origin, the more corners it has.
+  reach = sim.one_of([1, 2, 64])
+  points = List.filled_by(5, _ => shape.map(size => Int(Sim.below(min(size, reach)))))
+  singles = (1 << Sim.below(12)) + Sim.below(8)
+  var batch = List.filled_by(singles, at => {
+    low = points[at % points.size]
+    Addition { low, high: low.map(start => start + 1), value }
+  })
+
+  boxes = Sim.below(3)
+  for _ in 0..boxes {
+    box = random_box(shape)
+    batch.insert(Sim.below(batch.size + 1), Addition { low: box.low, high: box.high, value })
+  }
+
+  before = Meter.ticks
+  table.add(batch)
+  dimensions = shape.count(size => size > 1)
+  expect Meter.ticks - before
+    <= singles + boxes * (2 << dimensions) + (6 * dimensions + 1) * cell_count(shape)
+}
+
+test "single cells cost one write each and a few sweeps per dimension, on any table" (
+  history: History,
+  is_huge: Bool,
+  _run: u16,
+) {
+  set_time_limit(120s)
+  if is_huge {
+    expect_cells_to_be_cheap<Huge>(history)
+  } else {
+    expect_cells_to_be_cheap<Metered>(history)
+  }
 }
 
 test "a thousand large boxes share their sweeps" {
