@@ -26,7 +26,8 @@
    count toward it. Past it a call may panic, but never gives a wrong answer. No memory is spent on
    wider totals. A value that's set counts toward the bound as an added one does.
 10. A query costs only its corners, however large the box is. A batch costs its corners and a few
-    sweeps of the grid per dimension.
+    sweeps of the grid per dimension. An entry of one cell costs only its coordinates beyond those
+    sweeps, whatever the value's type, the cell's place, the table's past and the other entries.
 11. Reading and cropping cost a few sweeps per dimension of just the box and the cells that border
     it. Growing along the first axis costs, on average, a few sweeps per dimension of just the new
     cells, and along another, at most a few sweeps of the grid per dimension.

@@ -34,7 +34,7 @@ reaches outside the grid is refused, and so is the whole of a batch that has one
 | `Table.new(shape, cells)` | Makes a table from a grid | d sweeps of the grid | `ShapeError` |
 | `Table<T>.zeros(shape)` | Makes a table of zeros | 1 sweep | `ShapeError` |
 | `table.total(low, high)` | Returns the sum of a box's cells | up to 2^d corners | `BoxError` |
-| `table.add(batch)` | Adds each entry's value to every cell of its box | up to 2^d corners per entry, and up to 2d + 1 sweeps | `BatchError` |
+| `table.add(batch)` | Adds each entry's value to every cell of its box | up to 2^d corners per entry, and up to 2d + 1 sweeps. Single cells cost at most a write each, and 2d more sweeps in all | `BatchError` |
 | `table.correct(batch)` | Sets every cell of each entry's box to its value | 2d + 1 sweeps of the grid, and 3 of each box | `BatchError` or `OverlapError` |
 | `table.read(low, high)` | Lists a box's cells | d + 1 sweeps of the box and the cells that border it | `BoxError` |
 | `table.crop(low, high)` | Keeps only a box | d sweeps of the box and the cells that border it | `BoxError` |
@@ -44,6 +44,12 @@ reaches outside the grid is refused, and so is the whole of a batch that has one
 Even a batch of one entry can sweep the grid, so gather your updates. A table keeps one value per
 cell. A shape that's too large for memory isn't refused, and nor is growing to one, so limit any
 shape or count that comes from outside.
+
+An entry of one cell costs about as much as reading its coordinates, on any table and in any batch.
+Where such entries could have more corners than 2d sweeps have cells, the batch turns the table back
+into cells, in place, and writes each just once. [bench/survey.stet](bench/survey.stet) adds 100,000
+to a grid of 20 axes of size 2. That takes about 20 ms as a first batch, 40 ms as a later one, and
+80 ms with a larger box among them.
 
 A slab is the cells that share their first coordinate. While `add` runs, it needs room for up to
 three compact copies of the batch, a few slabs, and an `Int` for each slab. It may need a whole
@@ -248,6 +254,7 @@ The claims are on the calls in [summedarea.stet](summedarea.stet) and in [proved
 - A value's overflow is checked at run time. That none happens within the bound above is tested,
   for `Int` on one small grid, and for a record of Ints on each path.
 - The costs are tested, by counting additions and negations. That covers queries in up to 11
-  dimensions, each way of adding a batch, correcting, reading, cropping and growing. The memory that
-  either kind of batch needs is tested too, and so is that of a thousand nightly moves.
+  dimensions, each way of adding a batch, single cells after each kind of call, correcting, reading,
+  cropping and growing. The memory that either kind of batch needs is tested too, and so is that of
+  a thousand nightly moves.
 - That no shape runs out of stack is tested, on one with 400,001 axes.

@@ -15,31 +15,64 @@ const cached_cells = 1 << 17
 const min_slabs = 4
 const min_slab_cells = 64
 
-// Adds a batch of single cells to a table of zeros. Such a table is its own grid, so each entry
-// takes one write, and the grid is then accumulated as a new one would be.
-fn load_cells<T: Summable>(edit zeros: [T], shape: [Int], batch: [Addition<T>]) {
-  proved require has_cells(shape), zeros.size == volume(shape, 0)
-  proved require every value in zeros { value.amount() == 0 }
-  proved require every entry in batch { is_single_cell(shape, entry.low, entry.high) }
-  claim is_table(amounts_of(zeros), additions(shape, batch), shape, 0, 0)
+// In d dimensions a single cell has up to 2^d corners. It takes just one write if the table is
+// turned back into its `count` cells and then accumulated again, but that takes 2d sweeps.
+fn is_worth_restoring(shape: [Int], count: Size, singles: Size) -> Bool {
+  proved require has_cells(shape), count == volume(shape, 0) <= max_cells
+
+  proof long_axes_are_few(shape, 0)
+  dimensions = shape.count(size => size > 1)
+  singles > (2 * dimensions * count) >> dimensions
+}
+
+// Adds a batch to a grid's cells, and leaves their running totals. Each single cell takes one
+// write. If the batch `is_mixed`, its other boxes are added once the grid has been accumulated.
+fn add_through_cells<T: Summable>(
+  edit cells: [T],
+  shape: [Int],
+  batch: [Addition<T>],
+  is_mixed: Bool,
+) {
+  spec before = amounts_of(old cells)
+
+  proved require has_cells(shape), cells.size == volume(shape, 0), all_fit(shape, batch)
+  proved require is_mixed or every entry in batch { is_single_cell(shape, entry.low, entry.high) }
+  claim is_table(amounts_of(cells), after_batch(before, shape, batch), shape, 0, 0)
 
   for done, entry in batch {
-    invariant every cell in 0..zeros.size {
-      zeros[cell].amount() == added_to(cell, shape, batch[..done])
+    invariant every cell in 0..cells.size {
+      cells[cell].amount()
+        == before[cell] + added_to(cell, shape, single_cells(shape, batch[..done]))
     }
 
-    if batch.get(done + 16) is some(later) { zeros.prefetch(position(shape, later.low)) }
+    if batch.get(done + 16) is some(later)
+        and (not is_mixed or is_one_cell(later.low, later.high)) {
+      cells.prefetch(position(shape, later.low))
+    }
+
+    if is_mixed and not is_one_cell(entry.low, entry.high) { continue }
     at = position(shape, entry.low)
-    prove every cell in 0..zeros.size {
+    prove every cell in 0..cells.size {
       covers(shape, entry.low, entry.high, 0, cell) == (cell == at)
     } by {
       single_cell_is_covered(shape, entry.low, entry.high, 0, cell)
     }
 
-    zeros[at] = zeros[at].plus(entry.value)
+    cells[at] = cells[at].plus(entry.value)
   }
 
-  accumulate(edit zeros, shape, 0)
+  spec written = amounts_of(cells)
+  spec rest = additions(shape, unskipped(shape, batch, true))
+  prove every cell in 0..cells.size {
+    after_batch(before, shape, batch)[cell] == written[cell] + rest[cell]
+  } by {
+    singles_and_the_rest(cell, shape, batch)
+  }
+
+  proof tables_add(after_batch(before, shape, batch), written, rest, shape)
+  proof if not is_mixed { zeros_are_their_own_table(rest, shape) }
+  accumulate(edit cells, shape, 0)
+  if is_mixed { add_boxes(edit cells, shape, batch, skips_singles: true) }
 }
 
 inline fn position(shape: [Int], point: [Int]) -> Int {
@@ -58,13 +91,14 @@ inline fn position(shape: [Int], point: [Int]) -> Int {
   at
 }
 
-// Adds any batch that fits. Sweeping works out the difference between two slabs' rates, which can
-// overflow where no running total does, so a batch of huge values is marked on a whole second grid.
-fn add_boxes<T: Summable>(edit sums: [T], shape: [Int], batch: [Addition<T>]) {
+// Adds any batch that fits, or all but its entries of one cell. Sweeping works out the difference
+// between two slabs' rates, which can overflow where no running total does, so a batch of huge
+// values is marked on a whole second grid.
+fn add_boxes<T: Summable>(edit sums: [T], shape: [Int], batch: [Addition<T>], skips_singles: Bool) {
   proved require has_cells(shape), sums.size == volume(shape, 0), all_fit(shape, batch)
   claim every cell in 0..sums.size {
     sums[cell].amount() - (old sums)[cell].amount()
-      == running(additions(shape, batch), shape, 0, 0, cell)
+      == running(additions(shape, unskipped(shape, batch, skips_singles)), shape, 0, 0, cell)
   }
 
   axes = long_axes(shape, sums.size)
@@ -73,15 +107,24 @@ fn add_boxes<T: Summable>(edit sums: [T], shape: [Int], batch: [Addition<T>]) {
   proof zeros_are_their_own_table(additions(shape, batch[..0]), shape)
   for done, entry in batch {
     invariant are_within(patches_of(faces), axes)
-    invariant stand_for(patches_of(faces), axes, shape, batch[..done])
+    invariant stand_for(
+      patches_of(faces),
+      axes,
+      shape,
+      unskipped(shape, batch[..done], skips_singles),
+    )
+
+    if skips_singles and is_one_cell(entry.low, entry.high) { continue }
 
     cells = box_volume(entry.low, entry.high, proof_only(shape))
     spec earlier = patches_of(faces)
+    spec taken = unskipped(shape, batch[..done], skips_singles)
+    prove unskipped(shape, batch[..done + 1], skips_singles) == taken + [entry]
     if cells > 0 { faces.push(Face.of(entry, axes)) }
     proof if cells > 0 {
-      one_more_stands_for(earlier, patch_of(faces[faces.size - 1]), axes, shape, batch, done)
+      one_more_stands_for(earlier, patch_of(faces[faces.size - 1]), axes, shape, taken, entry)
     } else {
-      empty_box_adds_nothing(shape, batch, done)
+      empty_box_adds_nothing(shape, taken, entry)
     }
 
     is_safe &= is_safe_in_any_order(entry.value, cells, batch.size)

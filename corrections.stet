@@ -76,10 +76,7 @@ fn Table.set_boxes(edit self, batch: [Correction<T>]) {
   proved require has_cells(@shape), corrections_fit(@shape, batch), are_disjoint(@shape, batch)
   claim @shape == old @shape and is_corrected(@cells.amounts, before, @shape, batch)
 
-  origin = @shape.map(_ => 0)
-  (whole, _) = spans_of(@shape, origin, @shape)
-  proof whole_read_gives_cells(amounts_of(@sums), before, @shape, origin, whole)
-  restore_cells(edit @sums, whole)
+  restore_grid(edit @sums, @shape, @cells)
   for done, entry in batch {
     invariant is_corrected(amounts_of(@sums), before, @shape, batch[..done])
 
@@ -115,7 +112,19 @@ fn Correction.spans(self, shape: [Int]) -> List<Span> {
   spans
 }
 
-// Replaces a block's running totals with its cells. `whole` has the spans of the whole block.
+// Replaces a grid's running totals with its `cells`.
+fn restore_grid<T: Summable>(edit sums: [T], shape: [Int], cells: ProofOnly<Cells>) {
+  proved require has_cells(shape), cells.amounts.size == sums.size
+  proved require is_table(amounts_of(sums), cells.amounts, shape, 0, 0)
+  claim amounts_of(sums) == cells.amounts
+
+  origin = shape.map(_ => 0)
+  (whole, _) = spans_of(shape, origin, shape)
+  proof whole_read_gives_cells(amounts_of(sums), cells.amounts, shape, origin, whole)
+  restore_cells(edit sums, whole)
+}
+
+// Does the same to a block. `whole` has the spans of the whole block.
 fn restore_cells<T: Summable>(edit block: [T], whole: [Span]) {
   spec given = amounts_of(old block)
 

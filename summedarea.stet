@@ -148,8 +148,9 @@ pub fn Table.read(self, low: [Int], high: [Int]) -> List<T> fails BoxError {
 // Adds each entry's value to every cell of its box. If any box doesn't fit, nothing is changed.
 //
 // In d dimensions it writes at most 2^d corners per entry, and does the arithmetic of at most
-// 2d + 1 sweeps of the grid. Even one entry can change every running total, so one large batch is
-// far cheaper than many small ones.
+// 2d + 1 sweeps of the grid. If its single cells could have more corners than 2d further sweeps
+// have cells, it makes those sweeps instead, and writes each single cell once. Even one entry can
+// change every running total, so one large batch is far cheaper than many small ones.
 pub fn Table.add(edit self, batch: [Addition<T>]) fails BatchError {
   claim succeeds == all_fit(@shape, batch)
   claim if fails BatchError { entry, reason } {
@@ -167,33 +168,34 @@ pub fn Table.add(edit self, batch: [Addition<T>]) fails BatchError {
   }
 
   // A large batch is slow to read, so one pass both checks it and chooses how to add it.
-  var is_first_load = @is_blank
+  var is_first_load = @is_blank, singles: Size = 0
   for entry, addition in batch {
-    invariant if is_first_load {
-      @is_blank
-        and every earlier in batch[..entry] { is_single_cell(@shape, earlier.low, earlier.high) }
+    invariant singles <= entry
+    invariant if singles == entry {
+      every earlier in batch[..entry] { is_single_cell(@shape, earlier.low, earlier.high) }
     }
 
     check_box(@shape, addition.low, addition.high) catch reason {
       fail BatchError { entry, reason }
     }
 
-    is_first_load = is_first_load
-      and is_one_cell(addition.low, addition.high)
-      and is_safe_in_any_order(addition.value, 1, batch.size)
+    is_single = is_one_cell(addition.low, addition.high)
+    singles += Int(is_single)
+    is_first_load =
+      is_first_load and is_single and is_safe_in_any_order(addition.value, 1, batch.size)
   }
 
   if batch.is_empty() or @sums.is_empty() { return }
 
-  spec amounts =
-    range_list(0, @sums.size).map(cell => @cells.amounts[cell] + added_to(cell, @shape, batch))
-  if is_first_load {
-    proof zeros_are_their_own_table(@cells.amounts, @shape)
-    prove amounts == additions(@shape, batch)
-    load_cells(edit @sums, @shape, batch)
+  spec amounts = after_batch(@cells.amounts, @shape, batch)
+  if is_first_load or is_worth_restoring(@shape, @sums.size, singles) {
+    // A table of zeros is its own grid.
+    proof if @is_blank { zeros_are_their_own_table(@cells.amounts, @shape) }
+    if not @is_blank { restore_grid(edit @sums, @shape, @cells) }
+    add_through_cells(edit @sums, @shape, batch, is_mixed: singles < batch.size)
   } else {
     proof tables_add(amounts, @cells.amounts, additions(@shape, batch), @shape)
-    add_boxes(edit @sums, @shape, batch)
+    add_boxes(edit @sums, @shape, batch, skips_singles: false)
   }
 
   @is_blank = false

@@ -10,6 +10,14 @@ spec fn additions<T: Summable>(shape: [Int], batch: [Addition<T>]) -> [Int] {
   range_list(0, volume(shape, 0)).map(cell => added_to(cell, shape, batch))
 }
 
+// A grid's cells once a batch has been added to them.
+spec fn after_batch<T: Summable>(cells: [Int], shape: [Int], batch: [Addition<T>]) -> [Int] {
+  claim result.size == cells.size
+  claim every cell in 0..cells.size { result[cell] == cells[cell] + added_to(cell, shape, batch) }
+
+  range_list(0, cells.size).map(cell => cells[cell] + added_to(cell, shape, batch))
+}
+
 // Whether the patches add to each running total what the batch does.
 spec fn stand_for<T: Summable>(
   patches: [Patch],
@@ -22,13 +30,15 @@ spec fn stand_for<T: Summable>(
   }
 }
 
-proof fn empty_box_adds_nothing<T: Summable>(shape: [Int], batch: [Addition<T>], index: Int) {
-  require has_cells(shape), 0 <= index < batch.size
-  require fits(shape, batch[index].low, batch[index].high)
-  require not is_solid(shape, batch[index].low, batch[index].high)
-  claim additions(shape, batch[..index + 1]) == additions(shape, batch[..index])
+proof fn empty_box_adds_nothing<T: Summable>(
+  shape: [Int],
+  batch: [Addition<T>],
+  entry: Addition<T>,
+) {
+  require has_cells(shape), fits(shape, entry.low, entry.high)
+  require not is_solid(shape, entry.low, entry.high)
+  claim additions(shape, batch + [entry]) == additions(shape, batch)
 
-  entry = batch[index]
   prove every cell in 0..volume(shape, 0) { not covers(shape, entry.low, entry.high, 0, cell) } by {
     empty_box_covers_nothing(shape, entry.low, entry.high, 0, cell)
   }
@@ -40,16 +50,14 @@ proof fn one_more_stands_for<T: Summable>(
   axes: [Axis],
   shape: [Int],
   batch: [Addition<T>],
-  index: Int,
+  entry: Addition<T>,
 ) {
-  require 0 <= index < batch.size, is_solid(shape, batch[index].low, batch[index].high)
-  require are_long_axes(axes, shape, shape.size), stand_for(patches, axes, shape, batch[..index])
-  require patch.has_ends(axes, batch[index].low, batch[index].high)
-  require patch.amount == batch[index].value.amount()
-  claim stand_for(patches + [patch], axes, shape, batch[..index + 1]) and patch.is_within(axes)
+  require is_solid(shape, entry.low, entry.high)
+  require are_long_axes(axes, shape, shape.size), stand_for(patches, axes, shape, batch)
+  require patch.has_ends(axes, entry.low, entry.high), patch.amount == entry.value.amount()
+  claim stand_for(patches + [patch], axes, shape, batch + [entry]) and patch.is_within(axes)
 
-  entry = batch[index]
-  (more, less) = (additions(shape, batch[..index + 1]), additions(shape, batch[..index]))
+  (more, less) = (additions(shape, batch + [entry]), additions(shape, batch))
   ends_make_a_box(patch, axes, shape, entry.low, entry.high, 0, 0)
   prove every cell in 0..volume(shape, 0) {
     running(more, shape, 0, 0, cell) - running(less, shape, 0, 0, cell) == gain(axes, patch, cell)
@@ -60,6 +68,29 @@ proof fn one_more_stands_for<T: Summable>(
 
 spec fn is_single_cell(shape: [Int], low: [Int], high: [Int]) -> Bool {
   fits(shape, low, high) and every axis in 0..shape.size { high[axis] == low[axis] + 1 }
+}
+
+spec fn single_cells<T: Summable>(shape: [Int], batch: [Addition<T>]) -> [Addition<T>] {
+  batch.filter(entry => is_single_cell(shape, entry.low, entry.high))
+}
+
+// A batch without its single cells, if they're skipped, and otherwise all of it.
+spec fn unskipped<T: Summable>(
+  shape: [Int],
+  batch: [Addition<T>],
+  skips_singles: Bool,
+) -> [Addition<T>] {
+  if not skips_singles { return batch }
+  batch.filter(entry => not is_single_cell(shape, entry.low, entry.high))
+}
+
+proof fn singles_and_the_rest<T: Summable>(cell: Int, shape: [Int], batch: [Addition<T>]) {
+  decreases batch.size
+  claim added_to(cell, shape, batch)
+    == added_to(cell, shape, single_cells(shape, batch))
+      + added_to(cell, shape, unskipped(shape, batch, true))
+
+  if batch.size > 0 { singles_and_the_rest(cell, shape, batch[..batch.size - 1]) }
 }
 
 proof fn single_cell_is_covered(shape: [Int], low: [Int], high: [Int], axis: Int, cell: Int) {

@@ -38,6 +38,21 @@ proof fn block_is_within_grid(shape: [Int], axis: Int) {
   if axis > 0 { block_is_within_grid(shape, axis - 1) }
 }
 
+// Each axis of two cells or more at least doubles a grid.
+proof fn long_axes_are_few(shape: [Int], axis: Int) {
+  require has_cells(shape), 0 <= axis <= shape.size, volume(shape, axis) <= max_cells
+  decreases shape.size - axis
+
+  spec count = shape[axis..].count(size => size > 1)
+
+  claim count <= max_drops and 1 << count <= volume(shape, axis)
+
+  if axis < shape.size {
+    volume_is_positive(shape, axis + 1)
+    long_axes_are_few(shape, axis + 1)
+  }
+}
+
 proof fn cell_is_in_a_slab(shape: [Int], axis: Int, cell: Int) {
   spec width = volume(shape, axis + 1)
 

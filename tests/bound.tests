@@ -76,6 +76,27 @@ test "a record doesn't overflow within the bound, on any path" (start: Start, _r
   for shape in shapes_for_each_path { fill_to_the_bound(shape, start) }
 }
 
+// There are enough entries that the table is turned back into its cells.
+test "nor does it in a batch of many single cells" (is_mixed: Bool, _run: u16) {
+  set_time_limit(120s)
+  shape = shapes_for_each_path[Sim.below(7)]
+  var budget = Budget {}, grid = Grid<Flows>.new(shape, () => Flows.zero())
+  grid.add(budget.batch(shape, false))
+  var table = grid.table()
+
+  var batch = budget.batch(shape, not is_mixed)
+  for _ in 0..50 {
+    batch.push(budget.spend(random_cell(shape), sim.one_of([0, 0, 1, 4])))
+  }
+
+  last = random_cell(shape)
+  batch.push(Addition { low: last.low, high: last.high, value: flows(budget.left) })
+  table.add(batch)
+  grid.add(batch)
+  expect_same_cells(table, grid)
+  expect table.total(shape.map(_ => 0), shape).gained == Int.max_value()
+}
+
 test "one cell can take the whole bound, in a batch that's swept" {
   shape = [8, 8, 64]
   low = [each(0, 3, 7), each(0, 7), each(0, 63)]

@@ -17,13 +17,22 @@ Byte is Summable {
 // A compact copy of an entry has two Ints and a value, which is padded to a third.
 const entry_bytes = 24
 
+fn box_cell_count(entry: Addition<Byte>) -> Int {
+  cell_count(List.filled_by(entry.low.size, axis => entry.high[axis] - entry.low[axis]))
+}
+
 // Fails if the table and its batch ever need more than three copies of the batch and five slabs.
 fn add_in_limited_memory(shape: [Int], batch: [Addition<Byte>]) {
   cells = cell_count(shape)
   memory = cells + 3 * batch.size * entry_bytes + 5 * (cells / shape[0])
+  added = batch.sum(entry => box_cell_count(entry) * entry.value.bits)
   tasks.isolated(limits: tasks.Limits { memory }, () => {
     var table = Table<Byte>.zeros(shape)
     table.add(batch)
+
+    // A first batch can take a way of its own.
+    table.add(batch)
+    expect table.total(shape.map(_ => 0), shape).bits == u8.wrap(2 * added)
   })
 }
 
@@ -51,6 +60,14 @@ test "no batch needs more than three copies of itself and a few slabs" (_run: u1
     Addition { low: box.low, high: box.high, value: Byte { bits: 1 } }
   })
 
+  add_in_limited_memory(shape, batch)
+}
+
+test "nor does a batch of many single cells, with or without a larger box" {
+  shape = [40] + List.filled(12, 2)
+  (origin, value) = (shape.map(_ => 0), Byte { bits: 1 })
+  var batch = List.filled(each(300, 900), Addition { low: origin, high: shape.map(_ => 1), value })
+  if each(true, false) { batch.push(Addition { low: origin, high: shape, value }) }
   add_in_limited_memory(shape, batch)
 }
 

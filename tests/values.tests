@@ -5,8 +5,8 @@ import sim
 import summedarea { Addition, Summable, Table }
 import tasks
 import ./model {
-  Grid, Tally, expect_same_totals, expect_some_totals, random_batch, random_box, random_int,
-  shapes_for_each_path,
+  Grid, Tally, expect_same_cells, expect_same_totals, expect_some_totals, random_batch, random_box,
+  random_int, shapes_for_each_path,
 }
 
 // Hours on a clock, where adding a value often enough comes back to zero.
@@ -17,6 +17,8 @@ Hour is Summable {
   fn plus(self, other: Hour) -> Hour { Hour { number: (@number + other.number) % 12 } }
   fn negated(self) -> Hour { Hour { number: (12 - @number) % 12 } }
 }
+
+fn random_hour() -> Hour { Hour { number: Sim.below(12) } }
 
 // A row of switches, where each value is its own negation.
 data Switches { bits: u8 }
@@ -78,6 +80,22 @@ test "the laws hold for hours and switches on each path" (offset: u8) {
   set_time_limit(120s)
   expect_the_laws_on_each_path(() => Hour { number: (Sim.below(12) + offset) % 12 })
   expect_the_laws_on_each_path(() => Switches { bits: u8(Sim.below(256)) ^ offset })
+}
+
+// On these grids, a batch of this many single cells is added to the cells themselves.
+test "hours add up in a batch of many single cells and a few other boxes" (pick: u8) {
+  set_time_limit(120s)
+  var grid = Grid<Hour>.new(shapes_for_each_path[Int(pick) % 7], random_hour)
+  var table = grid.table(), batch = random_batch(grid.shape, random_hour)
+  for _ in 0..50 {
+    low = grid.shape.map(size => Int(Sim.below(size)))
+    entry = Addition { low, high: low.map(start => start + 1), value: random_hour() }
+    batch.insert(Sim.below(batch.size + 1), entry)
+  }
+
+  table.add(batch)
+  grid.add(batch)
+  expect_same_cells(table, grid)
 }
 
 test "the laws hold for totals that an Int can't hold" (scale: Int) {
