@@ -1,5 +1,6 @@
 // Holds each call to the memory that README.md allows it, at its peak.
 
+import runtime
 import sim
 import summedarea { Addition, Correction, Summable, Table }
 import tasks
@@ -81,6 +82,50 @@ test "cropping most of a table away frees its memory" {
     }
 
     expect tables.all(table => table.shape == [2, 1000])
+  })
+}
+
+// Each cell has its day's number.
+fn numbered_days(ages: Int, prices: Int) -> Table<Int> {
+  Table.new([730, ages, prices], List.filled_by(730 * ages * prices, at => at / (ages * prices)))
+}
+
+fn keep_last_days(edit table: Table<Int>, days: Int) {
+  table.crop([table.shape[0] - days, 0, 0], copy table.shape)
+}
+
+test "ten large tables that are cropped in steps fit in 250 MiB" {
+  set_time_limit(5m)
+  tasks.isolated(limits: tasks.Limits { memory: 250 << 20 }, () => {
+    var tables = List<Table<Int>>()
+    for _ in 0..10 {
+      var table = numbered_days(100, 200)
+      for days in [365, 183, 92, 46, 23, 12, 7] { keep_last_days(edit table, days) }
+      tables.push(table)
+    }
+
+    for table in tables {
+      expect table.shape == [7, 100, 200] and table.total([0, 0, 0], table.shape) == 101_640_000
+    }
+  })
+}
+
+// This is exact within `tasks.isolated`, if that has a limit on memory.
+fn memory_left() -> Int {
+  runtime.read(:memory_left) else panic("there's no limit on memory")
+}
+
+test "a table that drops one day at a time gives its memory back, and can grow again" {
+  set_time_limit(120s)
+  tasks.isolated(limits: tasks.Limits { memory: 10 << 20 }, () => {
+    at_first = memory_left()
+    var table = numbered_days(10, 20)
+    for days in reverse 7..730 { keep_last_days(edit table, days) }
+    expect table.total([0, 0, 0], table.shape) == 1_016_400
+    expect at_first - memory_left() <= 4 * 1400 * 8
+
+    table.grow(0, 1, List.filled(200, 730))
+    expect table.total([0, 0, 0], table.shape) == 1_162_400
   })
 }
 
