@@ -1,5 +1,6 @@
 // Holds each call to the memory that README.md allows it, at its peak.
 
+import random
 import runtime
 import sim
 import summedarea { Addition, Correction, Summable, Table }
@@ -126,6 +127,62 @@ test "a table that drops one day at a time gives its memory back, and can grow a
 
     table.grow(0, 1, List.filled(200, 730))
     expect table.total([0, 0, 0], table.shape) == 1_162_400
+  })
+}
+
+type Source = zeros | filled_list | pushed_list
+
+fn table_from(source: Source, shape: [Int]) -> Table<Int> {
+  match source {
+    :zeros => Table<Int>.zeros(shape)
+    :filled_list => Table.new(shape, List.filled(cell_count(shape), 1))
+    :pushed_list => {
+      var cells = List<Int>()
+      while cells.size < cell_count(shape) { cells.push(1) }
+      Table.new(shape, cells)
+    }
+  }
+}
+
+// Cuts up to a part of one axis away, from either end or both.
+fn crop_a_part(edit table: Table<Int>, part: Int, edit rng: random.Rng) {
+  axis = rng.below(table.shape.size)
+  cut = rng.below(table.shape[axis].ceil_div(part) + 1)
+  var low = table.shape.map(_ => 0), high = copy table.shape
+  low[axis] = rng.below(cut + 1)
+  high[axis] -= cut - low[axis]
+  table.crop(low, high)
+}
+
+test "after any crop, a table holds at most four times what its cells need" (
+  source: Source,
+  seed: u32,
+) {
+  set_time_limit(120s)
+  shapes: List<List<Int>> = [[9000], [130, 70], [33, 16, 16], [4, 50, 41]]
+  (shape, part) = (shapes[Sim.below(shapes.size)], sim.one_of([1, 2, 3, 8]))
+  tasks.isolated(limits: tasks.Limits { memory: 1 << 30 }, () => {
+    at_first = memory_left()
+    var table = table_from(source, shape), rng = random.new(seed)
+    for _ in 0..40 {
+      axis = rng.below(shape.size)
+      match rng.below(10) {
+        0 => table.grow_zeros(axis, 1 + rng.below(shape[axis] / 2))
+        1 => {
+          var slab = copy table.shape
+          slab[axis] = 1
+          table.grow(axis, 1, List.filled(cell_count(slab), 1))
+        }
+        2 => table.add([Addition { low: shape.map(_ => 0), high: table.shape, value: 1 }])
+        3 => table.correct([Correction { low: shape.map(_ => 0), high: table.shape, value: 1 }])
+        else => {
+          crop_a_part(edit table, part, edit rng)
+
+          // A large list is rounded up to a page, and the shape takes a little.
+          expect at_first - memory_left() <= 4 * 8 * cell_count(table.shape) + 4096
+        }
+      }
+    }
   })
 }
 
