@@ -1,6 +1,12 @@
 # Notes
 
 ## Open questions
+- **Should rule 15 cover spare room that came with a caller's own list?** `Table.new` keeps the list
+  that it's given, and so does growing a table that has no cells. If the caller has reserved or cut
+  off more than that list holds, the table can pass four times its cells' memory until a crop first
+  frees any. Stet can't tell how much room a list has, and freeing it always makes a copy. Doing that
+  in `Table.new` would double the photo job's memory, and doing it in a first crop would break rule
+  12. So for now README.md asks such a caller to call `shrink_to_fit()` first.
 - **Should a batch of corrections be allowed to have boxes that overlap?** The ticket doesn't say.
   For now it's refused whole, even if the values are equal, as when two blacked-out parts of a photo
   overlap. A cell can't have two values, so letting the last entry win would break rule 13. Telling
@@ -37,9 +43,13 @@
     it was. So a batch in which two boxes share a cell is refused.
 14. A batch of corrections costs its entries and a few sweeps of the grid per dimension in all. It
     asks nothing more of a value's type than additions do.
+15. After any crop, a table holds at most about four times the memory that its cells need, however
+    it came to that size. The open question has the one exception.
 
 ## Other rules
 - A value's `amount` is optional.
+- A nightly move that crops first can be the crop that frees memory under rule 15, if earlier crops
+  left the table near half of its former size. It then copies the cells, once.
 - Limiting a shape to the memory at hand is the caller's job, in making a table and in growing one.
 - A box whose `low` equals its `high` on some axis is empty: its total is zero, it has no cells to
   read, and adding to it or correcting it does nothing. It overlaps no other box. Cropping to it

@@ -113,9 +113,14 @@ Growing is refused for the first of these that applies, and then changes nothing
 | `:too_large` | The grid would have more than 2^48 cells, or the axis's size wouldn't fit an `Int` |
 | `:wrong_cell_count(n)` | It needed `n` cells, and was given another number |
 
-Reading and cropping need room for up to one of the box's slabs per dimension. A crop that keeps
-less than half of the cells copies them, and frees the rest. Any other leaves the spare room for the
-table to grow into.
+Reading and cropping need room for up to one of the box's slabs per dimension. After any crop, a
+table holds at most about four times the memory that its cells need. Once it's down to less than
+half of the most cells that it has had since it last freed memory, a crop copies them and frees the
+rest. Until then, it leaves the spare room for the table to grow into.
+
+`Table.new` keeps the list that it's given, and so does growing a table that has no cells. The table
+can't see that list's spare room, so if you've reserved or cut off more than the list now holds, call
+its `shrink_to_fit()` first. A list that was built by pushing is fine as it is.
 
 ## Correcting cells
 
@@ -256,5 +261,5 @@ The claims are on the calls in [summedarea.stet](summedarea.stet) and in [proved
 - The costs are tested, by counting additions and negations. That covers queries in up to 11
   dimensions, each way of adding a batch, single cells after each kind of call, correcting, reading,
   cropping and growing. The memory that either kind of batch needs is tested too, and so is that of
-  a thousand nightly moves.
+  a thousand nightly moves, and what a table holds after any run of crops and other calls.
 - That no shape runs out of stack is tested, on one with 400,001 axes.

@@ -20,6 +20,9 @@ pub type Table<T: Summable> {
   pub readonly shape: List<Int>,
   // For each cell, the total of the box from the origin up to and including that cell.
   sums: List<T>,
+  // The longest that `sums` has been since its spare room was last freed. A list can't say how much
+  // room it has, but growing leaves it no more than twice this.
+  peak_size: Size,
   // The shape again if it has two axes, and otherwise zeros. A caller's loop can keep these in
   // registers, and they show that a corner's index needs no check.
   rows: Size,
@@ -31,6 +34,7 @@ pub type Table<T: Summable> {
 } where rows * columns <= sums.size
   claim is_shape(@shape)
   claim @cells.amounts.size == @sums.size
+  claim @sums.size <= @peak_size <= 2 * @sums.size
   claim @sums.size == volume(@shape, 0) and (@sums.size > 0) == has_cells(@shape)
   claim if @shape.size == 2 and @sums.size > 0 { [@rows, @columns] == @shape } else { @rows == 0 }
   claim is_table(amounts_of(@sums), @cells.amounts, @shape, 0, 0)
@@ -77,7 +81,15 @@ pub fn Table.new(shape: [Int], take cells: List<T>) -> Table<T> fails ShapeError
   var sums = cells
   if not sums.is_empty() { accumulate(edit sums, shape, 0) }
   (rows, columns) = plane_size(shape)
-  Table { shape, sums, rows, columns, is_blank: false, cells: proof_only(Cells { amounts }) }
+  Table {
+    shape,
+    sums,
+    peak_size: expected,
+    rows,
+    columns,
+    is_blank: false,
+    cells: proof_only(Cells { amounts }),
+  }
 }
 
 // Makes a table whose cells are all zero.
@@ -97,7 +109,16 @@ pub fn Table.zeros(shape: [Int]) -> Table<T> fails ShapeError {
   spec amounts = amounts_of(sums)
   proof zeros_are_their_own_table(amounts, shape)
   (rows, columns) = plane_size(shape)
-  Table { shape, sums, rows, columns, is_blank: true, cells: proof_only(Cells { amounts }) }
+  peak_size = sums.size
+  Table {
+    shape,
+    sums,
+    peak_size,
+    rows,
+    columns,
+    is_blank: true,
+    cells: proof_only(Cells { amounts }),
+  }
 }
 
 // Returns the sum of a box's cells, which is zero if it has none. In d dimensions it reads at most
@@ -266,13 +287,16 @@ pub fn Table.crop(edit self, low: [Int], high: [Int]) fails BoxError {
     count = kept
   }
 
-  // Freeing the spare room copies what's kept, so after a smaller cut it's left to grow into.
-  is_mostly_spare = 2 * count < @sums.size
   (@rows, @columns) = plane_size(sizes)
   @shape = sizes
   @sums.truncate(count)
-  if is_mostly_spare { @sums.shrink_to_fit() }
   @cells = proof_only(Cells { amounts })
+
+  // Freeing the spare room copies what's kept, so until most of it is spare it's left to grow into.
+  if 2 * count < @peak_size {
+    @sums.shrink_to_fit()
+    @peak_size = count
+  }
 }
 
 // Makes an axis longer by `count`, at its high end. The new cells are listed as for a grid of the
@@ -358,6 +382,7 @@ fn Table.lengthen(edit self, axis: Int, count: Int, gained: Size, take cells: Li
   @shape[axis] += count
   prove @shape == longer
   (@rows, @columns) = plane_size(@shape)
+  @peak_size = max(@peak_size, @sums.size)
   @cells = proof_only(Cells { amounts })
 }
 
