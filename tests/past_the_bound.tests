@@ -1,7 +1,9 @@
 // Values whose magnitudes add up to more than a 64-bit integer can hold.
 
+import sim
 import summedarea { Addition, Summable, Table }
-import ./model { Corners, Tally }
+import tasks
+import ./model { Corners, Grid, Tally, all_cells, as_corrections, random_box, shapes_for_each_path }
 
 const quintillion = 1_000_000_000_000_000_000
 
@@ -55,4 +57,83 @@ test "they cancel in an Int too, as README.md promises" {
 
 test "and in a record, on two axes" {
   expect_total(cancelling[each(0..2)], count => Tally { count })
+}
+
+// One of each call, and what a plain grid of wide numbers says that they leave.
+data Run {
+  shape: List<Int>,
+  additions: List<Addition<i128>>,
+  correction: Addition<i128>,
+  new_slab: List<i128>,
+  kept: Corners,
+  cells: List<i128>,
+  total: i128,
+  // The magnitudes of everything that's put in the cells, added up.
+  magnitude: i128,
+}
+
+// Most boxes are near the origin, where they share corners and running totals.
+fn huge_entry(shape: [Int]) -> Addition<i128> {
+  box = random_box(shape.map(size => min(size, sim.one_of([1, 2, 2, size]))))
+  value = sim.one_of([0, 1, -1, 2, -3, -4, 5, -5, 6]) * quintillion / sim.one_of([1, 1, 100])
+  Addition { low: box.low, high: box.high, value }
+}
+
+fn random_run(shape: [Int]) -> Run {
+  var grid = Grid<i128>.new(shape, () => 0)
+  additions = List.filled_by(1 + Sim.below(3), _ => huge_entry(shape))
+  grid.add(additions)
+  correction = huge_entry(shape)
+  grid.correct(as_corrections([correction]))
+
+  var last = huge_entry(shape).value
+  new_slab = grid.grow(0, 1, () => replace(edit last, 0))
+  magnitude = new_slab[0].abs() + (additions + [correction]).sum(entry => {
+    entry.value.abs() * grid.read(entry.low, entry.high).size
+  })
+
+  kept = random_box(grid.shape)
+  total = grid.total(kept.low, kept.high)
+  cells = grid.read(kept.low, kept.high)
+  Run { shape, additions, correction, new_slab, kept, cells, total, magnitude }
+}
+
+// Returns the kept box's total before the crop, and its cells after.
+fn Run.answers<T: Summable>(self, number: fn(i128) -> T) -> (T, List<T>) {
+  var table = Table<T>.zeros(@shape)
+  entries = (@additions + [@correction]).map(entry => {
+    Addition { low: entry.low, high: entry.high, value: number(entry.value) }
+  })
+
+  table.add(entries[..@additions.size])
+  table.correct(as_corrections(entries[@additions.size..]))
+  table.grow(0, 1, @new_slab.map(value => number(value)))
+  total = table.total(@kept.low, @kept.high)
+  table.crop(@kept.low, @kept.high)
+  (total, all_cells(table))
+}
+
+test "no call panics within the bound, and none gives a wrong answer past it" (
+  is_record: Bool,
+  _run: u16,
+) {
+  set_time_limit(120s)
+  sim.allow_panics(shapes_for_each_path.size)
+  for shape in shapes_for_each_path {
+    run = random_run(shape)
+
+    // These values are well within the bound for an i128.
+    expect run.answers(value => value) == (run.total, run.cells)
+
+    (total, cells) = tasks.isolated(() => {
+      if not is_record { return run.answers(value => Int(value)) }
+      (total, cells) = run.answers(value => Tally { count: Int(value) })
+      (total.count, cells.map(cell => cell.count))
+    }) catch tasks.StopReport(stop) {
+      expect stop.reason is :panic and run.magnitude > Int.max_value()
+      continue
+    }
+
+    expect total == run.total and cells.map(cell => i128(cell)) == run.cells
+  }
 }
