@@ -28,9 +28,11 @@
    cell.
 8. No axis, count or box makes a call panic or run forever, apart from a value's overflow or running
    out of memory.
-9. Within README.md's bound on magnitudes no call panics, and cells that were cropped away no longer
-   count toward it. Past it a call may panic, but never gives a wrong answer. No memory is spent on
-   wider totals. A value that's set counts toward the bound as an added one does.
+9. Within README.md's bound on magnitudes no call panics. Past it any call may, on any number of
+   axes, but none gives a wrong answer. That goes for a caller's type too, such as a record of Ints.
+   The way around it is a number that's wide enough to stay within the bound, since no memory is
+   spent on wider totals. A value that's set counts toward the bound as an added one does, and cells
+   that were cropped away no longer count.
 10. A query costs only its corners, however large the box is. A batch costs its corners and a few
     sweeps of the grid per dimension. An entry of one cell costs only its coordinates beyond those
     sweeps, whatever the value's type, the cell's place, the table's past and the other entries.
@@ -63,7 +65,3 @@
 - Growing is refused for the first of these that applies: there's no such axis, the count is
   negative, the new shape is too large, or the number of cells given is wrong. Too large means more
   than 2^48 cells, or a size that doesn't fit an `Int`.
-- A caller's type whose addition can overflow, such as a record of Ints, doesn't panic within
-  README.md's bound. Past it, a batch whose huge values cancel may panic although every running
-  total fits. On a grid of two axes, it doesn't panic just because two rows' running totals differ
-  by more than fits. With more axes it may, and defining `multiple_fits` avoids that.

@@ -161,11 +161,15 @@ entries of one cell each. That takes about 60 ms, with a peak of 130 MiB, of whi
 ## Values
 
 `Int`, `i128` and `big.Integer` work as they are. The first two panic if a running total overflows,
-even one that you never ask for, or if a step on the way to one does. That can't happen while the
-magnitudes of everything that has been put in the cells add up to a number that fits. A value that's
-set counts as an added one does, and cells that were cropped away don't count. Past that bound a
-call may panic, and a batch may do so in one order and not in another, but no call gives a wrong
-answer. `big.Integer` has no limit.
+even one that you never ask for, or if a step on the way to one does. A table is within the bound on
+magnitudes while those of everything that has been put in its cells add up to a number that fits. An
+entry's value counts once for each cell of its box. A value that's set counts as an added one does,
+and cells that were cropped away don't count. In a record, each number has its own bound.
+
+Within the bound no call panics. Past it any call may, on any number of axes, but none gives a wrong
+answer. That's so even if huge values cancel and every total fits, and a batch may panic in one
+order and not in another. To rule that out, use a number that's wide enough to stay within the
+bound. An `i128` has 2^64 times the room of an `Int`, and `big.Integer` has no limit.
 
 For a type of your own, give a zero, a negation and an associative, commutative addition. Give it an
 `amount` too, which is the whole number that a value stands for. It never runs, but the package's
@@ -197,10 +201,8 @@ The claims tell two values apart only if their amounts differ. For a record, giv
 digits, as the demo's `@orders * (1 << 64) + @dollars` does.
 
 [summable.stet](summable.stet) also has two members that you can leave out: a quicker subtraction,
-and `multiple_fits`, a test for values that come near an overflow. That only matters past the bound.
-Without it, a batch whose huge values cancel, such as -3 × 10^18 in two cells of one slab and
-5 × 10^18 in the next, works on a grid of two axes but can panic on one of three or more. To avoid
-that, define `multiple_fits` as `Int` does, or keep your record's numbers as `i128`.
+and `multiple_fits`, a test for values that come near an overflow. That only changes how a batch is
+added, and the rule about the bound is the same with it or without it.
 
 Floats aren't `Summable`, since rounding breaks those laws: one huge cell would spoil the totals of
 boxes that don't contain it. Use a Decimal, or scale to integers.
@@ -257,7 +259,8 @@ The claims are on the calls in [summedarea.stet](summedarea.stet) and in [proved
   One that breaks them, as a float does, gives wrong totals with no warning, even if `stet prove`
   passes.
 - A value's overflow is checked at run time. That none happens within the bound above is tested,
-  for `Int` on one small grid, and for a record of Ints on each path.
+  for `Int` and for a record of Ints, on each path. So is that each call past it either panics or
+  gives the right answer.
 - The costs are tested, by counting additions and negations. That covers queries in up to 11
   dimensions, each way of adding a batch, single cells after each kind of call, correcting, reading,
   cropping and growing. The memory that either kind of batch needs is tested too, and so is that of

@@ -26,7 +26,8 @@ pub trait Summable: Owned + Copy {
   }
 
   // Whether `count` copies of a value can be added up without an overflow. A batch that fails this
-  // is added more slowly, in an order that lets its values cancel first. A type may leave it out.
+  // may be added more slowly, in an order that avoids some overflows past README.md's bound on
+  // magnitudes, but not all. A type may leave it out.
   multiple_fits(_value: Self, _count: i128) -> Bool { true }
 
   // The exact number that a value stands for, which is what the package's claims about totals

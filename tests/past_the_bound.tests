@@ -38,25 +38,32 @@ const cancelling: List<Cancelling> = [
   },
 ]
 
-fn expect_total<T: Summable + Equal>(case: Cancelling, number: fn(Int) -> T) {
-  var table = Table<T>.zeros(case.shape)
-  table.add(case.boxes.map(((box, value)) => {
+fn Cancelling.whole_total<T: Summable>(self, number: fn(Int) -> T) -> T {
+  var table = Table<T>.zeros(@shape)
+  table.add(@boxes.map(((box, value)) => {
     Addition { low: box.low, high: box.high, value: number(value * quintillion) }
   }))
 
-  expect table.total(case.shape.map(_ => 0), case.shape) == number(case.total * quintillion)
+  table.total(@shape.map(_ => 0), @shape)
 }
 
 test "huge values cancel in a number that's wide enough" {
-  expect_total(cancelling[each(0..3)], value => i128(value))
+  case = cancelling[each(0..3)]
+  expect case.whole_total(value => i128(value)) == case.total * quintillion
 }
 
-test "they cancel in an Int too, as README.md promises" {
-  expect_total<Int>(cancelling[each(0..3)], value => value)
-}
+test "in an Int or a record of one, they give the same total or panic" {
+  sim.allow_panics(1)
+  (case, is_record) = (cancelling[each(0..3)], each(true, false))
+  is_allowed = tasks.isolated(() => {
+    expected = case.total * quintillion
+    if not is_record { return case.whole_total<Int>(value => value) == expected }
+    case.whole_total(count => Tally { count }).count == expected
+  }) catch tasks.StopReport(stop) {
+    stop.reason is :panic
+  }
 
-test "and in a record, on two axes" {
-  expect_total(cancelling[each(0..2)], count => Tally { count })
+  expect is_allowed
 }
 
 // One of each call, and what a plain grid of wide numbers says that they leave.

@@ -154,7 +154,8 @@ test "a huge cell that's in every corner's running total doesn't overflow a quer
   expect table.total(List.filled(dimensions, 1), table.shape) == 1
 }
 
-// The two values' magnitudes add up to too much, but every running total fits.
+// The two values' magnitudes add up to too much, but every running total fits. These batches work,
+// though past the bound not every such batch does.
 fn expect_to_cancel<T: Summable + Equal>(huge: T) {
   var table = Table<T>.zeros([8, 64])
   table.add([
@@ -182,7 +183,7 @@ test "a record's huge values can cancel in a plane, with no help from its type" 
   expect table.total([0, 0], [rows, 64]) == Tally { count: -quintillion }
 }
 
-// A record that tells the package when it's near an overflow, as README.md suggests.
+// A record that tells the package when it's near an overflow.
 data Gauge { level: Int }
 
 Gauge is Summable {
