@@ -220,6 +220,8 @@ for every call that doesn't panic:
   every total.
 - After a batch of corrections, the cells of each box have its value, and every other cell is as it
   was.
+- The order within a batch of corrections changes no total, and a batch that's accepted in one order
+  is accepted in any.
 - Reading a box lists just its cells, with the last axis varying fastest. Cropping keeps just those,
   with the box's low corner as the origin.
 - Growing keeps each old cell's coordinates and value. Each new cell has the value that was given

@@ -4,8 +4,9 @@ import big
 import ./summedarea {
   Addition, Correction, Summable, Table, added_to, all_fit, amounts_of, are_disjoint,
   box_cells_of_whole_grid, box_sum_of_one_cell, box_sum_of_whole_grid, can_grow, corrections_fit,
-  covers, covers_by_coordinates, fits, grown_by_coordinates, grown_shape, is_point, is_shape,
-  meeting_is_sharing, place_by_coordinates, position_of, resized, sizes_between, volume,
+  covers, covers_by_coordinates, disjoint_in_any_order, fits, grown_by_coordinates, grown_shape,
+  is_point, is_shape, meeting_is_sharing, place_by_coordinates, position_of, resized, sizes_between,
+  volume,
 }
 
 // The claims about amounts are about these three types' own values.
@@ -128,6 +129,29 @@ pub fn cell_after_corrections<T: Summable>(
   }
 
   table.total(point, high)
+}
+
+// A batch of corrections is accepted in every order or in none, and leaves a box the same total.
+pub fn corrected_in_two_orders<T: Summable>(
+  table: Table<T>,
+  batch: [Correction<T>],
+  reordered: [Correction<T>],
+  low: [Int],
+  high: [Int],
+) -> (T, T) {
+  proved require is_permutation(batch, reordered)
+  claim succeeds
+    == (corrections_fit(table.shape, batch)
+      and are_disjoint(table.shape, batch)
+      and fits(table.shape, low, high))
+  claim if succeeds { result.0.amount() == result.1.amount() }
+
+  var first = copy table, second = copy table
+  first.correct(batch)
+  proof disjoint_in_any_order(table.shape, batch, reordered)
+  second.correct(reordered)
+  prove first.cells.amounts == second.cells.amounts
+  (first.total(low, high), second.total(low, high))
 }
 
 // Two boxes that fit are refused exactly when they have a coordinate in common on every axis.

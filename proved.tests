@@ -45,11 +45,18 @@ test "the laws of reading, cropping and growing hold on generated tables" (sizes
   }
 }
 
-test "the law of corrections holds on generated tables" (sizes: SmallShape) {
+test "the laws of corrections hold on generated tables" (sizes: SmallShape, seed: u32) {
   var grid = Grid<Int>.new(sizes.map(size => Int(size)), random_int)
   cells = grid.cells.map(cell => cell.value)
   batch = grid.disjoint_corrections(random_batch(grid.shape, random_int))
+
+  box = random_box(grid.shape)
+  var reordered = copy batch, rng = random.new(seed)
+  rng.shuffle(edit reordered)
+  totals = corrected_in_two_orders(grid.table(), batch, reordered, box.low, box.high)
+
   grid.correct(batch)
+  expect totals == (grid.total(box.low, box.high), grid.total(box.low, box.high))
   cell = grid.cells[Sim.below(cells.size)]
   expect cell_after_corrections(grid.shape, cells, batch, cell.point) == cell.value
 }
