@@ -4,15 +4,10 @@
 - **Should rule 15 cover spare room that came with a caller's own list?** `Table.new` keeps the list
   that it's given, and so does growing a table that has no cells. If the caller has reserved or cut
   off more than that list holds, the table can pass four times its cells' memory until a crop first
-  frees any. Stet can't tell how much room a list has, and freeing it always makes a copy. Doing that
-  in `Table.new` would double the photo job's memory, and doing it in a first crop would break rule
-  12. So for now README.md asks such a caller to call `shrink_to_fit()` first.
-- **Should a batch of corrections be allowed to have boxes that overlap?** The ticket doesn't say.
-  For now it's refused whole, even if the values are equal, as when two blacked-out parts of a photo
-  overlap. A cell can't have two values, so letting the last entry win would break rule 13. Telling
-  equal values from others would need `==`, which a value's type doesn't have to have. A caller can
-  put such boxes in separate batches. If the last entry should win, rule 13 has to be reworded, and
-  a batch could cost more than rule 14 allows.
+  frees any. Stet can't tell how much room a list has, and freeing it always makes a copy. Doing
+  that in `Table.new` would double the photo job's memory, and doing it in a first crop would give
+  the nightly move a second grid. So for now README.md asks such a caller to call `shrink_to_fit()`
+  first.
 
 ## Rules that must always hold
 1. A box's total is what I'd get by adding up its cells one by one, in any number of dimensions.
@@ -42,7 +37,7 @@
 12. Dropping a table's first slab and taking a new last one needs no second grid, and its memory
     doesn't creep up however often that's done.
 13. After a batch of corrections, the cells of each box have its value, and every other cell is as
-    it was. So a batch in which two boxes share a cell is refused.
+    it was. So a batch in which two boxes share a cell is refused, even if their values are equal.
 14. A batch of corrections costs its entries and a few sweeps of the grid per dimension in all. It
     asks nothing more of a value's type than additions do.
 15. After any crop, a table holds at most about four times the memory that its cells need, however
@@ -50,6 +45,7 @@
 
 ## Other rules
 - A value's `amount` is optional.
+- Keeping the laws of addition in a caller's type is the caller's job.
 - A nightly move that crops first can be the crop that frees memory under rule 15, if earlier crops
   left the table near half of its former size. It then copies the cells, once.
 - Limiting a shape to the memory at hand is the caller's job, in making a table and in growing one.

@@ -119,8 +119,8 @@ half of the most cells that it has had since it last freed memory, a crop copies
 rest. Until then, it leaves the spare room for the table to grow into.
 
 `Table.new` keeps the list that it's given, and so does growing a table that has no cells. The table
-can't see that list's spare room, so if you've reserved or cut off more than the list now holds, call
-its `shrink_to_fit()` first. A list that was built by pushing is fine as it is.
+can't see that list's spare room, so if you've reserved or cut off more than the list now holds,
+call its `shrink_to_fit()` first. A list that was built by pushing is fine as it is.
 
 ## Correcting cells
 
@@ -158,6 +158,11 @@ it looks for overlaps, and no second grid or copy of the batch.
 [bench/restating.stet](bench/restating.stet) restates a day of the sales table above, with 20,000
 entries of one cell each. That takes about 60 ms, with a peak of 130 MiB, of which the table is 111.
 
+To restate a small part of a large table, it can be quicker to `read` that part and `add` the
+differences between its new values and its old ones. For one day of the 730 × 100 × 200 sales
+records, that took 3 to 36 ms where a correction took over 200 ms. The later the day, the quicker it
+is. The differences count toward the bound on magnitudes, which the next section gives.
+
 ## Values
 
 `Int`, `i128` and `big.Integer` work as they are. The first two panic if a running total overflows,
@@ -171,9 +176,10 @@ answer. That's so even if huge values cancel and every total fits, and a batch m
 order and not in another. To rule that out, use a number that's wide enough to stay within the
 bound. An `i128` has 2^64 times the room of an `Int`, and `big.Integer` has no limit.
 
-For a type of your own, give a zero, a negation and an associative, commutative addition. Give it an
-`amount` too, which is the whole number that a value stands for. It never runs, but the package's
-claims are about amounts, so without it they say nothing about your totals.
+For a type of your own, give a zero, a negation and an associative, commutative addition. Keeping
+those laws is your job. Give it an `amount` too, which is the whole number that a value stands for.
+It never runs, but the package's claims are about amounts, so without it they say nothing about your
+totals.
 
 ```stet
 import grids/summedarea { Summable, Table, box_sum }
