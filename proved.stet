@@ -4,9 +4,8 @@ import big
 import ./summedarea {
   Addition, Correction, Summable, Table, added_to, all_fit, amounts_of, are_disjoint,
   box_cells_of_whole_grid, box_sum_of_one_cell, box_sum_of_whole_grid, can_grow, corrections_fit,
-  covers, covers_by_coordinates, disjoint_in_any_order, fits, grown_by_coordinates, grown_shape,
-  is_point, is_shape, meeting_is_sharing, place_by_coordinates, position_of, resized, sizes_between,
-  volume,
+  covers, covers_by_coordinates, fits, grown_by_coordinates, grown_shape, is_point, is_shape,
+  meeting_is_sharing, place_by_coordinates, position_of, resized, sizes_between, volume,
 }
 
 // The claims about amounts are about these three types' own values.
@@ -148,7 +147,6 @@ pub fn corrected_in_two_orders<T: Summable>(
 
   var first = copy table, second = copy table
   first.correct(batch)
-  proof disjoint_in_any_order(table.shape, batch, reordered)
   second.correct(reordered)
   prove first.cells.amounts == second.cells.amounts
   (first.total(low, high), second.total(low, high))

@@ -191,7 +191,6 @@ pub fn Table.add(edit self, batch: [Addition<T>]) fails BatchError {
   // A large batch is slow to read, so one pass both checks it and chooses how to add it.
   var is_first_load = @is_blank, singles: Size = 0
   for entry, addition in batch {
-    invariant singles <= entry
     invariant if singles == entry {
       every earlier in batch[..entry] { is_single_cell(@shape, earlier.low, earlier.high) }
     }

@@ -138,65 +138,6 @@ pub proof fn meeting_is_sharing<T: Summable>(
   }
 }
 
-// How many of a batch's boxes have a cell.
-spec fn depth_at<T: Summable>(cell: Int, shape: [Int], batch: [Correction<T>]) -> Int {
-  batch.count(entry => covers(shape, entry.low, entry.high, 0, cell))
-}
-
-proof fn disjoint_boxes_are_shallow<T: Summable>(shape: [Int], batch: [Correction<T>], cell: Int) {
-  require are_disjoint(shape, batch), 0 <= cell < volume(shape, 0)
-  decreases batch.size
-  claim depth_at(cell, shape, batch) <= 1
-
-  if batch.size > 0 {
-    disjoint_boxes_are_shallow(shape, batch[..batch.size - 1], cell)
-  }
-}
-
-proof fn shared_cell_is_deep<T: Summable>(
-  shape: [Int],
-  batch: [Correction<T>],
-  earlier: Int,
-  entry: Int,
-  cell: Int,
-) {
-  require 0 <= earlier < entry < batch.size
-  decreases batch.size
-  claim if covers(shape, batch[earlier].low, batch[earlier].high, 0, cell)
-      and covers(shape, batch[entry].low, batch[entry].high, 0, cell) {
-    depth_at(cell, shape, batch) >= 2
-  }
-
-  if entry < batch.size - 1 {
-    shared_cell_is_deep(shape, batch[..batch.size - 1], earlier, entry, cell)
-  }
-}
-
-// Boxes are disjoint if no cell is in more than one, and their order doesn't change that count.
-pub proof fn disjoint_in_any_order<T: Summable>(
-  shape: [Int],
-  batch: [Correction<T>],
-  reordered: [Correction<T>],
-) {
-  require is_permutation(batch, reordered), are_disjoint(shape, batch)
-  claim are_disjoint(shape, reordered)
-
-  prove every cell in 0..volume(shape, 0) { depth_at(cell, shape, reordered) <= 1 } by {
-    disjoint_boxes_are_shallow(shape, batch, cell)
-  }
-
-  prove every entry in 0..reordered.size {
-    every earlier in 0..entry {
-      every cell in 0..volume(shape, 0) {
-        not (covers(shape, reordered[earlier].low, reordered[earlier].high, 0, cell)
-          and covers(shape, reordered[entry].low, reordered[entry].high, 0, cell))
-      }
-    }
-  } by {
-    shared_cell_is_deep(shape, reordered, earlier, entry, cell)
-  }
-}
-
 proof fn empty_box_has_no_cells(shape: [Int], low: [Int], high: [Int]) {
   require fits(shape, low, high), any axis in 0..shape.size { low[axis] == high[axis] }
   claim every cell in 0..volume(shape, 0) { not covers(shape, low, high, 0, cell) } by {

@@ -47,10 +47,7 @@ proof fn long_axes_are_few(shape: [Int], axis: Int) {
 
   claim count <= max_drops and 1 << count <= volume(shape, axis)
 
-  if axis < shape.size {
-    volume_is_positive(shape, axis + 1)
-    long_axes_are_few(shape, axis + 1)
-  }
+  if axis < shape.size { long_axes_are_few(shape, axis + 1) }
 }
 
 proof fn cell_is_in_a_slab(shape: [Int], axis: Int, cell: Int) {
