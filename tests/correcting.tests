@@ -35,6 +35,22 @@ test "a correction replaces earlier additions, and later ones add to it" {
   expect_cells(table, [11, 12, 14, 2, 2, 3], 44)
 }
 
+test "adding the differences restates a row just as correcting it does" {
+  var corrected = Table<Int>.new([3, 2], [1, 2, 3, 4, 5, 6])
+  var adjusted = copy corrected
+  (before, after) = (adjusted.read([1, 0], [2, 2]), [10, -1])
+  adjusted.add(List.filled_by(2, at => {
+    Addition { low: [1, at], high: [2, at + 1], value: after[at] - before[at] }
+  }))
+
+  corrected.correct(List.filled_by(2, at => {
+    Correction { low: [1, at], high: [2, at + 1], value: after[at] }
+  }))
+
+  expect_cells(adjusted, [1, 2, 10, -1, 5, 6], 23)
+  expect_cells(corrected, [1, 2, 10, -1, 5, 6], 23)
+}
+
 test "a single cell can be added to a corrected table of zeros" {
   var table = Table<Int>.zeros([2, 2])
   table.correct([Correction { low: [1, 0], high: [2, 2], value: 5 }])

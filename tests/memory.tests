@@ -130,6 +130,19 @@ test "a table that drops one day at a time gives its memory back, and can grow a
   })
 }
 
+test "a table holds none of the spare room that its caller freed from a list" {
+  tasks.isolated(limits: tasks.Limits { memory: 10 << 20 }, () => {
+    at_first = memory_left()
+    var cells = List<Int>.filled(1_000_000, 1)
+    cells.truncate(2000)
+    cells.shrink_to_fit()
+    var table = Table<Int>.new([10, 200], cells)
+    table.crop([3, 0], [10, 200])
+    expect table.total([0, 0], table.shape) == 1400
+    expect at_first - memory_left() <= 4 * 1400 * 8
+  })
+}
+
 type Source = zeros | filled_list | pushed_list
 
 fn table_from(source: Source, shape: [Int]) -> Table<Int> {

@@ -2,8 +2,39 @@
 
 import big
 import sim
-import summedarea { Addition, Summable, Table }
-import ./model { Grid, SmallShape, expect_same_cells, random_batch, random_box, random_int }
+import summedarea { Addition, BatchError, Correction, Summable, Table }
+import ./model { Grid, SmallShape, all_cells, expect_same_cells, random_batch, random_int }
+
+test "a copy keeps its cells while the original is added to, corrected, grown and cropped" {
+  var table = Table<Int>.new([2, 3], [1, 2, 3, 4, 5, 6])
+  kept = copy table
+  table.add([Addition { low: [0, 0], high: [2, 2], value: 10 }])
+  table.correct([Correction { low: [1, 1], high: [2, 3], value: 0 }])
+  table.grow(0, 1, [7, 8, 9])
+  table.crop([1, 0], [3, 2])
+  expect table.shape == [2, 2] and all_cells(table) == [14, 0, 7, 8]
+  expect kept.shape == [2, 3] and all_cells(kept) == [1, 2, 3, 4, 5, 6]
+}
+
+test "a table of zeros that's cropped and grown takes batches for its new shape" {
+  var table = Table<Int>.zeros([3, 3])
+  table.crop([1, 1], [3, 3])
+  table.grow_zeros(1, 1)
+  expect table.add([
+    Addition { low: [0, 0], high: [1, 1], value: 9 },
+    Addition { low: [2, 0], high: [3, 1], value: 9 },
+  ]) fails BatchError { entry: 1, reason: :out_of_range(0) }
+
+  for _ in 0..2 {
+    table.add([
+      Addition { low: [0, 1], high: [1, 2], value: 5 },
+      Addition { low: [1, 2], high: [2, 3], value: 7 },
+    ])
+  }
+
+  expect all_cells(table) == [0, 10, 0, 0, 0, 14]
+  expect table.total([0, 0], [2, 3]) == 24
+}
 
 type Step = grow | grow_zeros | crop | crop_to_nothing | add_boxes | add_cells | correct
 type Steps = List<Step> where it.size <= 8

@@ -67,3 +67,17 @@ test "a large batch of single cells is added whole, or refused whole" {
   table.add(batch)
   expect whole_total(table) == 1_166_674 and cell_at(table, origin) == 3
 }
+
+// On this grid, the ninth single cell makes it worth turning the table back into cells.
+test "single cells among other boxes add up, whether or not they are written to the cells" {
+  (singles, total, ninth) = each((8, 852, 101), (9, 861, 110))
+  var table = Table<Int>.new([2, 2, 2, 2], List.filled(16, 1))
+  var batch = List.filled_by(singles, at => {
+    one_cell<Int>([at / 8, at / 4 % 2, at / 2 % 2, at % 2], at + 1)
+  })
+
+  batch.push(Addition { low: [0, 0, 0, 1], high: [2, 2, 2, 1], value: 1000 })
+  batch.push(Addition { low: [1, 0, 0, 0], high: [2, 2, 2, 2], value: 100 })
+  table.add(batch)
+  expect whole_total(table) == total and cell_at(table, [1, 0, 0, 0]) == ninth
+}

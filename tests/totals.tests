@@ -48,6 +48,11 @@ test "a bad shape is refused" {
   expect Table<Int>.zeros([Int.max_value(), 2]) fails :too_many_cells
 }
 
+test "a shape can have 2^48 cells, and no more" {
+  expect Table<Int>.new([1 << 24, 1 << 24], []) fails :wrong_cell_count(281_474_976_710_656)
+  expect Table<Int>.new([1 << 24, (1 << 24) + 1], []) fails :too_many_cells
+}
+
 test "a box that doesn't fit is refused, even if it's empty" {
   table = Table<Int>.zeros([2, 3])
   expect table.total([0], [1]) fails :wrong_dimensions

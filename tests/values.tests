@@ -2,11 +2,11 @@
 
 import big
 import sim
-import summedarea { Addition, Summable, Table }
+import summedarea { Addition, Correction, Summable, Table }
 import tasks
 import ./model {
-  Grid, Tally, expect_same_cells, expect_same_totals, expect_some_totals, random_batch, random_box,
-  random_int, shapes_for_each_path,
+  Grid, Tally, all_cells, expect_same_cells, expect_same_totals, expect_some_totals, random_batch,
+  random_box, random_int, shapes_for_each_path,
 }
 
 // Hours on a clock, where adding a value often enough comes back to zero.
@@ -101,6 +101,25 @@ test "hours add up in a batch of many single cells and a few other boxes" (pick:
 test "the laws hold for totals that an Int can't hold" (scale: Int) {
   expect_the_laws(() => i128(scale) * random_int())
   expect_the_laws(() => big.Integer.from_int(scale).pow(3).mul_int(random_int()))
+}
+
+// These are README.md's dollars.
+type Usd = Decimal(2)
+
+Usd is Summable {
+  fn zero() -> Usd { 0 }
+  fn plus(self, other: Usd) -> Usd { self + other }
+  fn negated(self) -> Usd { -self }
+  spec fn amount(self) -> Int { @units }
+}
+
+test "a table of dollars can be grown, corrected and cropped" {
+  var table = Table<Usd>.new([2, 2], [0.10, 0.20, 1.00, 2.50])
+  table.grow(1, 1, [0.05, 0.70])
+  table.correct([Correction { low: [0, 1], high: [2, 2], value: 0.33 }])
+  table.crop([0, 1], [2, 3])
+  expect all_cells(table) == [0.33, 0.05, 0.33, 0.70]
+  expect table.total([0, 0], [2, 2]) == 1.41
 }
 
 test "an Int's whole range can be used" {
