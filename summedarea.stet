@@ -188,38 +188,18 @@ pub fn Table.add(edit self, batch: [Addition<T>]) fails BatchError {
     }
   }
 
-  // A large batch is slow to read, so one pass both checks it and chooses how to add it.
-  var is_first_load = @is_blank, singles: Size = 0
-  for entry, addition in batch {
-    invariant if singles == entry {
-      every earlier in batch[..entry] { is_single_cell(@shape, earlier.low, earlier.high) }
+  // The top of batches.stet lists these ways, and says when each is taken.
+  way = @choose_way(batch)
+  proof entries_are_split(way, @shape, batch)
+  match way {
+    :nothing => {}
+    :as_cells => @add_cells(batch, way)
+    :as_boxes => @add_boxes(batch, way)
+    :cells_then_boxes => {
+      @add_cells(batch, way)
+      @add_boxes(batch, way)
     }
-
-    check_box(@shape, addition.low, addition.high) catch reason {
-      fail BatchError { entry, reason }
-    }
-
-    is_single = is_one_cell(addition.low, addition.high)
-    singles += Int(is_single)
-    is_first_load =
-      is_first_load and is_single and is_safe_in_any_order(addition.value, 1, batch.size)
   }
-
-  if batch.is_empty() or @sums.is_empty() { return }
-
-  spec amounts = after_batch(@cells.amounts, @shape, batch)
-  if is_first_load or is_worth_restoring(@shape, @sums.size, singles) {
-    // A table of zeros is its own grid.
-    proof if @is_blank { zeros_are_their_own_table(@cells.amounts, @shape) }
-    if not @is_blank { restore_grid(edit @sums, @shape, @cells) }
-    add_through_cells(edit @sums, @shape, batch, is_mixed: singles < batch.size)
-  } else {
-    proof tables_add(amounts, @cells.amounts, additions(@shape, batch), @shape)
-    add_boxes(edit @sums, @shape, batch, skips_singles: false)
-  }
-
-  @is_blank = false
-  @cells = proof_only(Cells { amounts })
 }
 
 // Sets every cell of each entry's box to its value. If any box doesn't fit, nothing is changed. Nor

@@ -70,27 +70,38 @@ spec fn is_single_cell(shape: [Int], low: [Int], high: [Int]) -> Bool {
   fits(shape, low, high) and every axis in 0..shape.size { high[axis] == low[axis] + 1 }
 }
 
-spec fn single_cells<T: Summable>(shape: [Int], batch: [Addition<T>]) -> [Addition<T>] {
+// Whether this way can add the batch. Any other than `:nothing` needs a grid that has cells.
+spec fn Way.suits<T: Summable>(self, shape: [Int], batch: [Addition<T>]) -> Bool {
+  match self {
+    :nothing => batch.is_empty() or not has_cells(shape)
+    :as_cells => has_cells(shape)
+      and every entry in batch { is_single_cell(shape, entry.low, entry.high) }
+    :cells_then_boxes | :as_boxes => has_cells(shape)
+  }
+}
+
+// The entries of a batch that this way adds as cells.
+spec fn Way.cell_entries<T: Summable>(self, shape: [Int], batch: [Addition<T>]) -> [Addition<T>] {
+  if self is :nothing | :as_boxes { return [] }
   batch.filter(entry => is_single_cell(shape, entry.low, entry.high))
 }
 
-// A batch without its single cells, if they're skipped, and otherwise all of it.
-spec fn unskipped<T: Summable>(
-  shape: [Int],
-  batch: [Addition<T>],
-  skips_singles: Bool,
-) -> [Addition<T>] {
-  if not skips_singles { return batch }
+// The rest, which it adds as boxes.
+spec fn Way.box_entries<T: Summable>(self, shape: [Int], batch: [Addition<T>]) -> [Addition<T>] {
+  if self is :nothing | :as_boxes { return batch }
   batch.filter(entry => not is_single_cell(shape, entry.low, entry.high))
 }
 
-proof fn singles_and_the_rest<T: Summable>(cell: Int, shape: [Int], batch: [Addition<T>]) {
+// Each entry is added as a cell or as a box, and none as both.
+proof fn entries_are_split<T: Summable>(way: Way, shape: [Int], batch: [Addition<T>]) {
   decreases batch.size
-  claim added_to(cell, shape, batch)
-    == added_to(cell, shape, single_cells(shape, batch))
-      + added_to(cell, shape, unskipped(shape, batch, true))
+  claim every cell in 0..volume(shape, 0) {
+    added_to(cell, shape, batch)
+      == added_to(cell, shape, way.cell_entries(shape, batch))
+        + added_to(cell, shape, way.box_entries(shape, batch))
+  }
 
-  if batch.size > 0 { singles_and_the_rest(cell, shape, batch[..batch.size - 1]) }
+  if batch.size > 0 { entries_are_split(way, shape, batch[..batch.size - 1]) }
 }
 
 proof fn single_cell_is_covered(shape: [Int], low: [Int], high: [Int], axis: Int, cell: Int) {
