@@ -166,15 +166,15 @@ fn Table.add_boxes(edit self, batch: [Addition<T>], way: Way) {
   proof tables_add(amounts, @cells.amounts, additions(@shape, boxes), @shape)
   axes = long_axes(@shape, @sums.size)
   var (faces, is_safe) = faces_of(@shape, axes, batch, way)
-  var marks = List<T>()
+  var scratch = List<T>()
   if is_safe and is_worth_sweeping(axes, faces.size) {
     // Taking the faces frees them, and the sweeps within each slab may keep as many again. They get
     // a few more, in proportion to a slab, so that a batch of a few boxes isn't short of room.
     room = faces.size + axes[0].width / min_slab_cells
     ends = ends_by_slab(axes[0], faces.take())
-    _ = sweep(edit @sums, axes, ends, room, edit marks)
+    _ = sweep(edit @sums, axes, ends, room, edit scratch)
   } else {
-    add_by_marking(edit @sums, axes, faces, edit marks)
+    add_by_marking(edit @sums, axes, faces, edit scratch)
   }
 
   @cells = proof_only(Cells { amounts })

@@ -87,6 +87,23 @@ type Ends<T: Summable> { faces: List<Face<T>>, bounds: List<Size>, patches: Proo
 
 fn Ends.at(self, slab: Size) -> [Face<T>] { @faces[@bounds[slab]..@bounds[slab + 1]] }
 
+// The first slab from `start` on that has some ends, or the axis's size if there's none.
+inline fn Ends.next_slab(self, axis: Axis, start: Size) -> Size {
+  proved require @are_sorted(axis), start <= axis.size
+  claim start <= result <= axis.size
+  claim every quiet in start..result { ends_at(@patches, axis, quiet).is_empty() }
+
+  var slab = start
+  while slab < axis.size and @at(slab).is_empty() {
+    invariant start <= slab <= axis.size
+    invariant every quiet in start..slab { ends_at(@patches, axis, quiet).is_empty() }
+
+    slab += 1
+  }
+
+  slab
+}
+
 fn ends_by_slab<T: Summable>(axis: Axis, faces: [Face<T>]) -> Ends<T> {
   spec patches = patches_of(faces)
 

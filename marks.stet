@@ -14,8 +14,7 @@ fn add_by_marking<T: Summable>(
   proved require are_within(patches_of(faces), axes)
   claim has_gained(amounts_of(sums), amounts_of(old sums), axes, patches_of(faces))
 
-  marks.clear()
-  marks.grow_to(sums.size, T.zero())
+  reset_to_zeros(edit marks, sums.size)
   mark_faces(edit marks, axes, faces)
 
   shape = axes.map(axis => Int(axis.size))
@@ -27,7 +26,13 @@ fn add_by_marking<T: Summable>(
   add_each(edit sums, marks)
 }
 
-// Does the same to a line whose `cells` are kept too, and works its running totals out afresh from
+// Readies a scratch list for its next use, in the memory that it has.
+inline fn reset_to_zeros<T: Summable>(edit scratch: List<T>, size: Size) {
+  scratch.clear()
+  scratch.grow_to(size, T.zero())
+}
+
+// Marks faces on a line whose `cells` are kept too, and works its running totals out afresh from
 // them. What a running total gains can overflow where its old and new values both fit.
 fn add_to_line<T: Summable>(edit sums: [T], edit cells: [T], axes: [Axis], faces: [Face<T>]) {
   spec before = amounts_of(old sums)

@@ -8,13 +8,14 @@
 part of summedarea
 
 // Adds faces to a block's running totals, and returns a position before which none has changed.
-// `room` is how many more faces it may keep at once, and `marks` is scratch space.
+// `room` is how many more faces it may keep at once, and `scratch` lends it memory. Nothing that's
+// in that list matters from one call to the next.
 fn add_faces<T: Summable>(
   edit sums: [T],
   axes: [Axis],
   faces: [Face<T>],
   room: Size,
-  edit marks: List<T>,
+  edit scratch: List<T>,
 ) -> Size {
   proved require is_layout(axes), sums.size == block_size(axes)
   proved require are_within(patches_of(faces), axes)
@@ -25,21 +26,21 @@ fn add_faces<T: Summable>(
   // A sweep keeps both ends of each face, while marking keeps neither.
   most_ends = 2 * faces.size
   if most_ends > room or not is_worth_sweeping(axes, faces.size) {
-    add_by_marking(edit sums, axes, faces, edit marks)
+    add_by_marking(edit sums, axes, faces, edit scratch)
     return 0
   }
 
   // allow(deep-input): each level at least halves the block.
-  sweep(edit sums, axes, ends_by_slab(axes[0], faces), room - most_ends, edit marks)
+  sweep(edit sums, axes, ends_by_slab(axes[0], faces), room - most_ends, edit scratch)
 }
 
-// Does the same, one slab after another.
+// Does the same, one run of slabs after another. A run begins at each slab that has some ends.
 fn sweep<T: Summable>(
   edit sums: [T],
   axes: [Axis],
   ends: Ends<T>,
   room: Size,
-  edit marks: List<T>,
+  edit scratch: List<T>,
 ) -> Size {
   spec before = amounts_of(old sums)
   spec patches = ends.patches
@@ -50,68 +51,80 @@ fn sweep<T: Summable>(
   claim has_gained(amounts_of(sums), before, axes, patches)
   claim is_unchanged_before(amounts_of(sums), before, result)
 
+  if axes.size == 2 { return sweep_plane(edit sums, axes, ends, edit scratch) }
+
   Axis { size, width, .. } = axes[0]
   var rate = List.filled(width, T.zero()), change = List.filled(width, T.zero())
-  var slab: Size = 0, unchanged: Size = width, first_changed: Size = sums.size
-
-  // A plane's slabs are lines, which need no scratch space, so `marks` can keep the rate's cells.
-  is_plane = axes.size == 2
-  if is_plane {
-    marks.clear()
-    marks.grow_to(width, T.zero())
-  }
-
-  proof no_rate_before_the_grid(axes, patches)
+  var slab = ends.next_slab(axes[0], 0), unchanged: Size = width, first_changed: Size = sums.size
+  proof nothing_before_first_end(axes, patches, slab)
   while slab < size {
     invariant slab <= size and is_swept(amounts_of(sums), before, axes, patches, slab * width)
     invariant is_rate(amounts_of(rate), axes, patches, slab - 1)
     invariant is_change(amounts_of(change), axes, patches, slab - 1)
     invariant are_zero_before(amounts_of(change), amounts_of(rate), unchanged)
     invariant is_unchanged_before(amounts_of(sums), before, first_changed)
-    invariant if slab == 0 { unchanged == width }
-    invariant if is_plane { is_line_table(amounts_of(rate), amounts_of(marks)) }
-    invariant if 0 < slab < size { ends_at(patches, axes[0], slab).size > 0 }
 
+    next = ends.next_slab(axes[0], slab + 1)
     here = ends.at(slab)
-    var next: Size = slab + 1
-    while next < size and ends.at(next).is_empty() {
-      invariant slab < next <= size
-      invariant every quiet in slab + 1..next { ends_at(patches, axes[0], quiet).is_empty() }
-
-      next += 1
-    }
-
     prove patches_of(here) == ends_at(patches, axes[0], slab)
-    prove every cell in 0..width {
-      rate_at(axes, patches, slab, cell)
-        == rate[cell].amount() + total_gain(axes[1..], patches_of(here), cell)
-    } by {
-      rate_changes_at_ends(axes, patches, slab, cell)
-    }
+    proof ends_change_rate(axes, patches, slab)
 
-    if not here.is_empty() {
-      proof ends_are_within(axes, patches, slab)
-      if is_plane {
-        add_to_line(edit rate, edit marks, axes[1..], here)
-        unchanged = 0
-      } else {
-        // allow(deep-input): each level at least halves the block.
-        unchanged = min(unchanged, add_faces(edit rate, axes[1..], here, room, edit marks))
-      }
-
-      first_changed = min(first_changed, slab * width + unchanged)
-      proof run_is_steady(amounts_of(change), amounts_of(rate), axes, patches, slab, next)
-      add_steadily(edit sums[slab * width..next * width], edit change, rate, unchanged)
-    }
-
-    proof if here.is_empty() {
-      run_is_steady(amounts_of(change), amounts_of(rate), axes, patches, slab, next)
-    }
-
+    // allow(deep-input): each level at least halves the block.
+    unchanged = min(unchanged, add_faces(edit rate, axes[1..], here, room, edit scratch))
+    first_changed = min(first_changed, slab * width + unchanged)
+    proof run_is_steady(amounts_of(change), amounts_of(rate), axes, patches, slab, next)
+    add_steadily(edit sums[slab * width..next * width], edit change, rate, unchanged)
     slab = next
   }
 
   first_changed
+}
+
+// Sweeps a block of two axes, whose rate is a line. It keeps that line's cells and totals them
+// afresh at each run, where `sweep` adds the difference between two rates, which can overflow.
+//
+// Only a batch past the bound on magnitudes needs this, and only if its type has no `multiple_fits`
+// to get it marked. Take a 4 × 64 table of records of one Int, and add -3 × 10^18 to [0,0]..[1,2]
+// and 5 × 10^18 to [1,0]..[2,1]. The two rows' rates end in -6 and 5 × 10^18, which differ by more
+// than fits. Nothing promises that such a batch works, but a line costs no more this way.
+fn sweep_plane<T: Summable>(
+  edit sums: [T],
+  axes: [Axis],
+  ends: Ends<T>,
+  edit rate_cells: List<T>,
+) -> Size {
+  spec before = amounts_of(old sums)
+  spec patches = ends.patches
+
+  proved require is_layout(axes), axes.size == 2, sums.size == block_size(axes)
+  proved require are_within(patches, axes), ends.are_sorted(axes[0])
+  claim has_gained(amounts_of(sums), before, axes, patches)
+  claim is_unchanged_before(amounts_of(sums), before, result)
+
+  Axis { size, width, .. } = axes[0]
+  var rate = List.filled(width, T.zero()), change = List.filled(width, T.zero())
+  reset_to_zeros(edit rate_cells, width)
+  first = ends.next_slab(axes[0], 0)
+  var slab = first
+  proof nothing_before_first_end(axes, patches, first)
+  while slab < size {
+    invariant first <= slab <= size
+    invariant is_swept(amounts_of(sums), before, axes, patches, slab * width)
+    invariant is_rate(amounts_of(rate), axes, patches, slab - 1)
+    invariant is_change(amounts_of(change), axes, patches, slab - 1)
+    invariant is_line_table(amounts_of(rate), amounts_of(rate_cells))
+
+    next = ends.next_slab(axes[0], slab + 1)
+    here = ends.at(slab)
+    prove patches_of(here) == ends_at(patches, axes[0], slab)
+    proof ends_change_rate(axes, patches, slab)
+    add_to_line(edit rate, edit rate_cells, axes[1..], here)
+    proof run_is_steady(amounts_of(change), amounts_of(rate), axes, patches, slab, next)
+    add_steadily(edit sums[slab * width..next * width], edit change, rate, 0)
+    slab = next
+  }
+
+  first * width
 }
 
 // For each slab in turn, adds `rate` to `change`, and that to the slab. Both are zero before

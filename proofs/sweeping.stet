@@ -74,6 +74,20 @@ proof fn rate_changes_at_ends(axes: [Axis], patches: [Patch], slab: Int, cell: I
   gain_is_negated(axes[1..], patches[patches.size - 1], cell)
 }
 
+// A slab's ends are a batch for the rate, which takes it from the slab before to this one.
+proof fn ends_change_rate(axes: [Axis], patches: [Patch], slab: Int) {
+  require axes.size > 0, are_within(patches, axes), slab < axes[0].size
+  claim are_within(ends_at(patches, axes[0], slab), axes[1..])
+  claim every cell in 0..axes[0].width {
+    rate_at(axes, patches, slab, cell) - rate_at(axes, patches, slab - 1, cell)
+      == total_gain(axes[1..], ends_at(patches, axes[0], slab), cell)
+  } by {
+    rate_changes_at_ends(axes, patches, slab, cell)
+  }
+
+  ends_are_within(axes, patches, slab)
+}
+
 proof fn change_grows_by_rate(axes: [Axis], patches: [Patch], slab: Int, cell: Int) {
   require axes.size > 0, slab >= 0, 0 <= cell < axes[0].width
   decreases patches.size
@@ -133,4 +147,24 @@ proof fn run_is_steady(
   } by {
     rate_is_steady(axes, patches, first, at / width, at % width)
   }
+}
+
+// A sweep can skip the slabs before the `first` that has ends, since they gain nothing.
+proof fn nothing_before_first_end(axes: [Axis], patches: [Patch], first: Int) {
+  spec width = axes[0].width
+
+  require axes.size > 0, are_within(patches, axes), 0 <= first <= axes[0].size, width > 0
+  require every slab in 0..first { ends_at(patches, axes[0], slab).is_empty() }
+
+  claim every cell in 0..width {
+    rate_at(axes, patches, first - 1, cell) == 0 and change_at(axes, patches, first - 1, cell) == 0
+  }
+
+  claim every at in 0..first * width { total_gain(axes, patches, at) == 0 }
+
+  no_rate_before_the_grid(axes, patches)
+  if first == 0 { return }
+  zeros = range_list(0, width).map(_ => 0)
+  ends_change_rate(axes, patches, 0)
+  run_is_steady(zeros, zeros, axes, patches, 0, first)
 }
