@@ -1,8 +1,7 @@
 import random
 import sim
-import ./tests/model {
-  Grid, SmallShape, all_cells, expect_same_cells, random_batch, random_box, random_int,
-}
+import ./tests/model { Grid, SmallShape, expect_same_cells, random_batch, random_box, random_int }
+import ./tests/shorthand { all_cells }
 
 test "the laws hold on generated tables" (sizes: SmallShape, seed: u32) {
   grid = Grid<Int>.new(sizes.map(size => Int(size)), random_int)

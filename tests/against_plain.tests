@@ -7,6 +7,7 @@ import summedarea { Addition, Summable, Table }
 import tasks
 import ./model { Corners, Grid, Tally, random_box, random_int }
 import ./plain { PlainTable }
+import ./shorthand { origin_of, whole_total }
 
 // Draws a shape of up to ten axes, some of which may have size 1.
 fn random_shape(most_cells: Int) -> List<Int> {
@@ -43,8 +44,8 @@ fn mixed_batch<T: Summable>(shape: [Int], next_value: fn() -> T) -> List<Additio
 }
 
 fn expect_agreement<T: Summable + Equal>(table: Table<T>, plain: PlainTable<T>) {
-  origin = plain.shape.map(_ => 0)
-  expect table.total(origin, plain.shape) == plain.total(origin, plain.shape)
+  origin = origin_of(plain.shape)
+  expect whole_total(table) == plain.total(origin, plain.shape)
 
   // This box has the most corners.
   inner = plain.shape.map(size => min(1, size - 1))
@@ -170,5 +171,5 @@ test "a swept plane of records takes each batch that the plain table does" (_run
 
   var table = Table<Tally>.new(shape, zeros)
   table.add(batch)
-  expect table.total([0, 0], shape) == expected
+  expect whole_total(table) == expected
 }

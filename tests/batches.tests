@@ -1,6 +1,7 @@
 import random
 import summedarea { Addition, BatchError, Table }
 import ./model { Grid, SmallShape, expect_same_totals, random_batch, random_int }
+import ./shorthand { add_to_cell, whole_total }
 
 fn random_grid(sizes: SmallShape) -> Grid<Int> {
   Grid.new(sizes.map(size => Int(size)), random_int)
@@ -15,7 +16,7 @@ test "boxes that overlap both add to the cells that they share" {
 
   expect table.total([1, 1], [2, 2]) == 11
   expect table.total([0, 2], [1, 3]) == 0
-  expect table.total([0, 0], [3, 3]) == 44
+  expect whole_total(table) == 44
 }
 
 test "each batch adds to the cells of its boxes, and to no others" (sizes: SmallShape) {
@@ -75,9 +76,9 @@ test "a batch for a grid with no cells is still checked" {
 test "single cells add up, in a table of zeros and in one that has had a batch" {
   var grid = Grid<Int>.new([2, 3], () => 0), table = Table<Int>.zeros([2, 3])
   batch: List<Addition<Int>> = [
-    Addition { low: [0, 1], high: [1, 2], value: 1 },
-    Addition { low: [1, 0], high: [2, 1], value: 10 },
-    Addition { low: [0, 1], high: [1, 2], value: 100 },
+    add_to_cell([0, 1], 1),
+    add_to_cell([1, 0], 10),
+    add_to_cell([0, 1], 100),
   ]
 
   for _ in 0..2 {

@@ -8,6 +8,7 @@ import ./model {
   Corners, Grid, cell_count, expect_same_cells, expect_some_totals, random_box,
   shapes_for_each_path,
 }
+import ./shorthand { add_to_cell, whole_total }
 
 // The first two fields never cancel, so their grand totals are the largest that the bound allows.
 data Flows { gained: Int, lost: Int, mixed: Int }
@@ -64,11 +65,11 @@ fn fill_to_the_bound(shape: [Int], start: Start) {
 
   var second = budget.batch(shape, false)
   last = random_cell(shape)
-  second.push(Addition { low: last.low, high: last.high, value: flows(budget.left) })
+  second.push(add_to_cell(last.low, flows(budget.left)))
   table.add(second)
   grid.add(second)
   expect_some_totals(table, grid)
-  expect table.total(shape.map(_ => 0), shape).gained == Int.max_value()
+  expect whole_total(table).gained == Int.max_value()
 }
 
 test "a record doesn't overflow within the bound, on any path" (start: Start, _run: u16) {
@@ -90,11 +91,11 @@ test "nor does it in a batch of many single cells" (is_mixed: Bool, _run: u16) {
   }
 
   last = random_cell(shape)
-  batch.push(Addition { low: last.low, high: last.high, value: flows(budget.left) })
+  batch.push(add_to_cell(last.low, flows(budget.left)))
   table.add(batch)
   grid.add(batch)
   expect_same_cells(table, grid)
-  expect table.total(shape.map(_ => 0), shape).gained == Int.max_value()
+  expect whole_total(table).gained == Int.max_value()
 }
 
 test "one cell can take the whole bound, in a batch that's swept" {
@@ -102,8 +103,8 @@ test "one cell can take the whole bound, in a batch that's swept" {
   low = [each(0, 3, 7), each(0, 7), each(0, 63)]
   value = Flows { gained: Int.max_value(), lost: -Int.max_value(), mixed: 0 }
   var table = Table<Flows>.new(shape, List.filled(cell_count(shape), Flows.zero()))
-  table.add([Addition { low, high: low.map(start => start + 1), value }])
-  expect table.total([0, 0, 0], shape) == value
+  table.add([add_to_cell(low, value)])
+  expect whole_total(table) == value
   expect table.total(low, shape) == value
 }
 
@@ -158,7 +159,7 @@ test "past the bound, growing, reading and cropping panic if an answer doesn't f
       1 => table.crop([1], [3])
       else => {
         table.crop([0], [2])
-        table.add([Addition { low: [1], high: [2], value: 1 }])
+        table.add([add_to_cell([1], 1)])
         _ = table.read([0], [2])
       }
     }

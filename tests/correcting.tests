@@ -1,15 +1,9 @@
 import summedarea { Addition, BatchError, Correction, Summable, Table }
 import ./model {
-  Grid, SmallShape, all_cells, expect_same_cells, expect_same_totals, expect_some_totals,
-  random_batch, random_int, shapes_for_each_path,
+  Grid, SmallShape, expect_same_cells, expect_same_totals, expect_some_totals, random_batch,
+  random_int, shapes_for_each_path,
 }
-
-fn one_to_six() -> Table<Int> { Table<Int>.new([2, 3], [1, 2, 3, 4, 5, 6]) }
-
-fn expect_cells(table: Table<Int>, cells: [Int], total: Int) {
-  expect all_cells(table) == cells
-  expect table.total(table.shape.map(_ => 0), table.shape) == total
-}
+import ./shorthand { add_to_cell, expect_cells, one_to_six, set_cell, whole_total }
 
 test "a correction sets each cell of its box" {
   var table = one_to_six()
@@ -19,10 +13,7 @@ test "a correction sets each cell of its box" {
 
 test "each box of a batch gets its own value" {
   var table = one_to_six()
-  table.correct([
-    Correction { low: [0, 0], high: [1, 2], value: 0 },
-    Correction { low: [1, 2], high: [2, 3], value: -7 },
-  ])
+  table.correct([Correction { low: [0, 0], high: [1, 2], value: 0 }, set_cell([1, 2], -7)])
 
   expect_cells(table, [0, 0, 3, 4, 5, -7], 5)
 }
@@ -39,14 +30,8 @@ test "adding the differences restates a row just as correcting it does" {
   var corrected = Table<Int>.new([3, 2], [1, 2, 3, 4, 5, 6])
   var adjusted = copy corrected
   (before, after) = (adjusted.read([1, 0], [2, 2]), [10, -1])
-  adjusted.add(List.filled_by(2, at => {
-    Addition { low: [1, at], high: [2, at + 1], value: after[at] - before[at] }
-  }))
-
-  corrected.correct(List.filled_by(2, at => {
-    Correction { low: [1, at], high: [2, at + 1], value: after[at] }
-  }))
-
+  adjusted.add(List.filled_by(2, at => add_to_cell([1, at], after[at] - before[at])))
+  corrected.correct(List.filled_by(2, at => set_cell([1, at], after[at])))
   expect_cells(adjusted, [1, 2, 10, -1, 5, 6], 23)
   expect_cells(corrected, [1, 2, 10, -1, 5, 6], 23)
 }
@@ -54,7 +39,7 @@ test "adding the differences restates a row just as correcting it does" {
 test "a single cell can be added to a corrected table of zeros" {
   var table = Table<Int>.zeros([2, 2])
   table.correct([Correction { low: [1, 0], high: [2, 2], value: 5 }])
-  table.add([Addition { low: [0, 1], high: [1, 2], value: 1 }])
+  table.add([add_to_cell([0, 1], 1)])
   expect_cells(table, [0, 1, 5, 5], 11)
 }
 
@@ -83,13 +68,13 @@ test "corrections for a grid with no cells are still checked, however long it is
   long = Int.max_value()
   var table = Table<Int>.zeros([long, long, 0])
   table.correct([Correction { low: [0, 0, 0], high: [long, long, 0], value: 1 }])
-  outside = Correction<Int> { low: [0, 0, 0], high: [1, 1, 1], value: 1 }
+  outside = set_cell<Int>([0, 0, 0], 1)
   expect table.correct([outside]) fails BatchError { entry: 0, reason: :out_of_range(2) }
 }
 
 test "corrections with a box that doesn't fit are refused whole" {
   var table = one_to_six()
-  good = Correction<Int> { low: [0, 0], high: [1, 1], value: 9 }
+  good = set_cell<Int>([0, 0], 9)
   outside = Correction<Int> { low: [1, 0], high: [2, 4], value: 8 }
   reversed = Correction<Int> { low: [1, 2], high: [2, 1], value: 9 }
   flat = Correction<Int> { low: [0], high: [1, 1], value: 9 }
@@ -114,7 +99,7 @@ test "a caller's record can be corrected, with only zero, negation and addition"
   var table = Table<Sales>.new([2, 2, 2], List.filled(8, Sales { orders: 1, dollars: 5 }))
   value = Sales { orders: 3, dollars: 20 }
   table.correct([Correction { low: [0, 1, 0], high: [2, 2, 1], value }])
-  expect table.total([0, 0, 0], [2, 2, 2]) == Sales { orders: 12, dollars: 70 }
+  expect whole_total(table) == Sales { orders: 12, dollars: 70 }
 }
 
 test "every total is right after corrections" (sizes: SmallShape) {

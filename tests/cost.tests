@@ -3,6 +3,7 @@
 import sim
 import summedarea { Addition, Correction, Summable, Table }
 import ./model { SmallShape, cell_count, random_batch, random_box }
+import ./shorthand { add_to_all, add_to_cell, origin_of, set_all, set_cell }
 
 port Meter {
   tick()
@@ -115,13 +116,13 @@ test "a swept batch with ends at every slab costs its corners and 2d + 1 sweeps"
 
 test "a first batch of single cells costs one write each, and one sweep per dimension" {
   var table = Table<Metered>.zeros([9, 8, 8])
-  table.add(List.filled(500, Addition { low: [1, 2, 3], high: [2, 3, 4], value: Metered {} }))
+  table.add(List.filled(500, add_to_cell([1, 2, 3], Metered {})))
   expect Meter.ticks <= 500 + 3 * cell_count(table.shape)
 }
 
 test "a second batch of single cells doesn't cost their corners" {
   var table = Table<Metered>.zeros(List.filled(10, 2))
-  origin = Addition { low: List.filled(10, 0), high: List.filled(10, 1), value: Metered {} }
+  origin = add_to_cell(origin_of(table.shape), Metered {})
   table.add(List.filled(500, origin))
   first = Meter.ticks
   table.add(List.filled(500, origin))
@@ -149,16 +150,16 @@ Huge is Summable {
 type History = blank | from_cells | added_to | corrected | cropped | grown
 
 fn table_after<T: Summable>(history: History, shape: [Int]) -> Table<T> {
-  (origin, value) = (shape.map(_ => 0), T.zero())
+  value = T.zero()
   var table = Table<T>.zeros(shape)
   match history {
     :blank => {}
     :from_cells => table = Table.new(shape, List.filled(cell_count(shape), value))
-    :added_to => table.add([Addition { low: origin, high: shape, value }])
-    :corrected => table.correct([Correction { low: origin, high: shape, value }])
+    :added_to => table.add([add_to_all(shape, value)])
+    :corrected => table.correct([set_all(shape, value)])
     :cropped | :grown => {
       table.grow(0, 1, List.filled(cell_count(shape[1..]), value))
-      if history is :cropped { table.crop(origin, shape) }
+      if history is :cropped { table.crop(origin_of(shape), shape) }
     }
   }
 
@@ -183,10 +184,7 @@ fn expect_cells_to_be_cheap<T: Summable>(history: History) {
   reach = sim.one_of([1, 2, 64])
   points = List.filled_by(5, _ => shape.map(size => Int(Sim.below(min(size, reach)))))
   singles = (1 << Sim.below(12)) + Sim.below(8)
-  var batch = List.filled_by(singles, at => {
-    low = points[at % points.size]
-    Addition { low, high: low.map(start => start + 1), value }
-  })
+  var batch = List.filled_by(singles, at => add_to_cell(points[at % points.size], value))
 
   boxes = Sim.below(3)
   for _ in 0..boxes {
@@ -266,11 +264,7 @@ test "growing does the arithmetic of d + 1 sweeps of the new cells, along any ax
 // One subtraction and one addition are three ticks.
 test "corrections cost 2d sweeps, however many there are" {
   var table = Table<Metered>.zeros([10, 20, 30])
-  table.correct(List.filled_by(each(1, 600), at => {
-    (age, price) = (at / 30, at % 30)
-    Correction { low: [4, age, price], high: [5, age + 1, price + 1], value: Metered {} }
-  }))
-
+  table.correct(List.filled_by(each(1, 600), at => set_cell([4, at / 30, at % 30], Metered {})))
   expect Meter.ticks <= 3 * 3 * 6000
 }
 

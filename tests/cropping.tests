@@ -1,8 +1,9 @@
 import summedarea { Addition, Table }
 import ./model {
-  Grid, SmallShape, all_cells, boxes, expect_same_cells, expect_some_totals, random_box, random_int,
+  Grid, SmallShape, boxes, expect_same_cells, expect_some_totals, random_box, random_int,
   shapes_for_each_path,
 }
+import ./shorthand { all_cells, one_to_six }
 
 test "a cropped table has just the box, from the origin" {
   var table = Table<Int>.new([3, 5], [1, 2, 3, 10, 20, 4, 5, 6, 30, 40, 7, 8, 9, 50, 60])
@@ -22,7 +23,7 @@ test "a grid with no axes keeps its cell when it's cropped" {
 }
 
 test "cropping refuses a box as a total does, and changes nothing" {
-  var table = Table<Int>.new([2, 3], [1, 2, 3, 4, 5, 6])
+  var table = one_to_six()
   expect table.crop([1, 2], [2, 1]) fails :reversed(1)
   expect table.crop([0, 4], [0, 4]) fails :out_of_range(1)
   expect table.crop([0], [1]) fails :wrong_dimensions

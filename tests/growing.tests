@@ -1,7 +1,6 @@
 import summedarea { Addition, GrowError, Table }
-import ./model { Grid, SmallShape, all_cells, expect_same_cells, random_int }
-
-fn one_to_six() -> Table<Int> { Table<Int>.new([2, 3], [1, 2, 3, 4, 5, 6]) }
+import ./model { Grid, SmallShape, expect_same_cells, random_int }
+import ./shorthand { add_to_cell, all_cells, one_to_six }
 
 test "a table grows along any axis, and its old cells keep their coordinates" {
   var table = one_to_six()
@@ -17,7 +16,7 @@ test "a table grows along any axis, and its old cells keep their coordinates" {
 test "a table of zeros keeps the cells that it grew by, through its first batch" {
   var table = Table<Int>.zeros([2, 2])
   table.grow(0, 1, [5, 7])
-  table.add([Addition { low: [0, 1], high: [1, 2], value: 1 }])
+  table.add([add_to_cell([0, 1], 1)])
   expect all_cells(table) == [0, 1, 0, 0, 5, 7]
   expect table.total([0, 0], [3, 2]) == 13
 }

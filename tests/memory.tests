@@ -3,9 +3,10 @@
 import random
 import runtime
 import sim
-import summedarea { Addition, Correction, Summable, Table }
+import summedarea { Addition, Summable, Table }
 import tasks
 import ./model { Corners, cell_count, random_box }
+import ./shorthand { add_to_all, add_to_cell, origin_of, set_all, set_cell, whole_total }
 
 // A value this small lets a batch outweigh a grid that's too large for the cache.
 data Byte { bits: u8 }
@@ -34,7 +35,7 @@ fn add_in_limited_memory(shape: [Int], batch: [Addition<Byte>]) {
 
     // A first batch can take a way of its own.
     table.add(batch)
-    expect table.total(shape.map(_ => 0), shape).bits == u8.wrap(2 * added)
+    expect whole_total(table).bits == u8.wrap(2 * added)
   })
 }
 
@@ -67,9 +68,9 @@ test "no batch needs more than three copies of itself and a few slabs" (_run: u1
 
 test "nor does a batch of many single cells, with or without a larger box" {
   shape = [40] + List.filled(12, 2)
-  (origin, value) = (shape.map(_ => 0), Byte { bits: 1 })
-  var batch = List.filled(each(300, 900), Addition { low: origin, high: shape.map(_ => 1), value })
-  if each(true, false) { batch.push(Addition { low: origin, high: shape, value }) }
+  value = Byte { bits: 1 }
+  var batch = List.filled(each(300, 900), add_to_cell(origin_of(shape), value))
+  if each(true, false) { batch.push(add_to_all(shape, value)) }
   add_in_limited_memory(shape, batch)
 }
 
@@ -106,7 +107,7 @@ test "ten large tables that are cropped in steps fit in 250 MiB" {
     }
 
     for table in tables {
-      expect table.shape == [7, 100, 200] and table.total([0, 0, 0], table.shape) == 101_640_000
+      expect table.shape == [7, 100, 200] and whole_total(table) == 101_640_000
     }
   })
 }
@@ -122,11 +123,11 @@ test "a table that drops one day at a time gives its memory back, and can grow a
     at_first = memory_left()
     var table = numbered_days(10, 20)
     for days in reverse 7..730 { keep_last_days(edit table, days) }
-    expect table.total([0, 0, 0], table.shape) == 1_016_400
+    expect whole_total(table) == 1_016_400
     expect at_first - memory_left() <= 4 * 1400 * 8
 
     table.grow(0, 1, List.filled(200, 730))
-    expect table.total([0, 0, 0], table.shape) == 1_162_400
+    expect whole_total(table) == 1_162_400
   })
 }
 
@@ -138,7 +139,7 @@ test "a table holds none of the spare room that its caller freed from a list" {
     cells.shrink_to_fit()
     var table = Table<Int>.new([10, 200], cells)
     table.crop([3, 0], [10, 200])
-    expect table.total([0, 0], table.shape) == 1400
+    expect whole_total(table) == 1400
     expect at_first - memory_left() <= 4 * 1400 * 8
   })
 }
@@ -161,7 +162,7 @@ fn table_from(source: Source, shape: [Int]) -> Table<Int> {
 fn crop_a_part(edit table: Table<Int>, part: Int, edit rng: random.Rng) {
   axis = rng.below(table.shape.size)
   cut = rng.below(table.shape[axis].ceil_div(part) + 1)
-  var low = table.shape.map(_ => 0), high = copy table.shape
+  var low = origin_of(table.shape), high = copy table.shape
   low[axis] = rng.below(cut + 1)
   high[axis] -= cut - low[axis]
   table.crop(low, high)
@@ -186,8 +187,8 @@ test "after any crop, a table holds at most four times what its cells need" (
           slab[axis] = 1
           table.grow(axis, 1, List.filled(cell_count(slab), 1))
         }
-        2 => table.add([Addition { low: shape.map(_ => 0), high: table.shape, value: 1 }])
-        3 => table.correct([Correction { low: shape.map(_ => 0), high: table.shape, value: 1 }])
+        2 => table.add([add_to_all(table.shape, 1)])
+        3 => table.correct([set_all(table.shape, 1)])
         else => {
           crop_a_part(edit table, part, edit rng)
 
@@ -217,15 +218,12 @@ test "a thousand nightly moves need no second grid, whichever half comes first" 
 
 test "corrections need a byte for each cell, and no second grid or copy of the batch" {
   side = 256
-  batch = List.filled_by(side * side / 2, at => {
-    (row, column) = (at / side, at % side)
-    Correction<Int> { low: [row, column], high: [row + 1, column + 1], value: 1 }
-  })
+  batch = List.filled_by(side * side / 2, at => set_cell<Int>([at / side, at % side], 1))
 
   // Each of the two large lists is rounded up by a page, and a third page holds the small ones.
   tasks.isolated(limits: tasks.Limits { memory: side * side * (8 + 1) + 3 * 4096 }, () => {
     var table = Table<Int>.zeros([side, side])
     table.correct(batch)
-    expect table.total([0, 0], table.shape) == batch.size
+    expect whole_total(table) == batch.size
   })
 }

@@ -3,10 +3,11 @@
 import big
 import sim
 import summedarea { Addition, BatchError, Correction, Summable, Table }
-import ./model { Grid, SmallShape, all_cells, expect_same_cells, random_batch, random_int }
+import ./model { Grid, SmallShape, expect_same_cells, random_batch, random_int }
+import ./shorthand { add_to_cell, all_cells, expect_cells, one_to_six }
 
 test "a copy keeps its cells while the original is added to, corrected, grown and cropped" {
-  var table = Table<Int>.new([2, 3], [1, 2, 3, 4, 5, 6])
+  var table = one_to_six()
   kept = copy table
   table.add([Addition { low: [0, 0], high: [2, 2], value: 10 }])
   table.correct([Correction { low: [1, 1], high: [2, 3], value: 0 }])
@@ -20,20 +21,15 @@ test "a table of zeros that's cropped and grown takes batches for its new shape"
   var table = Table<Int>.zeros([3, 3])
   table.crop([1, 1], [3, 3])
   table.grow_zeros(1, 1)
-  expect table.add([
-    Addition { low: [0, 0], high: [1, 1], value: 9 },
-    Addition { low: [2, 0], high: [3, 1], value: 9 },
-  ]) fails BatchError { entry: 1, reason: :out_of_range(0) }
-
-  for _ in 0..2 {
-    table.add([
-      Addition { low: [0, 1], high: [1, 2], value: 5 },
-      Addition { low: [1, 2], high: [2, 3], value: 7 },
-    ])
+  expect table.add([add_to_cell([0, 0], 9), add_to_cell([2, 0], 9)]) fails BatchError {
+    entry: 1,
+    reason: :out_of_range(0),
   }
 
-  expect all_cells(table) == [0, 10, 0, 0, 0, 14]
-  expect table.total([0, 0], [2, 3]) == 24
+  for _ in 0..2 { table.add([add_to_cell([0, 1], 5), add_to_cell([1, 2], 7)]) }
+
+  expect table.shape == [2, 3]
+  expect_cells(table, [0, 10, 0, 0, 0, 14], 24)
 }
 
 type Step = grow | grow_zeros | crop | crop_to_nothing | add_boxes | add_cells | correct

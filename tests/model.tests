@@ -2,6 +2,7 @@
 
 import sim
 import summedarea { Addition, Correction, Summable, Table }
+import ./shorthand { all_cells }
 
 pub data Cell<T: Summable> { point: List<Int>, value: T }
 pub data Grid<T: Summable> { shape: List<Int>, cells: List<Cell<T>> }
@@ -135,10 +136,6 @@ pub fn boxes(shape: [Int]) -> List<Corners> {
 pub fn expect_same_cells<T: Summable + Equal>(table: Table<T>, grid: Grid<T>) {
   expect table.shape == grid.shape
   expect all_cells(table) == grid.cells.map(cell => cell.value)
-}
-
-pub fn all_cells<T: Summable>(table: Table<T>) -> List<T> {
-  table.read(table.shape.map(_ => 0), table.shape)
 }
 
 pub fn expect_same_totals<T: Summable + Equal>(table: Table<T>, grid: Grid<T>) {

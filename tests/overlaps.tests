@@ -1,14 +1,13 @@
 // Batches of corrections whose boxes share cells, or nearly do.
 
 import summedarea { BatchError, Correction, OverlapError, Table }
-import ./model {
-  Grid, SmallShape, all_cells, as_corrections, expect_same_cells, random_batch, random_int,
-}
+import ./model { Grid, SmallShape, as_corrections, expect_same_cells, random_batch, random_int }
+import ./shorthand { all_cells, one_to_six }
 
 fn set(low: [Int], high: [Int], value: Int) -> Correction<Int> { Correction { low, high, value } }
 
 test "boxes that share a cell are refused whole, whatever their values" {
-  var table = Table<Int>.new([2, 3], [1, 2, 3, 4, 5, 6])
+  var table = one_to_six()
   batch = [set([0, 0], [1, 3], 9), set([1, 0], [2, 1], 7), set([0, 1], [2, 2], each(8, 9))]
   expect table.correct(batch) fails OverlapError { entry: 2, earlier: 0 }
   expect all_cells(table) == [1, 2, 3, 4, 5, 6]
@@ -21,7 +20,7 @@ test "two corrections to a grid with no axes overlap" {
 }
 
 test "boxes that only touch don't overlap, and nor does an empty one inside another" {
-  var table = Table<Int>.new([2, 3], [1, 2, 3, 4, 5, 6])
+  var table = one_to_six()
   table.correct([set([0, 0], [2, 2], 9), set([0, 1], [2, 1], 7), set([0, 2], [1, 3], 8)])
   expect all_cells(table) == [9, 9, 8, 9, 9, 6]
 }

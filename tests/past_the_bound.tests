@@ -3,7 +3,8 @@
 import sim
 import summedarea { Addition, Summable, Table }
 import tasks
-import ./model { Corners, Grid, Tally, all_cells, as_corrections, random_box, shapes_for_each_path }
+import ./model { Corners, Grid, Tally, as_corrections, random_box, shapes_for_each_path }
+import ./shorthand { all_cells, whole_total }
 
 const quintillion = 1_000_000_000_000_000_000
 
@@ -44,7 +45,7 @@ fn Cancelling.whole_total<T: Summable>(self, number: fn(Int) -> T) -> T {
     Addition { low: box.low, high: box.high, value: number(value * quintillion) }
   }))
 
-  table.total(@shape.map(_ => 0), @shape)
+  whole_total(table)
 }
 
 test "huge values cancel in a number that's wide enough" {

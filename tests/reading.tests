@@ -1,15 +1,16 @@
 import summedarea { Table }
 import ./model { Grid, SmallShape, boxes, random_box, random_int, shapes_for_each_path }
+import ./shorthand { one_to_six }
 
 test "a box's cells are listed with the last axis varying fastest" {
-  table = Table<Int>.new([2, 3], [1, 2, 3, 4, 5, 6])
+  table = one_to_six()
   expect table.read([0, 1], [2, 3]) == [2, 3, 5, 6]
   expect table.read([1, 1], [1, 3]) == []
   expect Table<Int>.new([], [7]).read([], []) == [7]
 }
 
 test "reading refuses a box as a total does" {
-  table = Table<Int>.new([2, 3], [1, 2, 3, 4, 5, 6])
+  table = one_to_six()
   expect table.read([0, 0], [2, 4]) fails :out_of_range(1)
   expect table.read([0, 4], [0, 4]) fails :out_of_range(1)
   expect table.read([1, 2], [2, 1]) fails :reversed(1)

@@ -2,27 +2,16 @@
 
 import summedarea { Addition, BatchError, Summable, Table }
 import ./model { Tally }
+import ./shorthand { add_to_all, add_to_cell, cell_at, whole_total }
 
 const questions = 20
-
-fn one_cell<T: Summable>(point: [Int], value: T) -> Addition<T> {
-  Addition { low: point, high: point.map(coordinate => coordinate + 1), value }
-}
 
 // The point that has a 1 on just these axes.
 fn yes_to(axes: [Int]) -> List<Int> { List.filled_by(questions, axis => Int(axes.has(axis))) }
 
-fn cell_at<T: Summable>(table: Table<T>, point: [Int]) -> T {
-  table.total(point, point.map(coordinate => coordinate + 1))
-}
-
-fn whole_total<T: Summable>(table: Table<T>) -> T {
-  table.total(table.shape.map(_ => 0), table.shape)
-}
-
 test "a survey's batch can be added twice" {
   var table = Table<Int>.zeros(List.filled(questions, 2))
-  batch = List.filled_by(100_000, at => one_cell<Int>(yes_to([at % 20, at / 20 % 20]), 1))
+  batch = List.filled_by(100_000, at => add_to_cell<Int>(yes_to([at % 20, at / 20 % 20]), 1))
   table.add(batch)
   table.add(batch)
   expect whole_total(table) == 200_000
@@ -33,10 +22,10 @@ test "a survey's batch can be added twice" {
 fn expect_box_among_cells<T: Summable + Equal>(number: fn(Int) -> T) {
   shape = List.filled(questions, 2)
   var table = Table<T>.new(shape, List.filled(1 << questions, number(1)))
-  var batch: List<Addition<T>> = [Addition { low: yes_to([]), high: shape, value: number(3) }]
+  var batch: List<Addition<T>> = [add_to_all(shape, number(3))]
   for bits in 0..1 << questions {
     if u64(bits).count_ones() > 6 { continue }
-    batch.push(one_cell(List.filled_by(questions, axis => (bits >> axis) & 1), number(1)))
+    batch.push(add_to_cell(List.filled_by(questions, axis => (bits >> axis) & 1), number(1)))
   }
 
   expect batch.size == 1 + 60_460
@@ -57,7 +46,7 @@ test "a large batch of single cells is added whole, or refused whole" {
   (shape, origin) = (List.filled(10, 4), List.filled(10, 0))
   var table = Table<Int>.new(shape, List.filled(1 << 20, 1))
   batch = List.filled_by(59_049, at => {
-    one_cell<Int>(List.filled_by(10, axis => at / Int(3).pow(axis) % 3), 2)
+    add_to_cell<Int>(List.filled_by(10, axis => at / Int(3).pow(axis) % 3), 2)
   })
 
   outside = Addition<Int> { low: origin, high: List.filled(9, 1) + [5], value: 2 }
@@ -73,7 +62,7 @@ test "single cells among other boxes add up, whether or not they are written to 
   (singles, total, ninth) = each((8, 852, 101), (9, 861, 110))
   var table = Table<Int>.new([2, 2, 2, 2], List.filled(16, 1))
   var batch = List.filled_by(singles, at => {
-    one_cell<Int>([at / 8, at / 4 % 2, at / 2 % 2, at % 2], at + 1)
+    add_to_cell<Int>([at / 8, at / 4 % 2, at / 2 % 2, at % 2], at + 1)
   })
 
   batch.push(Addition { low: [0, 0, 0, 1], high: [2, 2, 2, 1], value: 1000 })

@@ -5,9 +5,10 @@ import sim
 import summedarea { Addition, Correction, Summable, Table }
 import tasks
 import ./model {
-  Grid, Tally, all_cells, expect_same_cells, expect_same_totals, expect_some_totals, random_batch,
-  random_box, random_int, shapes_for_each_path,
+  Grid, Tally, expect_same_cells, expect_same_totals, expect_some_totals, random_batch, random_box,
+  random_int, shapes_for_each_path,
 }
+import ./shorthand { add_to_cell, all_cells, whole_total }
 
 // Hours on a clock, where adding a value often enough comes back to zero.
 data Hour { number: Int }
@@ -89,7 +90,7 @@ test "hours add up in a batch of many single cells and a few other boxes" (pick:
   var table = grid.table(), batch = random_batch(grid.shape, random_hour)
   for _ in 0..50 {
     low = grid.shape.map(size => Int(Sim.below(size)))
-    entry = Addition { low, high: low.map(start => start + 1), value: random_hour() }
+    entry = add_to_cell(low, random_hour())
     batch.insert(Sim.below(batch.size + 1), entry)
   }
 
@@ -119,7 +120,7 @@ test "a table of dollars can be grown, corrected and cropped" {
   table.correct([Correction { low: [0, 1], high: [2, 2], value: 0.33 }])
   table.crop([0, 1], [2, 3])
   expect all_cells(table) == [0.33, 0.05, 0.33, 0.70]
-  expect table.total([0, 0], [2, 2]) == 1.41
+  expect whole_total(table) == 1.41
 }
 
 test "an Int's whole range can be used" {
@@ -140,7 +141,7 @@ test "a batch that overflows is a panic" {
   expect tasks.isolated(() => {
     var table = Table<Int>.zeros([4])
     table.add([Addition { low: [0], high: [4], value: 1 << 62 }])
-    table.total([0], [4])
+    whole_total(table)
   }) fails tasks.StopReport { .. }
 }
 
@@ -177,13 +178,10 @@ test "a huge cell that's in every corner's running total doesn't overflow a quer
 // though past the bound not every such batch does.
 fn expect_to_cancel<T: Summable + Equal>(huge: T) {
   var table = Table<T>.zeros([8, 64])
-  table.add([
-    Addition { low: [0, 0], high: [1, 1], value: huge },
-    Addition { low: [1, 9], high: [2, 10], value: huge.negated() },
-  ])
+  table.add([add_to_cell([0, 0], huge), add_to_cell([1, 9], huge.negated())])
 
   expect table.total([0, 0], [1, 64]) == huge
-  expect table.total([0, 0], [8, 64]) == T.zero()
+  expect whole_total(table) == T.zero()
 }
 
 test "a batch's huge values can cancel" {
@@ -199,7 +197,7 @@ test "a record's huge values can cancel in a plane, with no help from its type" 
     Addition { low: [1, 0], high: [2, 1], value: Tally { count: 5 * quintillion } },
   ])
 
-  expect table.total([0, 0], [rows, 64]) == Tally { count: -quintillion }
+  expect whole_total(table) == Tally { count: -quintillion }
 }
 
 // A record that tells the package when it's near an overflow.
@@ -222,7 +220,7 @@ test "with `multiple_fits`, they can cancel in three dimensions too" {
     Addition { low: [1, 0, 0], high: [2, 1, 1], value: Gauge { level: 5 * quintillion } },
   ])
 
-  expect table.total([0, 0, 0], [4, 8, 8]) == Gauge { level: -quintillion }
+  expect whole_total(table) == Gauge { level: -quintillion }
 }
 
 test "a small batch that takes a running total past the limit is a panic" {
@@ -230,6 +228,6 @@ test "a small batch that takes a running total past the limit is a panic" {
   expect tasks.isolated(() => {
     cells = List.filled_by(8 * 64, at => if at == 0 { Int.max_value() } else { 0 })
     var table = Table<Int>.new([8, 64], cells)
-    table.add([Addition { low: [7, 63], high: [8, 64], value: 1 }])
+    table.add([add_to_cell([7, 63], 1)])
   }) fails tasks.StopReport { .. }
 }
