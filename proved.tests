@@ -1,10 +1,11 @@
 import random
 import sim
-import ./tests/model { Grid, SmallShape, expect_same_cells, random_batch, random_box, random_int }
+import ./tests/drawing { SmallShape, random_batch, random_box, random_int }
+import ./tests/model { expect_same_cells, random_grid }
 import ./tests/shorthand { all_cells }
 
-test "the laws hold on generated tables" (sizes: SmallShape, seed: u32) {
-  grid = Grid<Int>.new(sizes.map(size => Int(size)), random_int)
+test "the laws hold on generated tables" (shape: SmallShape, seed: u32) {
+  grid = random_grid(shape)
   box = random_box(grid.shape)
   batch = random_batch(grid.shape, random_int)
   var reordered = copy batch, rng = random.new(seed)
@@ -24,8 +25,8 @@ test "the laws hold on generated tables" (sizes: SmallShape, seed: u32) {
   expect cell_after_batch(grid.shape, cells, batch, cell.point) == cell.value
 }
 
-test "the laws of reading, cropping and growing hold on generated tables" (sizes: SmallShape) {
-  grid = Grid<Int>.new(sizes.map(size => Int(size)), random_int)
+test "the laws of reading, cropping and growing hold on generated tables" (shape: SmallShape) {
+  grid = random_grid(shape)
   cells = grid.cells.map(cell => cell.value)
   expect_same_cells(made_anew(grid.table()), grid)
 
@@ -33,7 +34,7 @@ test "the laws of reading, cropping and growing hold on generated tables" (sizes
   low = kept.point.map(at => Int(Sim.below(at + 1)))
   expect cell_of_box(grid.shape, cells, low, grid.shape, kept.point) == (kept.value, kept.value)
 
-  for axis in 0..sizes.size {
+  for axis in 0..shape.size {
     var grown = copy grid
     more = grown.grow(axis, 2, random_int)
     cell = grown.cells[Sim.below(grown.cells.size)]
@@ -44,8 +45,8 @@ test "the laws of reading, cropping and growing hold on generated tables" (sizes
   }
 }
 
-test "the laws of corrections hold on generated tables" (sizes: SmallShape, seed: u32) {
-  var grid = Grid<Int>.new(sizes.map(size => Int(size)), random_int)
+test "the laws of corrections hold on generated tables" (shape: SmallShape, seed: u32) {
+  var grid = random_grid(shape)
   cells = grid.cells.map(cell => cell.value)
   batch = grid.disjoint_corrections(random_batch(grid.shape, random_int))
 

@@ -5,9 +5,10 @@ import random
 import sim
 import summedarea { Addition, Summable, Table }
 import tasks
-import ./model { Corners, Grid, Tally, random_box, random_int }
+import ./drawing { Odds, pick_shape, random_batch, random_box, random_int }
+import ./model { Grid, cell_count }
 import ./plain { PlainTable }
-import ./shorthand { origin_of, whole_total }
+import ./shorthand { Tally, origin_of, whole_total }
 
 // Draws a shape of up to ten axes, some of which may have size 1.
 fn random_shape(most_cells: Int) -> List<Int> {
@@ -22,27 +23,6 @@ fn random_shape(most_cells: Int) -> List<Int> {
   shape
 }
 
-// Draws a single cell, a box with no cells, or a box of any size.
-fn mixed_box(shape: [Int], cells_in_eight: Int) -> Corners {
-  var box = random_box(shape)
-  if Sim.below(8) < cells_in_eight {
-    box.low = box.high.map(end => end - 1)
-  } else if shape.size > 0 and Sim.below(8) == 7 {
-    axis = Sim.below(shape.size)
-    box.low[axis] = box.high[axis]
-  }
-
-  box
-}
-
-fn mixed_batch<T: Summable>(shape: [Int], next_value: fn() -> T) -> List<Addition<T>> {
-  cells_in_eight = sim.one_of([0, 4, 8])
-  List.filled_by(sim.one_of([1, 0, 2, 5, 40]), _ => {
-    box = mixed_box(shape, cells_in_eight)
-    Addition { low: box.low, high: box.high, value: next_value() }
-  })
-}
-
 fn expect_agreement<T: Summable + Equal>(table: Table<T>, plain: PlainTable<T>) {
   origin = origin_of(plain.shape)
   expect whole_total(table) == plain.total(origin, plain.shape)
@@ -52,23 +32,22 @@ fn expect_agreement<T: Summable + Equal>(table: Table<T>, plain: PlainTable<T>) 
   expect table.total(inner, plain.shape) == plain.total(inner, plain.shape)
 
   for _ in 0..12 {
-    box = mixed_box(plain.shape, 1)
+    box = random_box(plain.shape, Odds { single: 1, empty: 1 })
     expect table.total(box.low, box.high) == plain.total(box.low, box.high)
     expect table.total(origin, box.high) == plain.total(origin, box.high)
   }
 }
 
 fn compare<T: Summable + Equal>(shape: [Int], from_zeros: Bool, next_value: fn() -> T) {
-  var count = 1
-  for size in shape { count *= size }
   palette = List.filled_by(7, _ => if from_zeros { T.zero() } else { next_value() })
-  cells = List.filled_by(count, at => palette[at * at % 101 % 7])
+  cells = List.filled_by(cell_count(shape), at => palette[at * at % 101 % 7])
 
   var table = if from_zeros { Table<T>.zeros(shape) } else { Table<T>.new(shape, cells) }
   var plain = PlainTable<T>.new(shape, cells)
   expect_agreement(table, plain)
   for _ in 0..3 {
-    batch = mixed_batch(shape, next_value)
+    odds = Odds { single: sim.one_of([0, 4, 8]), empty: 1 }
+    batch = random_batch(shape, next_value, odds, sizes: [1, 0, 2, 5, 40])
     table.add(batch)
     plain.add(batch)
     expect_agreement(table, plain)
@@ -98,7 +77,7 @@ test "small copies of the benchmark's grids, and odd ones, agree with the plain 
     [1000],
   ]
 
-  compare(shapes[Int(pick) / 2 % shapes.size], pick % 2 == 0, random_int)
+  compare(pick_shape(shapes, pick / 2), pick % 2 == 0, random_int)
 }
 
 test "grids that outgrow the cache agree with the plain table" {
@@ -132,11 +111,8 @@ test "near an Int's limit, each answer of the plain table is kept" (from_zeros: 
     for _ in 0..3 { cells[Sim.below(cells.size)] = sim.one_of(values) }
   }
 
-  batch = List.filled_by(Sim.below(3), _ => {
-    place = mixed_box(shape, 6)
-    Addition<Int> { low: place.low, high: place.high, value: sim.one_of(values) }
-  })
-
+  odds = Odds { single: 6, empty: 1 }
+  batch = random_batch<Int>(shape, () => sim.one_of(values), odds, sizes: [0, 1, 2])
   box = random_box(shape)
   expected = tasks.isolated(() => {
     var plain = PlainTable<Int>.new(shape, cells)
@@ -151,15 +127,14 @@ test "near an Int's limit, each answer of the plain table is kept" (from_zeros: 
   expect table.total(box.low, box.high) == expected
 }
 
+fn huge_tally() -> Tally {
+  Tally { count: sim.one_of([-5, -3, -2, 2, 3, 5]) * 1_000_000_000_000_000_000 }
+}
+
 test "a swept plane of records takes each batch that the plain table does" (_run: u16) {
   sim.allow_panics(1)
   shape = [8, 64]
-  batch = List.filled_by(2 + Sim.below(3), _ => {
-    box = random_box([3, 3])
-    value = Tally { count: sim.one_of([-5, -3, -2, 2, 3, 5]) * 1_000_000_000_000_000_000 }
-    Addition { low: box.low, high: box.high, value }
-  })
-
+  batch = random_batch([3, 3], huge_tally, Odds {}, sizes: [2, 3, 4])
   zeros = List.filled(8 * 64, Tally.zero())
   expected = tasks.isolated(() => {
     var plain = PlainTable<Tally>.new(shape, zeros)

@@ -1,11 +1,8 @@
 import random
 import summedarea { Addition, BatchError, Table }
-import ./model { Grid, SmallShape, expect_same_totals, random_batch, random_int }
+import ./drawing { SmallShape, random_batch, random_int }
+import ./model { Grid, expect_same_totals, random_grid }
 import ./shorthand { add_to_cell, whole_total }
-
-fn random_grid(sizes: SmallShape) -> Grid<Int> {
-  Grid.new(sizes.map(size => Int(size)), random_int)
-}
 
 test "boxes that overlap both add to the cells that they share" {
   var table = Table<Int>.zeros([3, 3])
@@ -19,8 +16,8 @@ test "boxes that overlap both add to the cells that they share" {
   expect whole_total(table) == 44
 }
 
-test "each batch adds to the cells of its boxes, and to no others" (sizes: SmallShape) {
-  var grid = random_grid(sizes)
+test "each batch adds to the cells of its boxes, and to no others" (shape: SmallShape) {
+  var grid = random_grid(shape)
   var table = grid.table()
   for _ in 0..2 {
     batch = random_batch(grid.shape, random_int)
@@ -30,8 +27,8 @@ test "each batch adds to the cells of its boxes, and to no others" (sizes: Small
   }
 }
 
-test "the order within a batch doesn't matter" (sizes: SmallShape, seed: u32) {
-  var grid = random_grid(sizes), rng = random.new(seed)
+test "the order within a batch doesn't matter" (shape: SmallShape, seed: u32) {
+  var grid = random_grid(shape), rng = random.new(seed)
   var table = grid.table(), batch = random_batch(grid.shape, random_int)
   grid.add(batch)
   rng.shuffle(edit batch)
@@ -39,8 +36,8 @@ test "the order within a batch doesn't matter" (sizes: SmallShape, seed: u32) {
   expect_same_totals(table, grid)
 }
 
-test "a batch followed by its negation restores every total" (sizes: SmallShape) {
-  grid = random_grid(sizes)
+test "a batch followed by its negation restores every total" (shape: SmallShape) {
+  grid = random_grid(shape)
   batch = random_batch(grid.shape, random_int)
   var table = grid.table()
   table.add(batch)

@@ -4,11 +4,11 @@
 import sim
 import summedarea { Addition, Correction, Summable, Table }
 import tasks
-import ./model {
-  Corners, Grid, cell_count, expect_same_cells, expect_some_totals, random_box,
-  shapes_for_each_path,
+import ./drawing {
+  Odds, growable_shapes, marked_shapes, pick_shape, random_box, shapes_for_each_path,
 }
-import ./shorthand { add_to_cell, whole_total }
+import ./model { Grid, box_cell_count, cell_count, expect_same_cells, expect_some_totals }
+import ./shorthand { Corners, add_to_box, add_to_cell, whole_total }
 
 // The first two fields never cancel, so their grand totals are the largest that the bound allows.
 data Flows { gained: Int, lost: Int, mixed: Int }
@@ -32,24 +32,22 @@ type Budget { left: Int = Int.max_value() }
 // Draws a value for each of a box's cells. Most of the bound often goes to one box, since a value
 // that's counted twice only overflows if it's large.
 fn Budget.spend(edit self, box: Corners, share: Int) -> Addition<Flows> {
-  cells = cell_count(List.filled_by(box.low.size, axis => box.high[axis] - box.low[axis]))
+  cells = box_cell_count(box.low, box.high)
   magnitude = @left / 8 * share / cells
   @left -= magnitude * cells
-  Addition { low: box.low, high: box.high, value: flows(magnitude) }
+  add_to_box(box, flows(magnitude))
 }
 
 fn Budget.batch(edit self, shape: [Int], are_single: Bool) -> List<Addition<Flows>> {
   List.filled_by(1 + Sim.below(3), _ => {
-    box = if are_single or Sim.below(2) == 0 { random_cell(shape) } else { random_box(shape) }
+    box = if are_single or Sim.below(2) == 0 { early_cell(shape) } else { random_box(shape) }
     @spend(box, sim.one_of([0, 1, 4, 7]))
   })
 }
 
 // Favors the first cell, which is in every running total.
-fn random_cell(shape: [Int]) -> Corners {
-  is_first = Sim.below(3) == 0
-  high = shape.map(size => if is_first { 1 } else { 1 + Sim.below(size) })
-  Corners { low: high.map(end => end - 1), high }
+fn early_cell(shape: [Int]) -> Corners {
+  random_box(if Sim.below(3) == 0 { shape.map(_ => 1) } else { copy shape }, Odds { single: 8 })
 }
 
 type Start = from_cells | first_load | from_zeros
@@ -64,8 +62,7 @@ fn fill_to_the_bound(shape: [Int], start: Start) {
   expect_some_totals(table, grid)
 
   var second = budget.batch(shape, false)
-  last = random_cell(shape)
-  second.push(add_to_cell(last.low, flows(budget.left)))
+  second.push(add_to_box(early_cell(shape), flows(budget.left)))
   table.add(second)
   grid.add(second)
   expect_some_totals(table, grid)
@@ -80,18 +77,17 @@ test "a record doesn't overflow within the bound, on any path" (start: Start, _r
 // There are enough entries that the table is turned back into its cells.
 test "nor does it in a batch of many single cells" (is_mixed: Bool, _run: u16) {
   set_time_limit(120s)
-  shape = shapes_for_each_path[Sim.below(7)]
+  shape = marked_shapes[Sim.below(marked_shapes.size)]
   var budget = Budget {}, grid = Grid<Flows>.new(shape, () => Flows.zero())
   grid.add(budget.batch(shape, false))
   var table = grid.table()
 
   var batch = budget.batch(shape, not is_mixed)
   for _ in 0..50 {
-    batch.push(budget.spend(random_cell(shape), sim.one_of([0, 0, 1, 4])))
+    batch.push(budget.spend(early_cell(shape), sim.one_of([0, 0, 1, 4])))
   }
 
-  last = random_cell(shape)
-  batch.push(add_to_cell(last.low, flows(budget.left)))
+  batch.push(add_to_box(early_cell(shape), flows(budget.left)))
   table.add(batch)
   grid.add(batch)
   expect_same_cells(table, grid)
@@ -134,7 +130,7 @@ fn rest_of_the_bound(grid: Grid<Flows>, count: Size) -> List<Flows> {
 
 test "growing, reading and cropping don't overflow at the bound" (pick: u8) {
   set_time_limit(120s)
-  var grid = Grid<Flows>.new(shapes_for_each_path[Int(pick) % 5], () => Flows.zero())
+  var grid = Grid<Flows>.new(pick_shape(growable_shapes, pick), () => Flows.zero())
   var table = grid.table()
   for _ in 0..4 {
     (axis, count) = (Sim.below(grid.shape.size), 1 + Sim.below(2))
@@ -168,7 +164,7 @@ test "past the bound, growing, reading and cropping panic if an answer doesn't f
 
 test "corrections don't overflow at the bound" (pick: u8) {
   set_time_limit(120s)
-  shape = shapes_for_each_path[Int(pick) % shapes_for_each_path.size]
+  shape = pick_shape(shapes_for_each_path, pick)
   var budget = Budget {}, grid = Grid<Flows>.new(shape, () => Flows.zero())
   grid.add(budget.batch(shape, false))
   var table = grid.table()

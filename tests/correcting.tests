@@ -1,8 +1,6 @@
 import summedarea { Addition, BatchError, Correction, Summable, Table }
-import ./model {
-  Grid, SmallShape, expect_same_cells, expect_same_totals, expect_some_totals, random_batch,
-  random_int, shapes_for_each_path,
-}
+import ./drawing { SmallShape, pick_shape, random_batch, random_int, shapes_for_each_path }
+import ./model { expect_same_cells, expect_same_totals, expect_some_totals, random_grid }
 import ./shorthand { add_to_cell, expect_cells, one_to_six, set_cell, whole_total }
 
 test "a correction sets each cell of its box" {
@@ -102,8 +100,8 @@ test "a caller's record can be corrected, with only zero, negation and addition"
   expect whole_total(table) == Sales { orders: 12, dollars: 70 }
 }
 
-test "every total is right after corrections" (sizes: SmallShape) {
-  var grid = Grid<Int>.new(sizes.map(size => Int(size)), random_int)
+test "every total is right after corrections" (shape: SmallShape) {
+  var grid = random_grid(shape)
   var table = grid.table()
   batch = grid.disjoint_corrections(random_batch(grid.shape, random_int))
   table.correct(batch)
@@ -113,7 +111,7 @@ test "every total is right after corrections" (sizes: SmallShape) {
 
 test "corrections are right on long axes and in many dimensions" (pick: u8) {
   set_time_limit(120s)
-  var grid = Grid<Int>.new(shapes_for_each_path[Int(pick) % shapes_for_each_path.size], random_int)
+  var grid = random_grid(pick_shape(shapes_for_each_path, pick))
   var table = grid.table()
   batch = grid.disjoint_corrections(random_batch(grid.shape, random_int))
   table.correct(batch)

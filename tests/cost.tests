@@ -2,8 +2,9 @@
 
 import sim
 import summedarea { Addition, Correction, Summable, Table }
-import ./model { SmallShape, cell_count, random_batch, random_box }
-import ./shorthand { add_to_all, add_to_cell, origin_of, set_all, set_cell }
+import ./drawing { SmallShape, random_batch, random_box }
+import ./model { cell_count }
+import ./shorthand { add_to_all, add_to_box, add_to_cell, origin_of, set_all, set_cell }
 
 port Meter {
   tick()
@@ -65,8 +66,7 @@ test "building a table costs one sweep per dimension" {
   expect Meter.ticks <= 3 * 120
 }
 
-test "a batch costs its corners and 2d + 1 sweeps" (sizes: SmallShape) {
-  shape = sizes.map(size => Int(size))
+test "a batch costs its corners and 2d + 1 sweeps" (shape: SmallShape) {
   batch = random_batch(shape, () => Metered {})
   var table = Table<Metered>.zeros(shape)
   table.add(batch)
@@ -188,8 +188,7 @@ fn expect_cells_to_be_cheap<T: Summable>(history: History) {
 
   boxes = Sim.below(3)
   for _ in 0..boxes {
-    box = random_box(shape)
-    batch.insert(Sim.below(batch.size + 1), Addition { low: box.low, high: box.high, value })
+    batch.insert(Sim.below(batch.size + 1), add_to_box(random_box(shape), value))
   }
 
   before = Meter.ticks

@@ -1,8 +1,6 @@
 import summedarea { Addition, Table }
-import ./model {
-  Grid, SmallShape, boxes, expect_same_cells, expect_some_totals, random_box, random_int,
-  shapes_for_each_path,
-}
+import ./drawing { SmallShape, pick_shape, random_box, shapes_for_each_path }
+import ./model { boxes, expect_same_cells, expect_some_totals, random_grid }
 import ./shorthand { all_cells, one_to_six }
 
 test "a cropped table has just the box, from the origin" {
@@ -31,9 +29,9 @@ test "cropping refuses a box as a total does, and changes nothing" {
   expect table.shape == [2, 3] and all_cells(table) == [1, 2, 3, 4, 5, 6]
 }
 
-test "cropping to any box leaves its cells" (sizes: SmallShape) {
+test "cropping to any box leaves its cells" (shape: SmallShape) {
   set_time_limit(120s)
-  whole = Grid<Int>.new(sizes.map(size => Int(size)), random_int)
+  whole = random_grid(shape)
   for box in boxes(whole.shape) {
     var table = whole.table(), grid = copy whole
     table.crop(box.low, box.high)
@@ -43,7 +41,7 @@ test "cropping to any box leaves its cells" (sizes: SmallShape) {
 }
 
 test "cropping is right on long axes and in many dimensions" (pick: u8) {
-  var grid = Grid<Int>.new(shapes_for_each_path[Int(pick) % shapes_for_each_path.size], random_int)
+  var grid = random_grid(pick_shape(shapes_for_each_path, pick))
   var table = grid.table()
   box = random_box(grid.shape)
   table.crop(box.low, box.high)

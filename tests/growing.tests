@@ -1,5 +1,6 @@
 import summedarea { Addition, GrowError, Table }
-import ./model { Grid, SmallShape, expect_same_cells, random_int }
+import ./drawing { SmallShape, random_int }
+import ./model { expect_same_cells, random_grid }
 import ./shorthand { add_to_cell, all_cells, one_to_six }
 
 test "a table grows along any axis, and its old cells keep their coordinates" {
@@ -88,9 +89,9 @@ test "each reason not to grow is put in the right words" {
   expect "{GrowError.wrong_cell_count(4)}" == "the number of new cells has to be 4"
 }
 
-test "any axis grows by any count, with cells or with zeros" (sizes: SmallShape, is_zeros: Bool) {
-  before = Grid<Int>.new(sizes.map(size => Int(size)), random_int)
-  for axis in 0..sizes.size {
+test "any axis grows by any count, with cells or with zeros" (shape: SmallShape, is_zeros: Bool) {
+  before = random_grid(shape)
+  for axis in 0..shape.size {
     for count in 0..=3 {
       var table = before.table(), grid = copy before
       cells = grid.grow(axis, count, () => if is_zeros { 0 } else { random_int() })

@@ -5,8 +5,11 @@ import runtime
 import sim
 import summedarea { Addition, Summable, Table }
 import tasks
-import ./model { Corners, cell_count, random_box }
-import ./shorthand { add_to_all, add_to_cell, origin_of, set_all, set_cell, whole_total }
+import ./drawing { random_box }
+import ./model { box_cell_count, cell_count }
+import ./shorthand {
+  Corners, add_to_all, add_to_box, add_to_cell, origin_of, set_all, set_cell, whole_total,
+}
 
 // A value this small lets a batch outweigh a grid that's too large for the cache.
 data Byte { bits: u8 }
@@ -20,15 +23,11 @@ Byte is Summable {
 // A compact copy of an entry has two Ints and a value, which is padded to a third.
 const entry_bytes = 24
 
-fn box_cell_count(entry: Addition<Byte>) -> Int {
-  cell_count(List.filled_by(entry.low.size, axis => entry.high[axis] - entry.low[axis]))
-}
-
 // Fails if the table and its batch ever need more than three copies of the batch and five slabs.
 fn add_in_limited_memory(shape: [Int], batch: [Addition<Byte>]) {
   cells = cell_count(shape)
   memory = cells + 3 * batch.size * entry_bytes + 5 * (cells / shape[0])
-  added = batch.sum(entry => box_cell_count(entry) * entry.value.bits)
+  added = batch.sum(entry => box_cell_count(entry.low, entry.high) * entry.value.bits)
   tasks.isolated(limits: tasks.Limits { memory }, () => {
     var table = Table<Byte>.zeros(shape)
     table.add(batch)
@@ -59,8 +58,7 @@ test "no batch needs more than three copies of itself and a few slabs" (_run: u1
   })
 
   batch = List.filled_by(sim.one_of([100_000, 10_000, 3]), at => {
-    box = boxes[at % boxes.size]
-    Addition { low: box.low, high: box.high, value: Byte { bits: 1 } }
+    add_to_box(boxes[at % boxes.size], Byte { bits: 1 })
   })
 
   add_in_limited_memory(shape, batch)

@@ -3,7 +3,8 @@
 import big
 import sim
 import summedarea { Addition, BatchError, Correction, Summable, Table }
-import ./model { Grid, SmallShape, expect_same_cells, random_batch, random_int }
+import ./drawing { Odds, SmallShape, random_batch, random_int }
+import ./model { Grid, expect_same_cells }
 import ./shorthand { add_to_cell, all_cells, expect_cells, one_to_six }
 
 test "a copy keeps its cells while the original is added to, corrected, grown and cropped" {
@@ -61,11 +62,8 @@ fn take_step<T: Summable>(
     }
     :add_boxes | :add_cells => {
       if grid.cells.is_empty() { return }
-      var batch = random_batch(grid.shape, next_value)
-      if step is :add_cells {
-        for edit entry in batch { entry.low = entry.high.map(end => end - 1) }
-      }
-
+      odds = if step is :add_cells { Odds { single: 8 } } else { Odds { empty: 1 } }
+      batch = random_batch(grid.shape, next_value, odds)
       table.add(batch)
       grid.add(batch)
     }
@@ -106,16 +104,15 @@ fn expect_as_new<T: Summable + Equal + Shown>(
 }
 
 test "after any mix of calls, a table is as a new one of its cells" (
-  sizes: SmallShape,
+  shape: SmallShape,
   from_zeros: Bool,
   steps: Steps,
 ) {
   set_time_limit(120s)
-  expect_as_new(sizes.map(size => Int(size)), from_zeros, steps, random_int)
+  expect_as_new(shape, from_zeros, steps, random_int)
 }
 
-test "so is a table of values that own memory" (sizes: SmallShape, steps: Steps, scale: Int) {
+test "so is a table of values that own memory" (shape: SmallShape, steps: Steps, scale: Int) {
   set_time_limit(120s)
-  shape = sizes.map(size => Int(size))
   expect_as_new(shape, false, steps, () => big.Integer.from_int(scale).mul_int(random_int()))
 }

@@ -1,43 +1,17 @@
-// A plain grid that visits its cells one by one, and ways to draw inputs for it.
+// A plain grid that visits its cells one by one, and ways to compare a table with it.
 
-import sim
 import summedarea { Addition, Correction, Summable, Table }
-import ./shorthand { all_cells }
+import ./drawing { random_box, random_int }
+import ./shorthand { Corners, all_cells }
 
 pub data Cell<T: Summable> { point: List<Int>, value: T }
 pub data Grid<T: Summable> { shape: List<Int>, cells: List<Cell<T>> }
-pub data Corners { low: List<Int>, high: List<Int> }
-
-// A caller's record of one integer, with only the members that it has to have.
-pub data Tally { count: Int }
-
-pub Tally is Summable {
-  fn zero() -> Tally { Tally { count: 0 } }
-  fn plus(self, other: Tally) -> Tally { Tally { count: @count + other.count } }
-  fn negated(self) -> Tally { Tally { count: -@count } }
-}
-
-// It's small enough for a test to try every box.
-pub type SmallShape = List<SmallSize> where it.size <= 4
-pub type SmallSize = Int where 1 <= it <= 3
-
-// Between them, these take each way of making a table and reading a total. A batch of up to four
-// boxes is marked on the first seven. It's swept on the last two, and so are the last one's slabs.
-pub const shapes_for_each_path: List<List<Int>> = [
-  [9],
-  [7, 3],
-  [3, 8, 2],
-  [2, 3, 6, 2],
-  [2, 2, 2, 2, 2, 2],
-  [2, 2, 2, 2, 2, 2, 2],
-  [2, 2, 2, 2, 1, 2, 2, 2, 2],
-  [11, 64],
-  [8, 8, 64],
-]
 
 pub fn Grid.new(shape: [Int], next_value: fn() -> T) -> Grid<T> {
   Grid { shape, cells: points(shape).map(point => Cell { point, value: next_value() }) }
 }
+
+pub fn random_grid(shape: [Int]) -> Grid<Int> { Grid.new(shape, random_int) }
 
 pub fn Grid.table(self) -> Table<T> { Table.new(@shape, @cells.map(cell => cell.value)) }
 
@@ -107,6 +81,10 @@ pub fn cell_count(shape: [Int]) -> Int {
   count
 }
 
+pub fn box_cell_count(low: [Int], high: [Int]) -> Int {
+  cell_count(List.filled_by(low.size, axis => high[axis] - low[axis]))
+}
+
 // Every point of a grid, with the last axis varying fastest.
 fn points(shape: [Int]) -> List<List<Int>> {
   var all: List<List<Int>> = [[]]
@@ -156,27 +134,6 @@ pub fn expect_some_totals<T: Summable + Equal>(table: Table<T>, grid: Grid<T>) {
     box = random_box(grid.shape)
     expect table.total(box.low, box.high) == grid.total(box.low, box.high)
   }
-}
-
-pub fn random_int() -> Int { Sim.below(2001) - 1000 }
-
-// Draws a box that has at least one cell.
-pub fn random_box(shape: [Int]) -> Corners {
-  high = shape.map(size => 1 + Sim.below(size))
-  Corners { low: high.map(end => Int(Sim.below(end))), high }
-}
-
-// Draws up to six entries. About one in eight has an empty box.
-pub fn random_batch<T: Summable>(shape: [Int], next_value: fn() -> T) -> List<Addition<T>> {
-  List.filled_by(Sim.below(7), _ => {
-    var box = random_box(shape)
-    if shape.size > 0 and Sim.below(8) == 7 {
-      axis = Sim.below(shape.size)
-      box.low[axis] = box.high[axis]
-    }
-
-    Addition { low: box.low, high: box.high, value: next_value() }
-  })
 }
 
 pub fn as_corrections<T: Summable>(batch: [Addition<T>]) -> List<Correction<T>> {

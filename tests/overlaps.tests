@@ -1,7 +1,8 @@
 // Batches of corrections whose boxes share cells, or nearly do.
 
 import summedarea { BatchError, Correction, OverlapError, Table }
-import ./model { Grid, SmallShape, as_corrections, expect_same_cells, random_batch, random_int }
+import ./drawing { SmallShape, random_batch, random_int }
+import ./model { Grid, as_corrections, expect_same_cells, random_grid }
 import ./shorthand { all_cells, one_to_six }
 
 fn set(low: [Int], high: [Int], value: Int) -> Correction<Int> { Correction { low, high, value } }
@@ -54,8 +55,8 @@ fn first_overlap(grid: Grid<Int>, batch: [Correction<Int>]) -> OverlapError? {
   none
 }
 
-test "any batch gives each box its value, or names its first overlap" (sizes: SmallShape) {
-  grid = Grid<Int>.new(sizes.map(size => Int(size)), random_int)
+test "any batch gives each box its value, or names its first overlap" (shape: SmallShape) {
+  grid = random_grid(shape)
   batch = as_corrections(random_batch(grid.shape, random_int))
   var table = grid.table()
   table.correct(batch) catch OverlapError(overlap) {

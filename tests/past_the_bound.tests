@@ -3,8 +3,9 @@
 import sim
 import summedarea { Addition, Summable, Table }
 import tasks
-import ./model { Corners, Grid, Tally, as_corrections, random_box, shapes_for_each_path }
-import ./shorthand { all_cells, whole_total }
+import ./drawing { random_box, shapes_for_each_path }
+import ./model { Grid, as_corrections }
+import ./shorthand { Corners, Tally, add_to_box, all_cells, whole_total }
 
 const quintillion = 1_000_000_000_000_000_000
 
@@ -41,10 +42,7 @@ const cancelling: List<Cancelling> = [
 
 fn Cancelling.whole_total<T: Summable>(self, number: fn(Int) -> T) -> T {
   var table = Table<T>.zeros(@shape)
-  table.add(@boxes.map(((box, value)) => {
-    Addition { low: box.low, high: box.high, value: number(value * quintillion) }
-  }))
-
+  table.add(@boxes.map(((box, value)) => add_to_box(box, number(value * quintillion))))
   whole_total(table)
 }
 
@@ -84,7 +82,7 @@ data Run {
 fn huge_entry(shape: [Int]) -> Addition<i128> {
   box = random_box(shape.map(size => min(size, sim.one_of([1, 2, 2, size]))))
   value = sim.one_of([0, 1, -1, 2, -3, -4, 5, -5, 6]) * quintillion / sim.one_of([1, 1, 100])
-  Addition { low: box.low, high: box.high, value }
+  add_to_box(box, value)
 }
 
 fn random_run(shape: [Int]) -> Run {

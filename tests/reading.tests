@@ -1,5 +1,6 @@
 import summedarea { Table }
-import ./model { Grid, SmallShape, boxes, random_box, random_int, shapes_for_each_path }
+import ./drawing { SmallShape, pick_shape, random_box, shapes_for_each_path }
+import ./model { boxes, random_grid }
 import ./shorthand { one_to_six }
 
 test "a box's cells are listed with the last axis varying fastest" {
@@ -18,8 +19,8 @@ test "reading refuses a box as a total does" {
   expect table.read([Int.min_value(), 0], [Int.max_value(), 1]) fails :out_of_range(0)
 }
 
-test "every box reads back as its cells" (sizes: SmallShape) {
-  grid = Grid<Int>.new(sizes.map(size => Int(size)), random_int)
+test "every box reads back as its cells" (shape: SmallShape) {
+  grid = random_grid(shape)
   table = grid.table()
   for box in boxes(grid.shape) {
     expect table.read(box.low, box.high) == grid.read(box.low, box.high)
@@ -27,7 +28,7 @@ test "every box reads back as its cells" (sizes: SmallShape) {
 }
 
 test "cells read back on long axes and in many dimensions" (pick: u8) {
-  grid = Grid<Int>.new(shapes_for_each_path[Int(pick) % shapes_for_each_path.size], random_int)
+  grid = random_grid(pick_shape(shapes_for_each_path, pick))
   box = random_box(grid.shape)
   expect grid.table().read(box.low, box.high) == grid.read(box.low, box.high)
 }

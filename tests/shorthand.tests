@@ -1,6 +1,17 @@
-// Short ways to write the tables, entries and questions that many tests need.
+// Short ways to write the values, tables, entries and questions that many tests need.
 
 import summedarea { Addition, Correction, Summable, Table }
+
+pub data Corners { low: List<Int>, high: List<Int> }
+
+// A caller's record of one integer, with only the members that it has to have.
+pub data Tally { count: Int }
+
+pub Tally is Summable {
+  fn zero() -> Tally { Tally { count: 0 } }
+  fn plus(self, other: Tally) -> Tally { Tally { count: @count + other.count } }
+  fn negated(self) -> Tally { Tally { count: -@count } }
+}
 
 // 1 2 3
 // 4 5 6
@@ -13,6 +24,10 @@ fn just_past(point: [Int]) -> List<Int> { point.map(coordinate => coordinate + 1
 
 pub fn add_to_cell<T: Summable>(point: [Int], value: T) -> Addition<T> {
   Addition { low: point, high: just_past(point), value }
+}
+
+pub fn add_to_box<T: Summable>(box: Corners, value: T) -> Addition<T> {
+  Addition { low: box.low, high: box.high, value }
 }
 
 pub fn add_to_all<T: Summable>(shape: [Int], value: T) -> Addition<T> {

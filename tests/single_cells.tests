@@ -1,8 +1,7 @@
 // Large batches of single cells, on grids where one cell has thousands of corners.
 
 import summedarea { Addition, BatchError, Summable, Table }
-import ./model { Tally }
-import ./shorthand { add_to_all, add_to_cell, cell_at, whole_total }
+import ./shorthand { Tally, add_to_all, add_to_cell, cell_at, whole_total }
 
 const questions = 20
 

@@ -1,5 +1,6 @@
 import summedarea { BoxError, ShapeError, Table }
-import ./model { Grid, SmallShape, expect_same_totals, random_box, random_int }
+import ./drawing { SmallShape, pick_shape, random_box }
+import ./model { Grid, expect_same_totals, random_grid }
 
 test "cells are in row-major order, and a box leaves out its high corner" {
   table = Table<Int>.new([2, 3], [1, 2, 4, 8, 16, 32])
@@ -11,14 +12,14 @@ test "cells are in row-major order, and a box leaves out its high corner" {
   expect table.total([2, 0], [2, 3]) == 0
 }
 
-test "every box's total is the sum of its cells" (sizes: SmallShape) {
-  grid = Grid<Int>.new(sizes.map(size => Int(size)), random_int)
+test "every box's total is the sum of its cells" (shape: SmallShape) {
+  grid = random_grid(shape)
   expect_same_totals(grid.table(), grid)
 }
 
 test "totals are right on long axes and in many dimensions" (pick: u8) {
   shapes: List<List<Int>> = [[300], [17, 23], [2, 1, 1, 40, 1], [2, 3, 2, 2, 1, 2, 2, 3]]
-  grid = Grid<Int>.new(shapes[Int(pick) % shapes.size], random_int)
+  grid = random_grid(pick_shape(shapes, pick))
   table = grid.table()
   for _ in 0..20 {
     box = random_box(grid.shape)

@@ -4,11 +4,9 @@ import big
 import sim
 import summedarea { Addition, Correction, Summable, Table }
 import tasks
-import ./model {
-  Grid, Tally, expect_same_cells, expect_same_totals, expect_some_totals, random_batch, random_box,
-  random_int, shapes_for_each_path,
-}
-import ./shorthand { add_to_cell, all_cells, whole_total }
+import ./drawing { Odds, marked_shapes, pick_shape, random_batch, random_int, shapes_for_each_path }
+import ./model { Grid, expect_same_cells, expect_same_totals, expect_some_totals }
+import ./shorthand { Tally, add_to_cell, all_cells, whole_total }
 
 // Hours on a clock, where adding a value often enough comes back to zero.
 data Hour { number: Int }
@@ -56,11 +54,7 @@ test "the laws hold for switches" (mask: u8) {
 fn expect_the_laws_on_each_path<T: Summable + Equal>(next_value: fn() -> T) {
   for shape in shapes_for_each_path {
     before = Grid<T>.new(shape, next_value)
-    batch = List.filled_by(1 + Sim.below(4), _ => {
-      box = random_box(shape)
-      Addition { low: box.low, high: box.high, value: next_value() }
-    })
-
+    batch = random_batch(shape, next_value, Odds {}, sizes: [1, 2, 3, 4])
     var table = before.table(), after = copy before
     table.add(batch.reversed())
     after.add(batch)
@@ -86,11 +80,9 @@ test "the laws hold for hours and switches on each path" (offset: u8) {
 // On these grids, a batch of this many single cells is added to the cells themselves.
 test "hours add up in a batch of many single cells and a few other boxes" (pick: u8) {
   set_time_limit(120s)
-  var grid = Grid<Hour>.new(shapes_for_each_path[Int(pick) % 7], random_hour)
+  var grid = Grid<Hour>.new(pick_shape(marked_shapes, pick), random_hour)
   var table = grid.table(), batch = random_batch(grid.shape, random_hour)
-  for _ in 0..50 {
-    low = grid.shape.map(size => Int(Sim.below(size)))
-    entry = add_to_cell(low, random_hour())
+  for entry in random_batch(grid.shape, random_hour, Odds { single: 8 }, sizes: [50]) {
     batch.insert(Sim.below(batch.size + 1), entry)
   }
 
