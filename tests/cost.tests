@@ -18,13 +18,15 @@ Counter is Meter {
 
 with Meter = Counter {}
 
-// Each addition or negation of one of these is a tick.
-data Metered {}
+// Each addition or negation of one of these is a tick. One that `is_huge` says that any sum of its
+// copies could overflow.
+data Metered { is_huge: Bool = false }
 
 Metered is Summable {
   fn zero() -> Metered { Metered {} }
   fn plus(self, _other: Metered) -> Metered { ticked() }
   fn negated(self) -> Metered { ticked() }
+  fn multiple_fits(value: Metered, _count: i128) -> Bool { not value.is_huge }
 }
 
 fn ticked() -> Metered {
@@ -129,29 +131,10 @@ test "a second batch of single cells doesn't cost their corners" {
   expect Meter.ticks - first <= 500 + 3 * 10 * cell_count(table.shape)
 }
 
-// This is metered too, and says that any sum of its values could overflow.
-data Huge {}
-
-Huge is Summable {
-  fn zero() -> Huge { Huge {} }
-  fn multiple_fits(_value: Huge, _count: i128) -> Bool { false }
-
-  fn plus(self, _other: Huge) -> Huge {
-    Meter.tick()
-    Huge {}
-  }
-
-  fn negated(self) -> Huge {
-    Meter.tick()
-    Huge {}
-  }
-}
-
 type History = blank | from_cells | added_to | corrected | cropped | grown
 
-fn table_after<T: Summable>(history: History, shape: [Int]) -> Table<T> {
-  value = T.zero()
-  var table = Table<T>.zeros(shape)
+fn table_after(history: History, shape: [Int], value: Metered) -> Table<Metered> {
+  var table = Table<Metered>.zeros(shape)
   match history {
     :blank => {}
     :from_cells => table = Table.new(shape, List.filled(cell_count(shape), value))
@@ -167,7 +150,12 @@ fn table_after<T: Summable>(history: History, shape: [Int]) -> Table<T> {
 }
 
 // Draws a batch of single cells, with a few other boxes anywhere among them.
-fn expect_cells_to_be_cheap<T: Summable>(history: History) {
+test "single cells cost one write each and a few sweeps per dimension, on any table" (
+  history: History,
+  value: Metered,
+  _run: u16,
+) {
+  set_time_limit(120s)
   shapes: List<List<Int>> = [
     [50],
     [9, 64],
@@ -177,8 +165,8 @@ fn expect_cells_to_be_cheap<T: Summable>(history: History) {
     [2, 2, 2, 2, 2, 2, 2, 2, 2, 2],
   ]
 
-  var table = table_after<T>(history, shapes[Sim.below(shapes.size)])
-  (shape, value) = (copy table.shape, T.zero())
+  var table = table_after(history, shapes[Sim.below(shapes.size)], value)
+  shape = copy table.shape
 
   // The nearer a cell is to the origin, the more corners it has.
   reach = sim.one_of([1, 2, 64])
@@ -196,19 +184,6 @@ fn expect_cells_to_be_cheap<T: Summable>(history: History) {
   dimensions = shape.count(size => size > 1)
   expect Meter.ticks - before
     <= singles + boxes * (2 << dimensions) + (6 * dimensions + 1) * cell_count(shape)
-}
-
-test "single cells cost one write each and a few sweeps per dimension, on any table" (
-  history: History,
-  is_huge: Bool,
-  _run: u16,
-) {
-  set_time_limit(120s)
-  if is_huge {
-    expect_cells_to_be_cheap<Huge>(history)
-  } else {
-    expect_cells_to_be_cheap<Metered>(history)
-  }
 }
 
 test "a thousand large boxes share their sweeps" {
