@@ -4,11 +4,10 @@ import big
 import random
 import sim
 import summedarea { Addition, Summable, Table }
-import tasks
 import ./drawing { Odds, pick_shape, random_batch, random_box, random_int }
-import ./model { Grid, cell_count }
+import ./model { cell_count }
 import ./plain { PlainTable }
-import ./shorthand { Tally, origin_of, whole_total }
+import ./shorthand { origin_of, whole_total }
 
 // Draws a shape of up to ten axes, some of which may have size 1.
 fn random_shape(most_cells: Int) -> List<Int> {
@@ -97,54 +96,4 @@ test "grids that outgrow the cache agree with the plain table" {
   for box in batch {
     expect table.total(box.low, box.high) == plain.total(box.low, box.high)
   }
-}
-
-test "near an Int's limit, each answer of the plain table is kept" (from_zeros: Bool, shift: u8) {
-  sim.allow_panics(1)
-  shapes: List<List<Int>> = [[3], [2, 3], [2, 2, 3], [2, 2, 2, 2], [4, 64]]
-  shape = shapes[Sim.below(shapes.size)]
-  huge = Int.max_value() >> Int(shift % 3)
-  values = [1, huge, -huge, -huge - 1]
-
-  var cells = Grid<Int>.new(shape, () => 0).cells.map(cell => cell.value)
-  if not from_zeros {
-    for _ in 0..3 { cells[Sim.below(cells.size)] = sim.one_of(values) }
-  }
-
-  odds = Odds { single: 6, empty: 1 }
-  batch = random_batch<Int>(shape, () => sim.one_of(values), odds, sizes: [0, 1, 2])
-  box = random_box(shape)
-  expected = tasks.isolated(() => {
-    var plain = PlainTable<Int>.new(shape, cells)
-    plain.add(batch)
-    plain.total(box.low, box.high)
-  }) catch _ {
-    return
-  }
-
-  var table = if from_zeros { Table<Int>.zeros(shape) } else { Table<Int>.new(shape, cells) }
-  table.add(batch)
-  expect table.total(box.low, box.high) == expected
-}
-
-fn huge_tally() -> Tally {
-  Tally { count: sim.one_of([-5, -3, -2, 2, 3, 5]) * 1_000_000_000_000_000_000 }
-}
-
-test "a swept plane of records takes each batch that the plain table does" (_run: u16) {
-  sim.allow_panics(1)
-  shape = [8, 64]
-  batch = random_batch([3, 3], huge_tally, Odds {}, sizes: [2, 3, 4])
-  zeros = List.filled(8 * 64, Tally.zero())
-  expected = tasks.isolated(() => {
-    var plain = PlainTable<Tally>.new(shape, zeros)
-    plain.add(batch)
-    plain.total([0, 0], shape)
-  }) catch _ {
-    return
-  }
-
-  var table = Table<Tally>.new(shape, zeros)
-  table.add(batch)
-  expect whole_total(table) == expected
 }

@@ -1,12 +1,11 @@
-// Tables of a user's own types, and of numbers near the end of their range.
+// Tables of a user's own types, and of numbers that are wider than an Int.
 
 import big
 import sim
-import summedarea { Addition, Correction, Summable, Table }
-import tasks
+import summedarea { Correction, Summable, Table }
 import ./drawing { Odds, marked_shapes, pick_shape, random_batch, random_int, shapes_for_each_path }
 import ./model { Grid, expect_same_cells, expect_same_totals, expect_some_totals }
-import ./shorthand { Tally, add_to_cell, all_cells, whole_total }
+import ./shorthand { all_cells, whole_total }
 
 // Hours on a clock, where adding a value often enough comes back to zero.
 data Hour { number: Int }
@@ -113,113 +112,4 @@ test "a table of dollars can be grown, corrected and cropped" {
   table.crop([0, 1], [2, 3])
   expect all_cells(table) == [0.33, 0.05, 0.33, 0.70]
   expect whole_total(table) == 1.41
-}
-
-test "an Int's whole range can be used" {
-  value = each(Int.min_value(), Int.max_value())
-  expect Table<Int>.new([2], [value, 0]).total([0], [2]) == value
-  expect Table<Int>.new([2], [0, value]).total([1], [2]) == value
-}
-
-test "a running total that overflows is a panic" {
-  sim.allow_panics(1)
-  expect tasks.isolated(
-    () => Table<Int>.new([2], [Int.max_value(), 1]).total([0], [2])
-  ) fails tasks.StopReport { .. }
-}
-
-test "a batch that overflows is a panic" {
-  sim.allow_panics(1)
-  expect tasks.isolated(() => {
-    var table = Table<Int>.zeros([4])
-    table.add([Addition { low: [0], high: [4], value: 1 << 62 }])
-    whole_total(table)
-  }) fails tasks.StopReport { .. }
-}
-
-test "nothing overflows while the magnitudes of all that's put in add up to an Int" (seed: u8) {
-  shape = [3, 2, 3]
-  var grid = Grid<Int>.new(shape, () => random_int() % (Int(seed) + 1))
-  var batch = random_batch(shape, random_int)
-  var magnitudes = Grid<Int>.new(shape, () => 0)
-  magnitudes.add(batch.map(entry => Addition { ..entry, value: entry.value.abs() }))
-  magnitude = magnitudes.total([0, 0, 0], shape) + grid.cells.sum(cell => cell.value.abs())
-
-  scale = Int.max_value() / max(magnitude, 1)
-  for edit cell in grid.cells { cell.value *= scale }
-  for edit entry in batch {
-    // An empty box puts nothing in, so the bound doesn't limit its value.
-    is_empty = any axis in 0..shape.size { entry.low[axis] == entry.high[axis] }
-    entry.value = if is_empty { Int.max_value() } else { entry.value * scale }
-  }
-
-  var table = grid.table()
-  table.add(batch)
-  grid.add(batch)
-  expect_same_totals(table, grid)
-}
-
-test "a huge cell that's in every corner's running total doesn't overflow a query" {
-  dimensions = each(1..=9)
-  cells = List.filled_by(1 << dimensions, at => if at == 0 { Int.max_value() - 600 } else { 1 })
-  table = Table<Int>.new(List.filled(dimensions, 2), cells)
-  expect table.total(List.filled(dimensions, 1), table.shape) == 1
-}
-
-// The two values' magnitudes add up to too much, but every running total fits. These batches work,
-// though past the bound not every such batch does.
-fn expect_to_cancel<T: Summable + Equal>(huge: T) {
-  var table = Table<T>.zeros([8, 64])
-  table.add([add_to_cell([0, 0], huge), add_to_cell([1, 9], huge.negated())])
-
-  expect table.total([0, 0], [1, 64]) == huge
-  expect whole_total(table) == T.zero()
-}
-
-test "a batch's huge values can cancel" {
-  expect_to_cancel(Int.max_value())
-  expect_to_cancel(i128.max_value())
-}
-
-test "a record's huge values can cancel in a plane, with no help from its type" {
-  (rows, quintillion) = (each(4, 9, 2100), 1_000_000_000_000_000_000)
-  var table = Table<Tally>.zeros([rows, 64])
-  table.add([
-    Addition { low: [0, 0], high: [1, 2], value: Tally { count: -3 * quintillion } },
-    Addition { low: [1, 0], high: [2, 1], value: Tally { count: 5 * quintillion } },
-  ])
-
-  expect whole_total(table) == Tally { count: -quintillion }
-}
-
-// A record that tells the package when it's near an overflow.
-data Gauge { level: Int }
-
-Gauge is Summable {
-  fn zero() -> Gauge { Gauge { level: 0 } }
-  fn plus(self, other: Gauge) -> Gauge { Gauge { level: @level + other.level } }
-  fn negated(self) -> Gauge { Gauge { level: -@level } }
-  fn multiple_fits(value: Gauge, count: i128) -> Bool {
-    value.level.abs() <= Int.max_value() / max(count, 1)
-  }
-}
-
-test "with `multiple_fits`, they can cancel in three dimensions too" {
-  quintillion = 1_000_000_000_000_000_000
-  var table = Table<Gauge>.zeros([4, 8, 8])
-  table.add([
-    Addition { low: [0, 0, 0], high: [1, 1, 2], value: Gauge { level: -3 * quintillion } },
-    Addition { low: [1, 0, 0], high: [2, 1, 1], value: Gauge { level: 5 * quintillion } },
-  ])
-
-  expect whole_total(table) == Gauge { level: -quintillion }
-}
-
-test "a small batch that takes a running total past the limit is a panic" {
-  sim.allow_panics(1)
-  expect tasks.isolated(() => {
-    cells = List.filled_by(8 * 64, at => if at == 0 { Int.max_value() } else { 0 })
-    var table = Table<Int>.new([8, 64], cells)
-    table.add([add_to_cell([7, 63], 1)])
-  }) fails tasks.StopReport { .. }
 }

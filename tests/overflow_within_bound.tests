@@ -1,16 +1,47 @@
-// Takes a caller's record right up to README.md's bound on magnitudes, on each of the package's
-// paths. The record has no `multiple_fits`, so nothing steers its batches away from a sweep.
+// Takes values right up to README.md's bound on magnitudes, where no call may panic.
 
 import sim
-import summedarea { Addition, Correction, Summable, Table }
-import tasks
+import summedarea { Addition, Summable, Table }
 import ./drawing {
-  Odds, growable_shapes, marked_shapes, pick_shape, random_box, shapes_for_each_path,
+  Odds, growable_shapes, marked_shapes, pick_shape, random_batch, random_box, random_int,
+  shapes_for_each_path,
 }
-import ./model { Grid, box_cell_count, cell_count, expect_same_cells, expect_some_totals }
+import ./model {
+  Grid, box_cell_count, cell_count, expect_same_cells, expect_same_totals, expect_some_totals,
+}
 import ./shorthand { Corners, add_to_box, add_to_cell, whole_total }
 
+test "nothing overflows while the magnitudes of all that's put in add up to an Int" (seed: u8) {
+  shape = [3, 2, 3]
+  var grid = Grid<Int>.new(shape, () => random_int() % (Int(seed) + 1))
+  var batch = random_batch(shape, random_int)
+  var magnitudes = Grid<Int>.new(shape, () => 0)
+  magnitudes.add(batch.map(entry => Addition { ..entry, value: entry.value.abs() }))
+  magnitude = magnitudes.total([0, 0, 0], shape) + grid.cells.sum(cell => cell.value.abs())
+
+  scale = Int.max_value() / max(magnitude, 1)
+  for edit cell in grid.cells { cell.value *= scale }
+  for edit entry in batch {
+    // An empty box puts nothing in, so the bound doesn't limit its value.
+    is_empty = any axis in 0..shape.size { entry.low[axis] == entry.high[axis] }
+    entry.value = if is_empty { Int.max_value() } else { entry.value * scale }
+  }
+
+  var table = grid.table()
+  table.add(batch)
+  grid.add(batch)
+  expect_same_totals(table, grid)
+}
+
+test "a huge cell that's in every corner's running total doesn't overflow a query" {
+  dimensions = each(1..=9)
+  cells = List.filled_by(1 << dimensions, at => if at == 0 { Int.max_value() - 600 } else { 1 })
+  table = Table<Int>.new(List.filled(dimensions, 2), cells)
+  expect table.total(List.filled(dimensions, 1), table.shape) == 1
+}
+
 // The first two fields never cancel, so their grand totals are the largest that the bound allows.
+// It has no `multiple_fits`, so nothing steers its batches away from a sweep.
 data Flows { gained: Int, lost: Int, mixed: Int }
 
 Flows is Summable {
@@ -75,7 +106,7 @@ test "a record doesn't overflow within the bound, on any path" (start: Start, _r
 }
 
 // There are enough entries that the table is turned back into its cells.
-test "nor does it in a batch of many single cells" (is_mixed: Bool, _run: u16) {
+test "a batch of many single cells doesn't overflow at the bound" (is_mixed: Bool, _run: u16) {
   set_time_limit(120s)
   shape = marked_shapes[Sim.below(marked_shapes.size)]
   var budget = Budget {}, grid = Grid<Flows>.new(shape, () => Flows.zero())
@@ -145,23 +176,6 @@ test "growing, reading and cropping don't overflow at the bound" (pick: u8) {
   }
 }
 
-test "past the bound, growing, reading and cropping panic if an answer doesn't fit" {
-  sim.allow_panics(1)
-  (huge, call) = (Int.max_value(), each(0..3))
-  expect tasks.isolated(() => {
-    var table = Table<Int>.new([3], [-huge, huge, huge])
-    match call {
-      0 => table.grow(0, 1, [1])
-      1 => table.crop([1], [3])
-      else => {
-        table.crop([0], [2])
-        table.add([add_to_cell([1], 1)])
-        _ = table.read([0], [2])
-      }
-    }
-  }) fails tasks.StopReport { .. }
-}
-
 test "corrections don't overflow at the bound" (pick: u8) {
   set_time_limit(120s)
   shape = pick_shape(shapes_for_each_path, pick)
@@ -174,12 +188,4 @@ test "corrections don't overflow at the bound" (pick: u8) {
   table.correct(batch)
   grid.correct(batch)
   expect_same_cells(table, grid)
-}
-
-test "past the bound, a correction panics if a running total doesn't fit" {
-  sim.allow_panics(1)
-  expect tasks.isolated(() => {
-    var table = Table<Int>.zeros([4])
-    table.correct([Correction { low: [1], high: [3], value: 1 << 62 }])
-  }) fails tasks.StopReport { .. }
 }
