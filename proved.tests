@@ -4,7 +4,7 @@ import ./tests/drawing { SmallShape, random_batch, random_box, random_int }
 import ./tests/model { expect_same_cells, random_grid }
 import ./tests/shorthand { all_cells }
 
-test "the laws hold on generated tables" (shape: SmallShape, seed: u32) {
+test "the laws of additions hold on generated tables" (shape: SmallShape, seed: u32) {
   grid = random_grid(shape)
   box = random_box(grid.shape)
   batch = random_batch(grid.shape, random_int)

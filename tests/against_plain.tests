@@ -53,12 +53,12 @@ fn compare<T: Summable + Equal>(shape: [Int], from_zeros: Bool, next_value: fn()
   }
 }
 
-test "tables of Ints agree with the plain one" (from_zeros: Bool, room: u8) {
+test "tables of Ints agree with the plain table" (from_zeros: Bool, room: u8) {
   set_time_limit(120s)
   compare(random_shape(3000 - Int(room)), from_zeros, random_int)
 }
 
-test "tables of values that own memory agree with the plain one" (from_zeros: Bool, scale: Int) {
+test "tables of values that own memory agree with the plain table" (from_zeros: Bool, scale: Int) {
   set_time_limit(120s)
   compare(random_shape(600), from_zeros, () => big.Integer.from_int(scale).mul_int(random_int()))
 }

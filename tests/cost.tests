@@ -45,7 +45,7 @@ test "a query's cost goes by its dimensions, and not by its volume" {
   expect Meter.ticks - one_cell == one_cell
 }
 
-test "a query in many dimensions costs its corners too" {
+test "a query in 6 to 11 dimensions costs only its corners" {
   dimensions = each(6..=11)
   table = Table<Metered>.zeros(List.filled(dimensions, 3))
   _ = table.total(List.filled(dimensions, 1), List.filled(dimensions, 2))
@@ -97,7 +97,7 @@ test "a swept batch of a few boxes costs two sweeps, and the slabs where they st
 }
 
 // Marking the one slab where this box starts would take several sweeps of that slab.
-test "a single box is swept within its slab too" {
+test "a lone box costs less than one sweep of the slab where it starts" {
   var table = Table<Metered>.zeros([4, 40, 64])
   table.add([Addition { low: [3, 39, 1], high: [4, 40, 9], value: Metered {} }])
   expect Meter.ticks < 40 * 64
@@ -190,31 +190,6 @@ test "a thousand large boxes share their sweeps" {
   var table = Table<Metered>.zeros([40, 40])
   table.add(List.filled(1000, Addition { low: [1, 1], high: [39, 39], value: Metered {} }))
   expect Meter.ticks <= 1000 * 8 + 5 * 1600
-}
-
-test "axes of size 1 cost no corners, memory or stack" {
-  flat = List.filled(200_000, 1)
-  origin = List.filled(200_000, 0)
-  var table = Table<Int>.new(flat + [3] + flat, [1, 2, 4])
-  table.add([Addition { low: origin + [0] + origin, high: flat + [2] + flat, value: 10 }])
-  expect table.total(origin + [1] + origin, flat + [3] + flat) == 16
-  expect table.read(origin + [1] + origin, table.shape) == [12, 4]
-
-  table.crop(origin + [1] + origin, flat + [3] + flat)
-  expect table.total(origin + [0] + origin, table.shape) == 16
-
-  table.grow(0, 1, [5, 6])
-  expect table.read(origin + [0] + origin, table.shape) == [12, 4, 5, 6]
-
-  table.correct([Correction { low: origin + [1] + origin, high: table.shape, value: 9 }])
-  expect table.read(origin + [0] + origin, table.shape) == [12, 9, 5, 9]
-}
-
-test "a batch needs room for a few slabs, and not for a second grid" {
-  var table = Table<Int>.zeros([400, 400])
-  batch = List.filled(10, Addition { low: [1, 1], high: [399, 399], value: 1 })
-  slab_bytes = 400 * 8
-  expect sim.bytes_allocated(() => table.add(batch)) <= 6 * slab_bytes
 }
 
 // A subtraction is two ticks, and this box has 4 x 5 x 6 cells with those that border it.

@@ -38,6 +38,13 @@ fn add_in_limited_memory(shape: [Int], batch: [Addition<Byte>]) {
   })
 }
 
+test "a batch needs room for a few slabs, and not for a second grid" {
+  var table = Table<Int>.zeros([400, 400])
+  batch = List.filled(10, Addition { low: [1, 1], high: [399, 399], value: 1 })
+  slab_bytes = 400 * 8
+  expect sim.bytes_allocated(() => table.add(batch)) <= 6 * slab_bytes
+}
+
 test "a large batch for one slab needs no more than three copies of itself" {
   entry = Addition { low: [1, 1, 1], high: [2, 300, 400], value: Byte { bits: 1 } }
   add_in_limited_memory([4, 365, 500], List.filled(100_000, entry))
@@ -64,7 +71,7 @@ test "no batch needs more than three copies of itself and a few slabs" (_run: u1
   add_in_limited_memory(shape, batch)
 }
 
-test "nor does a batch of many single cells, with or without a larger box" {
+test "many single cells need no second grid, with or without a larger box among them" {
   shape = [40] + List.filled(12, 2)
   value = Byte { bits: 1 }
   var batch = List.filled(each(300, 900), add_to_cell(origin_of(shape), value))

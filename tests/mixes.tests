@@ -112,7 +112,11 @@ test "after any mix of calls, a table is as a new one of its cells" (
   expect_as_new(shape, from_zeros, steps, random_int)
 }
 
-test "so is a table of values that own memory" (shape: SmallShape, steps: Steps, scale: Int) {
+test "after any mix of calls, a table of values that own memory is as a new one" (
+  shape: SmallShape,
+  steps: Steps,
+  scale: Int,
+) {
   set_time_limit(120s)
   expect_as_new(shape, false, steps, () => big.Integer.from_int(scale).mul_int(random_int()))
 }

@@ -38,7 +38,7 @@ fn refusal(batch: [Correction<Int>]) -> Text? {
   none
 }
 
-test "either refusal can be printed" {
+test "either refusal of a batch of corrections can be printed" {
   expect refusal([set([0], [2], 1), set([1], [3], 2)])
     == "entry 1 of the batch: the box overlaps that of entry 0"
   expect refusal([set([0], [4], 1)])
@@ -55,7 +55,7 @@ fn first_overlap(grid: Grid<Int>, batch: [Correction<Int>]) -> OverlapError? {
   none
 }
 
-test "any batch gives each box its value, or names its first overlap" (shape: SmallShape) {
+test "any corrections give each box its value, or name their first overlap" (shape: SmallShape) {
   grid = random_grid(shape)
   batch = as_corrections(random_batch(grid.shape, random_int))
   var table = grid.table()

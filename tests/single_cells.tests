@@ -39,7 +39,9 @@ test "a batch of Ints can have a large box among its single cells" {
   expect_box_among_cells<Int>(count => count)
 }
 
-test "so can a batch of records" { expect_box_among_cells(count => Tally { count }) }
+test "a batch of records can have a large box among its single cells" {
+  expect_box_among_cells(count => Tally { count })
+}
 
 test "a large batch of single cells is added whole, or refused whole" {
   (shape, origin) = (List.filled(10, 4), List.filled(10, 0))

@@ -41,11 +41,11 @@ fn expect_the_laws<T: Summable + Equal>(next_value: fn() -> T) {
   expect_same_totals(table, before)
 }
 
-test "the laws hold for hours on a clock" (offset: u8) {
+test "totals, batches and their negations are right for hours on a clock" (offset: u8) {
   expect_the_laws(() => Hour { number: (Sim.below(12) + offset) % 12 })
 }
 
-test "the laws hold for switches" (mask: u8) {
+test "totals, batches and their negations are right for switches" (mask: u8) {
   expect_the_laws(() => Switches { bits: u8(Sim.below(256)) ^ mask })
 }
 
@@ -70,7 +70,7 @@ fn expect_the_laws_on_each_path<T: Summable + Equal>(next_value: fn() -> T) {
   }
 }
 
-test "the laws hold for hours and switches on each path" (offset: u8) {
+test "additions and corrections are right for hours and switches on each path" (offset: u8) {
   set_time_limit(120s)
   expect_the_laws_on_each_path(() => Hour { number: (Sim.below(12) + offset) % 12 })
   expect_the_laws_on_each_path(() => Switches { bits: u8(Sim.below(256)) ^ offset })
@@ -90,7 +90,7 @@ test "hours add up in a batch of many single cells and a few other boxes" (pick:
   expect_same_cells(table, grid)
 }
 
-test "the laws hold for totals that an Int can't hold" (scale: Int) {
+test "totals that an Int can't hold are right in an i128 or a big.Integer" (scale: Int) {
   expect_the_laws(() => i128(scale) * random_int())
   expect_the_laws(() => big.Integer.from_int(scale).pow(3).mul_int(random_int()))
 }
