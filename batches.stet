@@ -138,22 +138,6 @@ fn write_cells<T: Summable>(edit cells: [T], shape: [Int], batch: [Addition<T>],
   }
 }
 
-inline fn position(shape: [Int], point: [Int]) -> Int {
-  proved require is_point(shape, point), volume(shape, 0) <= max_cells
-  claim result == position_of(shape, point, 0) and 0 <= result < volume(shape, 0)
-
-  proof point_is_in_block(shape, point, 0)
-  var at = 0
-  for axis, size in shape {
-    invariant at * volume(shape, axis) + position_of(shape, point, axis)
-      == position_of(shape, point, 0)
-
-    at = at * size + point[axis]
-  }
-
-  at
-}
-
 // Adds the entries that `way` takes as boxes. Sweeping works out the difference between two slabs'
 // rates, which can overflow where no running total does, so huge values are always marked.
 fn Table.add_boxes(edit self, batch: [Addition<T>], way: Way) {

@@ -10,12 +10,6 @@
 
 part of summedarea
 
-// How many cells ahead to prefetch when reading a list in order.
-const read_ahead = 512
-
-// An axis has a drop only if it has two cells or more, so `max_cells` allows no more than this.
-const max_drops = 48
-
 // In one, two and three dimensions, a box that fits and has cells is read in the caller's own code.
 // Any other is refused or empty. It's checked in new arrays, so that the caller's can stay in
 // registers.
@@ -126,7 +120,7 @@ fn Table.any_total(self, low: [Int], high: [Int]) -> T fails BoxError {
 
   // Clearing room for every possible drop would be much of the cost of a small table's query.
   if @shape.size <= 8 { return read_corners<T, 8>(@sums, @shape, low, high) }
-  read_corners<T, max_drops + 1>(@sums, @shape, low, high)
+  read_corners<T, max_long_axes + 1>(@sums, @shape, low, high)
 }
 
 // Returns the total of a box that fits and has cells. Each axis on which it doesn't start at 0 has
@@ -135,7 +129,7 @@ fn Table.any_total(self, low: [Int], high: [Int]) -> T fails BoxError {
 inline fn read_corners<T: Summable, room>(sums: [T], shape: [Int], low: [Int], high: [Int]) -> T {
   require low.size == shape.size, high.size == shape.size
   proved require is_solid(shape, low, high), sums.size == volume(shape, 0) <= max_cells
-  proved require room >= min(shape.size, max_drops + 1)
+  proved require room >= min(shape.size, max_long_axes + 1)
   claim result.amount() == corners(amounts_of(sums), shape, low, high, 0, 0)
 
   var drops: [Size; room] = [0; room], count = 0, last = 0, stride = 1
@@ -143,7 +137,7 @@ inline fn read_corners<T: Summable, room>(sums: [T], shape: [Int], low: [Int], h
     invariant 0 <= count <= room and drops[..count] == drops_of(shape, low, high, axis)
     invariant last == last_cell(shape, high, axis) and stride == volume(shape, axis)
     invariant drops[..count].sum() <= last < stride
-    invariant count <= shape.size - axis and count <= max_drops and 1 << count <= stride
+    invariant count <= shape.size - axis and count <= max_long_axes and 1 << count <= stride
 
     proof block_is_within_grid(shape, axis)
 
@@ -187,7 +181,7 @@ fn read_drops<T: Summable>(sums: [T], drops: [Size], last: Size) -> T {
         invariant dropped(amounts_of(sums), drops[..k], last) - excess.amount()
           == dropped(amounts_of(sums), drops, last)
 
-        // allow(deep-input): there are at most `max_drops` levels.
+        // allow(deep-input): there are at most `max_long_axes` levels.
         excess = excess.plus(read_drops(sums, drops[..k], last - drop))
       }
 

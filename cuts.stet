@@ -6,40 +6,6 @@
 
 part of summedarea
 
-// The `count` slabs from `first` on that a box crosses along one axis. Each has `width` cells, and
-// `kept` of those are in the box.
-data Span { first: Size, count: Size, width: Size, kept: Size }
-
-// Lists the spans of a box that has cells, leaving out the grid's axes of size 1, and counts those
-// cells.
-fn spans_of(shape: [Int], low: [Int], sizes: [Int]) -> (List<Span>, Size) {
-  proved require is_placed(shape, low, sizes), volume(shape, 0) <= max_cells
-  claim are_spans(result.0, shape, low, sizes, 0) and are_nested(result.0)
-  claim result.1 == volume(sizes, 0) == box_size(result.0)
-  claim 1 <= result.1 <= reach(result.0) <= volume(shape, 0)
-
-  var spans = List<Span>(), width = 1, kept = 1
-  for axis, size in reverse shape {
-    invariant width == volume(shape, axis) and kept == volume(sizes, axis)
-    invariant 1 <= kept <= width <= max_cells and are_spans(spans, shape, low, sizes, axis)
-    invariant spans.size <= shape.size - axis
-
-    proof box_is_within_block(shape, low, sizes, axis)
-    proof block_is_within_grid(shape, axis)
-    spec inner = spans
-    if size > 1 {
-      spans.insert(0, Span { first: low[axis], count: sizes[axis], width, kept })
-      prove spans[1..] == inner
-    }
-
-    width *= size
-    kept *= sizes[axis]
-  }
-
-  proof spans_are_nested(spans, shape, low, sizes, 0)
-  (spans, kept)
-}
-
 // Fills `cells` with a box's cells, from the block of running totals that begins at `from`.
 fn read_cells<T: Summable>(edit cells: [T], sums: [T], spans: [Span], from: Size) {
   spec given = amounts_of(sums)

@@ -76,8 +76,7 @@ inline fn Face.of(entry: Addition<T>, axes: [Axis]) -> Face<T> {
   Face { first, last, value: entry.value }
 }
 
-// The box's low and high ends on one axis.
-inline fn Face.span(self, axis: Axis) -> (Int, Int) {
+inline fn Face.low_and_high(self, axis: Axis) -> (Int, Int) {
   (axis.coordinate(@first), axis.coordinate(@last) + 1)
 }
 
@@ -118,7 +117,7 @@ fn ends_by_slab<T: Summable>(axis: Axis, faces: [Face<T>]) -> Ends<T> {
     }
 
     proof one_more_has_ends(patches, axis, index)
-    (low, high) = face.span(axis)
+    (low, high) = face.low_and_high(axis)
     prove low == patches[index].low(axis) and high == patches[index].high(axis)
     bounds[low] += 1
     bounds[high] += Int(high < axis.size)
@@ -144,7 +143,7 @@ fn ends_by_slab<T: Summable>(axis: Axis, faces: [Face<T>]) -> Ends<T> {
     invariant are_placed(patches_of(ends), bounds, patches, axis)
     invariant every slab in 0..bounds.size { bounds[slab] == end_bound(patches, axis, slab, index) }
 
-    (low, high) = face.span(axis)
+    (low, high) = face.low_and_high(axis)
     proof one_more_has_ends(patches, axis, index)
     proof end_has_its_place(patches, axis, low, index)
     bounds[low] -= 1

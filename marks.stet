@@ -75,7 +75,7 @@ inline fn mark_faces<T: Summable>(edit marks: [T], axes: [Axis], faces: [Face<T>
   proof zeros_mark_nothing(amounts_of(marks), axes)
 
   proof layout_is_shallow(axes)
-  var steps: [Size; max_drops] = [0; max_drops]
+  var steps: [Size; max_long_axes] = [0; max_long_axes]
   for done, face in faces {
     invariant are_marks_of(amounts_of(marks), axes, patches_of(faces)[..done])
 
@@ -89,7 +89,7 @@ inline fn mark_faces<T: Summable>(edit marks: [T], axes: [Axis], faces: [Face<T>
 
       proof corners_are_in_block(patch, axes, at + 1)
       proof inner_block_is_smaller(axes, at)
-      (low, high) = face.span(axis)
+      (low, high) = face.low_and_high(axis)
       prove 0 <= low < high <= axis.size and axis.size * axis.width <= marks.size
 
       // A corner past the grid's edge needs no mark, so its step is overwritten.
@@ -119,7 +119,7 @@ fn mark_corners<T: Summable>(edit marks: [T], steps: [Size], at: Size, value: T,
     2 => mark_2(edit marks, steps, at, value, opposite)
     3 => mark_3(edit marks, steps, at, value, opposite)
     else => {
-      // allow(deep-input): there are at most `max_drops` levels.
+      // allow(deep-input): there are at most `max_long_axes` levels.
       mark_corners(edit marks, steps[1..], at, value, opposite)
       mark_corners(edit marks, steps[1..], at + steps[0], opposite, value)
     }

@@ -1,14 +1,12 @@
 // Turns a row-major list of cells into their running totals.
 //
-// Fixing a cell's coordinates on the axes before some axis leaves a "block": a grid of the
-// remaining axes, whose cells lie side by side in the list. At axis 0 the only block is the whole
-// grid, and past the last axis each block is one cell. Block b splits into `shape[axis]` "slabs",
-// which are the blocks from `b * shape[axis]` on at the next axis.
-//
 // There's no border of zeros, which would double the memory for each axis of size 1. These
 // functions only recurse on axes of two or more cells, so no shape takes them more than 48 deep.
 
 part of summedarea
+
+// How many cells ahead to prefetch when reading a list in order.
+const read_ahead = 512
 
 // Replaces the cells of a block that isn't empty with their running totals. Each slab is finished
 // before the next is begun, so the sweeps along the inner axes stay in the cache.

@@ -7,8 +7,8 @@ pub module
 
 import big
 
-part summable, grid, running_totals, corners, batches, faces, marks, sweeps, cuts, growth
-part corrections, meaning
+part summable, checks, geometry, running_totals, corners, batches, faces, marks, sweeps, cuts
+part growth, corrections, meaning
 part proofs/shapes, proofs/coordinates, proofs/accumulating, proofs/planes
 part proofs/reading, proofs/drops
 part proofs/axes, proofs/patches, proofs/packing, proofs/marking

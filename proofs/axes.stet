@@ -41,7 +41,7 @@ proof fn inner_block_is_smaller(axes: [Axis], at: Int) {
 proof fn layout_is_shallow(axes: [Axis]) {
   require is_layout(axes), block_size(axes) <= max_cells
   decreases axes.size
-  claim axes.size <= max_drops and 1 << axes.size <= block_size(axes)
+  claim axes.size <= max_long_axes and 1 << axes.size <= block_size(axes)
 
   if axes.size > 0 { layout_is_shallow(axes[1..]) }
 }

@@ -45,7 +45,7 @@ proof fn long_axes_are_few(shape: [Int], axis: Int) {
 
   spec count = shape[axis..].count(size => size > 1)
 
-  claim count <= max_drops and 1 << count <= volume(shape, axis)
+  claim count <= max_long_axes and 1 << count <= volume(shape, axis)
 
   if axis < shape.size { long_axes_are_few(shape, axis + 1) }
 }

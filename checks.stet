@@ -2,9 +2,6 @@
 
 part of summedarea
 
-// The most items that a List can hold.
-const max_cells = 1 << 48
-
 // - `:negative_size` has the axis.
 // - `:wrong_cell_count` has the number of cells that the shape calls for.
 pub type ShapeError = negative_size(Int) | too_many_cells | wrong_cell_count(Int)
@@ -95,33 +92,6 @@ fn grown_count(shape: [Int], axis: Int, count: Int) -> Size fails GrowError {
   cell_count(with_size(shape, axis, longer)) catch _ { fail :too_large }
 }
 
-fn with_size(shape: [Int], axis: Int, size: Int) -> List<Int> {
-  require 0 <= axis < shape.size
-  claim result == resized(shape, axis, size)
-
-  var changed = copy shape
-  changed[axis] = size
-  changed
-}
-
-// The number of cells in each slab along an axis, in a grid that has some.
-fn slab_size(shape: [Int], axis: Int) -> Size {
-  proved require has_cells(shape), 0 <= axis < shape.size, volume(shape, 0) <= max_cells
-  claim result == volume(shape, axis + 1)
-
-  var count = 1
-  for later in reverse axis + 1..shape.size {
-    proof block_is_within_grid(shape, later)
-    count *= shape[later]
-  }
-
-  count
-}
-
-fn plane_size(shape: [Int]) -> (Int, Int) {
-  if shape.size == 2 and not shape.has(0) { (shape[0], shape[1]) } else { (0, 0) }
-}
-
 fn check_box(shape: [Int], low: [Int], high: [Int]) fails BoxError {
   claim succeeds == fits(shape, low, high)
   claim if fails reason { is_box_fault(reason, shape, low, high) }
@@ -131,45 +101,4 @@ fn check_box(shape: [Int], low: [Int], high: [Int]) fails BoxError {
     if low[axis] > high[axis] { fail :reversed(axis) }
     if low[axis] < 0 or high[axis] > size { fail :out_of_range(axis) }
   }
-}
-
-fn is_empty_box(low: [Int], high: [Int]) -> Bool {
-  require low.size == high.size
-
-  any axis in 0..low.size { low[axis] == high[axis] }
-}
-
-fn box_shape(low: [Int], high: [Int]) -> List<Int> {
-  require low.size == high.size
-  proved require every axis in 0..low.size { 0 <= low[axis] <= high[axis] }
-  claim result == sizes_between(low, high)
-
-  List.filled_by(low.size, axis => high[axis] - low[axis])
-}
-
-inline fn is_one_cell(low: [Int], high: [Int]) -> Bool {
-  require low.size == high.size
-
-  every axis in 0..low.size { high[axis] - low[axis] == 1 }
-}
-
-// The number of cells in a box, which has to fit a grid of this shape that has some.
-inline fn box_volume(low: [Int], high: [Int], shape: ProofOnly<List<Int>>) -> Int {
-  require low.size == high.size
-  proved require fits(shape, low, high), has_cells(shape), volume(shape, 0) <= max_cells
-  claim (result > 0) == every axis in 0..low.size { low[axis] < high[axis] }
-
-  var count = 1
-  for axis in 0..low.size {
-    invariant count >= 0
-      and (count > 0) == every earlier in 0..axis { low[earlier] < high[earlier] }
-
-    invariant count * volume(shape, axis) <= max_cells
-
-    proof volume_is_positive(shape, axis + 1)
-    prove count * (high[axis] - low[axis]) <= count * shape[axis]
-    count *= high[axis] - low[axis]
-  }
-
-  count
 }
