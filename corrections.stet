@@ -112,52 +112,6 @@ fn Correction.spans(self, shape: [Int]) -> List<Span> {
   spans
 }
 
-// Replaces a grid's running totals with its `cells`.
-fn restore_grid<T: Summable>(edit sums: [T], shape: [Int], cells: ProofOnly<Cells>) {
-  proved require has_cells(shape), cells.amounts.size == sums.size
-  proved require is_table(amounts_of(sums), cells.amounts, shape, 0, 0)
-  claim amounts_of(sums) == cells.amounts
-
-  origin = shape.map(_ => 0)
-  (whole, _) = spans_of(shape, origin, shape)
-  proof whole_read_gives_cells(amounts_of(sums), cells.amounts, shape, origin, whole)
-  restore_cells(edit sums, whole)
-}
-
-// Does the same to a block. `whole` has the spans of the whole block.
-fn restore_cells<T: Summable>(edit block: [T], whole: [Span]) {
-  spec given = amounts_of(old block)
-
-  proved require are_whole(whole, block.size)
-  decreases whole.size
-  claim every cell in 0..block.size { block[cell].amount() == cut(given, whole, false, 0, cell) }
-
-  proof if whole.size > 0 { slabs_are_whole(whole, block.size) }
-  if whole.size <= 1 {
-    for at in reverse 1..block.size { block[at] = T.total_without(block[at], block[at - 1]) }
-
-    return
-  }
-
-  Span { count, width, .. } = whole[0]
-  for slab in reverse 0..count {
-    invariant every cell in 0..block.size {
-      block[cell].amount()
-        == if cell < slab * width { given[cell] } else { cut(given, whole, false, 0, cell) }
-    }
-
-    start = slab * width
-    if slab > 0 {
-      subtract_each(edit block[start..start + width], block[start - width..start])
-    }
-
-    proof slab_is_restored(given, amounts_of(block[start..start + width]), whole, slab)
-
-    // allow(deep-input): each level at least halves the block.
-    restore_cells(edit block[start..start + width], whole[1..])
-  }
-}
-
 fn fill_box<V: Owned + Copy>(edit block: [V], spans: [Span], value: V) {
   proved require are_nested(spans), reach(spans) <= block.size
   decreases spans.size

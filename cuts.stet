@@ -131,12 +131,3 @@ fn crop_line<T: Summable>(edit sums: [T], from: Size, first: Size, count: Size, 
     sums[to + at] = T.total_without(sums[from + first + at], border)
   }
 }
-
-fn subtract_each<T: Summable>(edit values: [T], less: [T]) {
-  require values.size == less.size
-  claim every at in 0..values.size {
-    values[at].amount() == (old values)[at].amount() - less[at].amount()
-  }
-
-  for at in 0..values.size { values[at] = T.total_without(values[at], less[at]) }
-}

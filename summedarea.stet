@@ -14,6 +14,7 @@ part proofs/reading, proofs/drops
 part proofs/axes, proofs/patches, proofs/packing, proofs/marking
 part proofs/ends, proofs/steady, proofs/lines, proofs/sweeping, proofs/adding
 part proofs/spans, proofs/cutting, proofs/lengthening, proofs/growing, proofs/correcting
+part proofs/restoring
 
 // A grid of values, kept as running totals.
 pub type Table<T: Summable> {
@@ -316,53 +317,6 @@ pub fn Table.grow_zeros(edit self, axis: Int, count: Int) fails GrowError {
   }
 
   @lengthen(axis, count, grown_count(@shape, axis, count) - @sums.size, [])
-}
-
-// Gives the grid `gained` new cells. `cells` has them, or is empty if they're all zero.
-fn Table.lengthen(edit self, axis: Int, count: Int, gained: Size, take cells: List<T>) {
-  spec given = amounts_of(old cells)
-  spec longer = grown_shape(old @shape, axis, count)
-  spec amounts = grown_cells(old @cells.amounts, old @shape, axis, count, given)
-
-  proved require can_grow(@shape, axis, count), gained == volume(resized(@shape, axis, count), 0)
-  proved require cells.is_empty() or cells.size == gained
-  claim @shape == longer and @cells.amounts == amounts
-
-  proof volumes_add(@shape, axis, count)
-  proof shape_has_cells(longer)
-  proof shape_has_cells(resized(@shape, axis, count))
-  proof nothing_is_joined(@cells.amounts, given, @shape, axis, count)
-  var more = cells
-  if not more.is_empty() {
-    accumulate(edit more, with_size(@shape, axis, count), 0)
-    @is_blank = false
-  }
-
-  if @sums.is_empty() {
-    @sums = more
-    @sums.grow_to(gained, T.zero())
-    proof if given.is_empty() { zeros_are_their_own_table(amounts, longer) }
-    prove given.is_empty() or amounts == given
-  } else if count > 0 {
-    width = slab_size(@shape, axis)
-    proof lengthened_is_table(
-      amounts_of(@sums),
-      amounts_of(more),
-      @cells.amounts,
-      given,
-      @shape,
-      axis,
-      count,
-    )
-    lengthen_blocks(edit @sums, more, @shape[axis] * width, count * width, width)
-  }
-
-  prove is_table(amounts_of(@sums), amounts, longer, 0, 0)
-  @shape[axis] += count
-  prove @shape == longer
-  (@rows, @columns) = plane_size(@shape)
-  @peak_size = max(@peak_size, @sums.size)
-  @cells = proof_only(Cells { amounts })
 }
 
 // Returns the entry that undoes this one.
