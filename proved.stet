@@ -1,4 +1,7 @@
-// Laws about several calls. This file is only here for its claims, and users can't import it.
+// The claims that don't fit on one of the package's calls. First come the laws about several calls,
+// and last the nine claims that each call ends and doesn't panic.
+//
+// This file is only here for its claims, and users can't import it.
 
 import big
 import ./summedarea {
@@ -72,24 +75,24 @@ pub fn cell_after_batch<T: Summable>(
   claim succeeds
     and cells.get(position_of(shape, point, 0)) is some(given)
     and result.amount()
-      == given.amount()
-        + batch.sum(entry => if has_point(entry, point) { entry.value.amount() } else { 0 })
+      == given.amount() + batch.sum(entry => if is_inside(point, entry.low, entry.high) {
+        entry.value.amount()
+      } else {
+        0
+      })
 
   var table = Table<T>.new(shape, cells)
   table.add(batch)
   high = point.map(coordinate => coordinate + 1)
   proof box_sum_of_one_cell(table.cells.amounts, shape, point, high)
   prove every entry in batch {
-    covers(shape, entry.low, entry.high, 0, position_of(shape, point, 0)) == has_point(entry, point)
+    covers(shape, entry.low, entry.high, 0, position_of(shape, point, 0))
+      == is_inside(point, entry.low, entry.high)
   } by {
     covers_by_coordinates(shape, entry.low, entry.high, point, 0)
   }
 
   table.total(point, high)
-}
-
-spec fn has_point<T: Summable>(entry: Addition<T>, point: [Int]) -> Bool {
-  is_inside(point, entry.low, entry.high)
 }
 
 spec fn is_inside(point: [Int], low: [Int], high: [Int]) -> Bool {

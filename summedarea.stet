@@ -7,14 +7,29 @@ pub module
 
 import big
 
-part summable, checks, geometry, running_totals, corners, batches, faces, marks, sweeps, cuts
-part growth, corrections, meaning
-part proofs/shapes, proofs/coordinates, proofs/accumulating, proofs/planes
-part proofs/reading, proofs/drops
-part proofs/axes, proofs/patches, proofs/packing, proofs/marking
-part proofs/ends, proofs/steady, proofs/lines, proofs/sweeping, proofs/adding
-part proofs/spans, proofs/cutting, proofs/lengthening, proofs/growing, proofs/correcting
-part proofs/restoring
+// The terms of the public claims, and the proofs that check those terms against plain coordinates.
+part meaning, proofs/coordinates
+
+// From here on, each line has some code, followed by the proofs that serve it.
+
+// What every call rests on.
+part summable
+part checks, geometry, proofs/shapes, proofs/spans
+part running_totals, proofs/accumulating, proofs/planes, proofs/restoring
+
+// Totals.
+part corners, proofs/reading, proofs/drops
+
+// Batches of additions.
+part batches, proofs/adding
+part faces, proofs/axes, proofs/patches, proofs/packing, proofs/ends
+part marks, proofs/marking, proofs/lines
+part sweeps, proofs/sweeping, proofs/steady
+
+// Reading and cropping, growing, and correcting.
+part cuts, proofs/cutting
+part growth, proofs/lengthening, proofs/growing
+part corrections, proofs/correcting
 
 // A grid of values, kept as running totals.
 pub type Table<T: Summable> {

@@ -103,6 +103,28 @@ proof fn running_of_zeros(zeros: [Int], shape: [Int], axis: Int, cell: Int) {
   running_is_linear(zeros, 0, zeros, 0, zeros, 0, shape, axis, cell)
 }
 
+// The sum of two tables is the table of their grids' sum.
+proof fn tables_add(cells: [Int], first: [Int], second: [Int], shape: [Int]) {
+  require has_cells(shape), cells.size == volume(shape, 0)
+  require is_sum(cells, 0, first, 0, second, 0, cells.size)
+  claim every cell in 0..cells.size {
+    running(cells, shape, 0, 0, cell)
+      == running(first, shape, 0, 0, cell) + running(second, shape, 0, 0, cell)
+  } by {
+    running_is_linear(cells, 0, first, 0, second, 0, shape, 0, cell)
+  }
+}
+
+proof fn zeros_are_their_own_table(zeros: [Int], shape: [Int]) {
+  require zeros.size == volume(shape, 0), zeros.size == 0 or has_cells(shape)
+  require every amount in zeros { amount == 0 }
+  claim is_table(zeros, zeros, shape, 0, 0)
+
+  prove every cell in 0..zeros.size { running(zeros, shape, 0, 0, cell) == 0 } by {
+    running_of_zeros(zeros, shape, 0, cell)
+  }
+}
+
 // A running total depends only on its own block's cells.
 proof fn running_is_local(
   z: [Int],

@@ -66,10 +66,6 @@ proof fn one_more_stands_for<T: Summable>(
   }
 }
 
-spec fn is_single_cell(shape: [Int], low: [Int], high: [Int]) -> Bool {
-  fits(shape, low, high) and every axis in 0..shape.size { high[axis] == low[axis] + 1 }
-}
-
 // Whether this way can add the batch. Any other than `:nothing` needs a grid that has cells.
 spec fn Way.suits<T: Summable>(self, shape: [Int], batch: [Addition<T>]) -> Bool {
   match self {
@@ -102,16 +98,4 @@ proof fn entries_are_split<T: Summable>(way: Way, shape: [Int], batch: [Addition
   }
 
   if batch.size > 0 { entries_are_split(way, shape, batch[..batch.size - 1]) }
-}
-
-proof fn single_cell_is_covered(shape: [Int], low: [Int], high: [Int], axis: Int, cell: Int) {
-  require is_single_cell(shape, low, high), 0 <= axis <= shape.size
-  require 0 <= cell < volume(shape, axis)
-  decreases shape.size - axis
-  claim covers(shape, low, high, axis, cell) == (cell == position_of(shape, low, axis))
-
-  if axis == shape.size { return }
-  width = volume(shape, axis + 1)
-  point_is_in_block(shape, low, axis + 1)
-  single_cell_is_covered(shape, low, high, axis + 1, cell % width)
 }

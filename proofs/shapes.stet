@@ -95,3 +95,19 @@ proof fn empty_box_covers_nothing(shape: [Int], low: [Int], high: [Int], axis: I
     empty_box_covers_nothing(shape, low, high, axis + 1, cell % width)
   }
 }
+
+spec fn is_single_cell(shape: [Int], low: [Int], high: [Int]) -> Bool {
+  fits(shape, low, high) and every axis in 0..shape.size { high[axis] == low[axis] + 1 }
+}
+
+proof fn single_cell_is_covered(shape: [Int], low: [Int], high: [Int], axis: Int, cell: Int) {
+  require is_single_cell(shape, low, high), 0 <= axis <= shape.size
+  require 0 <= cell < volume(shape, axis)
+  decreases shape.size - axis
+  claim covers(shape, low, high, axis, cell) == (cell == position_of(shape, low, axis))
+
+  if axis == shape.size { return }
+  width = volume(shape, axis + 1)
+  point_is_in_block(shape, low, axis + 1)
+  single_cell_is_covered(shape, low, high, axis + 1, cell % width)
+}
