@@ -45,7 +45,7 @@ fn Table.choose_way(self, batch: [Addition<T>]) -> Way fails BatchError {
 
   claim if succeeds { result.suits(@shape, batch) }
 
-  var is_first_load = @is_blank, singles: Size = 0
+  var is_first_load = @derived.is_blank, singles: Size = 0
   for entry, addition in batch {
     invariant if singles == entry {
       every earlier in batch[..entry] { is_single_cell(@shape, earlier.low, earlier.high) }
@@ -101,12 +101,12 @@ fn Table.add_cells(edit self, batch: [Addition<T>], way: Way) {
   claim @cells.amounts == after_batch(before, @shape, way.cell_entries(@shape, batch))
 
   // A table of zeros is its own grid.
-  proof if @is_blank { zeros_are_their_own_table(before, @shape) }
-  if not @is_blank { restore_grid(edit @sums, @shape, @cells) }
+  proof if @derived.is_blank { zeros_are_their_own_table(before, @shape) }
+  if not @derived.is_blank { restore_grid(edit @sums, @shape, @cells) }
   write_cells(edit @sums, @shape, batch, way)
   @cells = proof_only(Cells { amounts: amounts_of(@sums) })
   accumulate(edit @sums, @shape, 0)
-  @is_blank = false
+  @derived.update(:new_values, @shape, edit @sums)
 }
 
 fn write_cells<T: Summable>(edit cells: [T], shape: [Int], batch: [Addition<T>], way: Way) {
@@ -162,7 +162,7 @@ fn Table.add_boxes(edit self, batch: [Addition<T>], way: Way) {
   }
 
   @cells = proof_only(Cells { amounts })
-  @is_blank = false
+  @derived.update(:new_values, @shape, edit @sums)
 }
 
 // Makes a face of each of those boxes that has cells, and says whether they're safe in any order.

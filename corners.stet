@@ -34,8 +34,9 @@ inline fn Table.plane_total(self, top: Int, left: Int, bottom: Int, right: Int) 
     result.amount() == box_corners(amounts_of(@sums), @shape, [top, left], [bottom, right])
   }
 
-  if (0 <= top) & (top < bottom) & (bottom <= @rows) and 0 <= left < right <= @columns {
-    (above, last) = ((top - 1) * @columns, (bottom - 1) * @columns)
+  Derived { rows, columns, .. } = @derived
+  if (0 <= top) & (top < bottom) & (bottom <= rows) and 0 <= left < right <= columns {
+    (above, last) = ((top - 1) * columns, (bottom - 1) * columns)
 
     // A filter's next boxes are further along the same row.
     @sums.prefetch(last + right + read_ahead)

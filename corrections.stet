@@ -90,7 +90,7 @@ fn Table.set_boxes(edit self, batch: [Correction<T>]) {
 
   @cells = proof_only(Cells { amounts: amounts_of(@sums) })
   accumulate(edit @sums, @shape, 0)
-  @is_blank = false
+  @derived.update(:new_values, @shape, edit @sums)
 }
 
 fn Correction.spans(self, shape: [Int]) -> List<Span> {

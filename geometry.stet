@@ -36,10 +36,6 @@ fn slab_size(shape: [Int], axis: Int) -> Size {
   count
 }
 
-fn plane_size(shape: [Int]) -> (Int, Int) {
-  if shape.size == 2 and not shape.has(0) { (shape[0], shape[1]) } else { (0, 0) }
-}
-
 // Where a cell is in the list.
 inline fn position(shape: [Int], point: [Int]) -> Int {
   proved require is_point(shape, point), volume(shape, 0) <= max_cells

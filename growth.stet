@@ -20,10 +20,8 @@ fn Table.lengthen(edit self, axis: Int, count: Int, gained: Size, take cells: Li
   proof shape_has_cells(resized(@shape, axis, count))
   proof nothing_is_joined(@cells.amounts, given, @shape, axis, count)
   var more = cells
-  if not more.is_empty() {
-    accumulate(edit more, with_size(@shape, axis, count), 0)
-    @is_blank = false
-  }
+  change: Change = if more.is_empty() { :new_shape } else { :new_shape_and_values }
+  if not more.is_empty() { accumulate(edit more, with_size(@shape, axis, count), 0) }
 
   if @sums.is_empty() {
     @sums = more
@@ -47,9 +45,8 @@ fn Table.lengthen(edit self, axis: Int, count: Int, gained: Size, take cells: Li
   prove is_table(amounts_of(@sums), amounts, longer, 0, 0)
   @shape[axis] += count
   prove @shape == longer
-  (@rows, @columns) = plane_size(@shape)
-  @peak_size = max(@peak_size, @sums.size)
   @cells = proof_only(Cells { amounts })
+  @derived.update(change, @shape, edit @sums)
 }
 
 // Adds slabs of `width` cells to the end of each block, which has `kept` cells and gains `added`.

@@ -13,7 +13,7 @@ part meaning, proofs/coordinates
 // From here on, each line has some code, followed by the proofs that serve it.
 
 // What every call rests on.
-part summable
+part summable, derived
 part checks, geometry, proofs/shapes, proofs/spans
 part running_totals, proofs/accumulating, proofs/planes, proofs/restoring
 
@@ -36,25 +36,22 @@ pub type Table<T: Summable> {
   pub readonly shape: List<Int>,
   // For each cell, the total of the box from the origin up to and including that cell.
   sums: List<T>,
-  // The longest that `sums` has been since its spare room was last freed. A list can't say how much
-  // room it has, but growing leaves it no more than twice this.
-  peak_size: Size,
-  // The shape again if it has two axes, and otherwise zeros. A caller's loop can keep these in
-  // registers, and they show that a corner's index needs no check.
-  rows: Size,
-  columns: Size,
-  // Whether this is a table of zeros that hasn't had a batch yet.
-  is_blank: Bool,
+  // Every call that makes or changes a table has to end with `derived.update`.
+  derived: Derived,
   // The grid that the table stands for. Only claims can read it, and it takes no memory.
   pub readonly cells: ProofOnly<Cells>,
-} where rows * columns <= sums.size
+} where derived.rows * derived.columns <= sums.size
   claim is_shape(@shape)
   claim @cells.amounts.size == @sums.size
-  claim @sums.size <= @peak_size <= 2 * @sums.size
+  claim @sums.size <= @derived.peak_size <= 2 * @sums.size
   claim @sums.size == volume(@shape, 0) and (@sums.size > 0) == has_cells(@shape)
-  claim if @shape.size == 2 and @sums.size > 0 { [@rows, @columns] == @shape } else { @rows == 0 }
+  claim if @shape.size == 2 and @sums.size > 0 {
+    [@derived.rows, @derived.columns] == @shape
+  } else {
+    @derived.rows == 0
+  }
   claim is_table(amounts_of(@sums), @cells.amounts, @shape, 0, 0)
-  claim if @is_blank {
+  claim if @derived.is_blank {
     every amount in @cells.amounts { amount == 0 }
   }
 
@@ -94,18 +91,10 @@ pub fn Table.new(shape: [Int], take cells: List<T>) -> Table<T> fails ShapeError
   if cells.size != expected { fail :wrong_cell_count(expected) }
 
   spec amounts = amounts_of(cells)
-  var sums = cells
+  var sums = cells, derived = Derived {}
   if not sums.is_empty() { accumulate(edit sums, shape, 0) }
-  (rows, columns) = plane_size(shape)
-  Table {
-    shape,
-    sums,
-    peak_size: expected,
-    rows,
-    columns,
-    is_blank: false,
-    cells: proof_only(Cells { amounts }),
-  }
+  derived.update(:new_shape_and_values, shape, edit sums)
+  Table { shape, sums, derived, cells: proof_only(Cells { amounts }) }
 }
 
 // Makes a table whose cells are all zero.
@@ -121,20 +110,11 @@ pub fn Table.zeros(shape: [Int]) -> Table<T> fails ShapeError {
   }
 
   // `List.filled` may leave zeros in small pages, which are slower to read at random.
-  sums = List.filled_by(cell_count(shape), _ => T.zero())
+  var sums = List.filled_by(cell_count(shape), _ => T.zero()), derived = Derived {}
   spec amounts = amounts_of(sums)
   proof zeros_are_their_own_table(amounts, shape)
-  (rows, columns) = plane_size(shape)
-  peak_size = sums.size
-  Table {
-    shape,
-    sums,
-    peak_size,
-    rows,
-    columns,
-    is_blank: true,
-    cells: proof_only(Cells { amounts }),
-  }
+  derived.update(:new_shape, shape, edit sums)
+  Table { shape, sums, derived, cells: proof_only(Cells { amounts }) }
 }
 
 // Returns the sum of a box's cells, which is zero if it has none. In d dimensions it reads at most
@@ -282,16 +262,10 @@ pub fn Table.crop(edit self, low: [Int], high: [Int]) fails BoxError {
     count = kept
   }
 
-  (@rows, @columns) = plane_size(sizes)
   @shape = sizes
   @sums.truncate(count)
   @cells = proof_only(Cells { amounts })
-
-  // Freeing the spare room copies what's kept, so until most of it is spare it's left to grow into.
-  if 2 * count < @peak_size {
-    @sums.shrink_to_fit()
-    @peak_size = count
-  }
+  @derived.update(:new_shape, @shape, edit @sums)
 }
 
 // Makes an axis longer by `count`, at its high end. The new cells are listed as for a grid of the
