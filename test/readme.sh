@@ -20,20 +20,12 @@ sample 1 > src/main.stet
 test "$(stet run src/main.stet | tr '\n' ' ')" = "16 36 16 "
 
 sample 2 > src/main.stet
-test "$(stet run src/main.stet)" = "[0, 1, 2]"
-
-sample 3 > src/main.stet
 test "$(stet run src/main.stet)" = "[0, 0, 3, 4, 5, -7]"
 
+sample 3 > src/main.stet
+test "$(stet run src/main.stet)" = "[0, 1, 2]"
+
 sample 4 > src/main.stet
-cat >> src/main.stet <<'END'
-
-fn main() {
-  var days = Table<Usd>.zeros([3])
-  days.add([summedarea.Addition { low: [0], high: [2], value: 1.25 }])
-  Console.print("{takings(days, 1, 3)}")
-}
-END
-
+test "$(stet run src/main.stet)" = "1.25"
 stet prove --thorough
 stet test
