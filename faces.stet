@@ -93,12 +93,7 @@ inline fn Ends.next_slab(self, axis: Axis, start: Size) -> Size {
   claim every quiet in start..result { ends_at(@patches, axis, quiet).is_empty() }
 
   var slab = start
-  while slab < axis.size and @at(slab).is_empty() {
-    invariant start <= slab <= axis.size
-    invariant every quiet in start..slab { ends_at(@patches, axis, quiet).is_empty() }
-
-    slab += 1
-  }
+  while slab < axis.size and @at(slab).is_empty() { slab += 1 }
 
   slab
 }

@@ -59,6 +59,8 @@ fn sweep<T: Summable>(
   proof nothing_before_first_end(axes, patches, slab)
   while slab < size {
     invariant slab <= size and is_swept(amounts_of(sums), before, axes, patches, slab * width)
+
+    // The rate and the change are those of the slab before this run.
     invariant is_rate(amounts_of(rate), axes, patches, slab - 1)
     invariant is_change(amounts_of(change), axes, patches, slab - 1)
     invariant are_zero_before(amounts_of(change), amounts_of(rate), unchanged)
@@ -108,10 +110,11 @@ fn sweep_plane<T: Summable>(
   var slab = first
   proof nothing_before_first_end(axes, patches, first)
   while slab < size {
-    invariant first <= slab <= size
     invariant is_swept(amounts_of(sums), before, axes, patches, slab * width)
     invariant is_rate(amounts_of(rate), axes, patches, slab - 1)
     invariant is_change(amounts_of(change), axes, patches, slab - 1)
+
+    // The rate is always the running totals of its cells.
     invariant is_line_table(amounts_of(rate), amounts_of(rate_cells))
 
     next = ends.next_slab(axes[0], slab + 1)

@@ -50,14 +50,6 @@ proof fn gain_is_negated(axes: [Axis], patch: Patch, cell: Int) {
   if cell >= axes[0].width { gain_is_negated(axes, patch, cell - axes[0].width) }
 }
 
-proof fn ends_are_within(axes: [Axis], patches: [Patch], slab: Int) {
-  require axes.size > 0, are_within(patches, axes)
-  decreases patches.size
-  claim are_within(ends_at(patches, axes[0], slab), axes[1..])
-
-  if patches.size > 0 { ends_are_within(axes, patches[..patches.size - 1], slab) }
-}
-
 proof fn no_rate_before_the_grid(axes: [Axis], patches: [Patch]) {
   require axes.size > 0, are_within(patches, axes)
   claim every cell in 0..axes[0].width { rate_at(axes, patches, -1, cell) == 0 }
@@ -84,8 +76,6 @@ proof fn ends_change_rate(axes: [Axis], patches: [Patch], slab: Int) {
   } by {
     rate_changes_at_ends(axes, patches, slab, cell)
   }
-
-  ends_are_within(axes, patches, slab)
 }
 
 proof fn change_grows_by_rate(axes: [Axis], patches: [Patch], slab: Int, cell: Int) {
@@ -165,6 +155,5 @@ proof fn nothing_before_first_end(axes: [Axis], patches: [Patch], first: Int) {
   no_rate_before_the_grid(axes, patches)
   if first == 0 { return }
   zeros = range_list(0, width).map(_ => 0)
-  ends_change_rate(axes, patches, 0)
   run_is_steady(zeros, zeros, axes, patches, 0, first)
 }
